@@ -1,0 +1,15 @@
+# Notes
+
+## Open questions about the spec
+- **Who has precedence while the precedence token is spent?** The spec names the drinking philosophers algorithm, in which that token is either clean or dirty. Here those are called fresh and spent, and an entrance has precedence over a rival only while it holds their token fresh. While it's spent, neither has precedence, and the token goes to the one that asks.
+- **What counts as yielding?** Here an entrance yields when it sends a rival tokens that its own waiting train needs. One message is one yield. Handing over a token that it has no use for isn't one.
+- **How few is "few" messages?** Here it's at most six for each trip and rival, over a whole run, and none for a trip whose entrance already holds its tokens.
+
+## Rules that must always hold
+1. No section is ever held by two trains.
+2. Every token exists exactly once: at one of its two rivals, or on its way between them.
+3. An entrance gives up a requested token unless it's using it, or needs it and has precedence.
+4. Precedence never forms a cycle.
+5. Every train gets through: the junction never locks up, and a busy entrance can't keep another's train waiting for ever.
+6. A trip costs few messages.
+7. The report is true: every second of every wait has its reason, and every yield is counted.
