@@ -1,0 +1,102 @@
+// One entrance's end of its dealings with one rival, by the rules of Chandy and Misra's "The
+// Drinking Philosophers Problem" (1984).
+//
+// Two rivals have one token for each section that they share (the paper's bottles), and one
+// precedence token (its fork). Each token has one request slip. To ask for a token is to send its
+// slip, so nobody can ask twice, and an end that holds both knows that the rival is waiting.
+import ./sections { Sections, in_both, without }
+
+// The precedence token, as one end sees it. It gives precedence only while it's fresh (the paper's
+// "clean"). A spent one ("dirty") goes to the rival on request, and is fresh when it gets there.
+pub type Precedence = absent | spent | fresh
+
+// Where an entrance's current train is.
+pub type Phase = idle | waiting | running
+
+// All that an entrance has to say to one rival at one moment.
+pub data Message {
+  tokens: Sections,
+  requests: Sections,
+  passes_precedence: Bool,
+  requests_precedence: Bool,
+}
+
+pub type Link {
+  pub readonly shared: Sections,
+  pub readonly tokens: Sections,
+  pub readonly slips: Sections,
+  pub readonly precedence: Precedence,
+  pub readonly has_precedence_slip: Bool,
+}
+
+// One of the two ends has to start with all the tokens, and the other with all the slips.
+pub fn Link.new(shared: Sections, has_tokens: Bool) -> Link {
+  Link {
+    shared,
+    tokens: if has_tokens { shared } else { sections.empty() },
+    slips: if has_tokens { sections.empty() } else { shared },
+    precedence: if has_tokens { :spent } else { :absent },
+    has_precedence_slip: not has_tokens,
+  }
+}
+
+pub fn Link.receive(edit self, message: Message) {
+  @tokens.add_all(message.tokens)
+  @slips.add_all(message.requests)
+  if message.passes_precedence { @precedence = :fresh }
+  if message.requests_precedence { @has_precedence_slip = true }
+}
+
+// The tokens that the rival is waiting for.
+pub fn Link.requested(self) -> Sections { in_both(@tokens, @slips) }
+
+// The rule that settles a dispute: whether the tokens that our train needs stay here.
+fn Link.may_keep(self, phase: Phase) -> Bool {
+  match phase {
+    :idle => false
+    :waiting => @precedence == :fresh
+    :running => true
+  }
+}
+
+fn Link.owes_precedence(self) -> Bool { @precedence == :spent and @has_precedence_slip }
+
+// Returns what's due to the rival, if anything is, and gives up all that the message carries.
+// `needed` is the route of the entrance's train.
+pub fn Link.next_message(
+  edit self,
+  phase: Phase,
+  needed: Sections,
+  wants_precedence: Bool,
+) -> Message? {
+  // A requested token is given up unless it's in use, or is needed and we have precedence.
+  claim every section: Int {
+    (result is some(message) and message.tokens.has(section))
+      == ((old @tokens).has(section)
+        and (old @slips).has(section)
+        and not (phase == :running and needed.has(section))
+        and not (phase == :waiting and needed.has(section) and old @precedence == :fresh))
+  }
+
+  var tokens = @requested()
+  if @may_keep(phase) { tokens.remove_all(needed) }
+  @tokens.remove_all(tokens)
+
+  // This also asks to have back whatever we've just yielded.
+  requests = without(in_both(@slips, needed), @tokens)
+  @slips.remove_all(requests)
+
+  passes_precedence = @owes_precedence()
+  if passes_precedence { @precedence = :absent }
+  requests_precedence = wants_precedence and @precedence == :absent and @has_precedence_slip
+  if requests_precedence { @has_precedence_slip = false }
+
+  if tokens.is_empty()
+      and requests.is_empty()
+      and not passes_precedence
+      and not requests_precedence {
+    return none
+  }
+
+  Message { tokens, requests, passes_precedence, requests_precedence }
+}

@@ -1,0 +1,41 @@
+// The two ends of a link that shares sections 0 and 1.
+fn pair() -> (Link, Link) {
+  shared = sections.of([0, 1])
+  (Link(shared, has_tokens: true), Link(shared, has_tokens: false))
+}
+
+// Carries a message from one end to the other, and returns the tokens and the requests in it.
+fn pass(edit from: Link, edit to: Link, phase: Phase, needed: [Size]) -> (List<Size>, List<Size>) {
+  message = from.next_message(phase, sections.of(needed), phase == :waiting) else return ([], [])
+  to.receive(message)
+  (message.tokens.list(), message.requests.list())
+}
+
+test "an end asks once, and only for the shared sections that it needs" {
+  var (holder, asker) = pair()
+  expect pass(edit asker, edit holder, :waiting, [1, 7]) == ([], [1])
+  expect asker.next_message(:waiting, sections.of([1, 7]), true) is none
+  expect holder.requested().list() == [1]
+}
+
+test "an idle end hands over what's asked for, and no more" {
+  var (holder, asker) = pair()
+  _ = pass(edit asker, edit holder, :waiting, [1])
+  expect pass(edit holder, edit asker, :idle, []) == ([1], [])
+  expect holder.tokens.list() == [0] and asker.tokens.list() == [1]
+  expect holder.precedence == :absent and asker.precedence == :fresh
+}
+
+test "a token that's in use stays until the train has cleared" {
+  var (holder, asker) = pair()
+  _ = pass(edit asker, edit holder, :waiting, [0, 1])
+  expect pass(edit holder, edit asker, :running, [0]) == ([1], [])
+  expect pass(edit holder, edit asker, :idle, []) == ([0], [])
+}
+
+test "in a dispute, the end without precedence yields and asks again, and the other keeps" {
+  var (holder, asker) = pair()
+  _ = pass(edit asker, edit holder, :waiting, [0])
+  expect pass(edit holder, edit asker, :waiting, [0]) == ([0], [0])
+  expect asker.next_message(:waiting, sections.of([0]), true) is none
+}
