@@ -61,6 +61,24 @@ fn Link.may_keep(self, phase: Phase) -> Bool {
 
 fn Link.owes_precedence(self) -> Bool { @precedence == :spent and @has_precedence_slip }
 
+// Whether this link lets a waiting train enter. A token that we have to give up doesn't count, or
+// a stream of trains could hold on to it for ever.
+pub fn Link.admits(self, needed: Sections) -> Bool {
+  ours = in_both(@shared, needed)
+  @tokens.has_all(ours) and (@may_keep(:waiting) or not @slips.has_any(ours))
+}
+
+// Whether the precedence token is here, and doesn't have to be given up.
+pub fn Link.retains_precedence_token(self) -> Bool {
+  @precedence != :absent and not @owes_precedence()
+}
+
+pub fn Link.mark_precedence(edit self, is_fresh: Bool) {
+  proved require @precedence != :absent
+
+  @precedence = if is_fresh { :fresh } else { :spent }
+}
+
 // Returns what's due to the rival, if anything is, and gives up all that the message carries.
 // `needed` is the route of the entrance's train.
 pub fn Link.next_message(

@@ -1,0 +1,81 @@
+// An entrance, which is one of the drinking philosophers. It knows only its own links, and decides
+// by itself when its train may enter. It has no clock and does no input or output.
+//
+// To enter, a train needs the section tokens for its route, and nothing else. The precedence tokens
+// make sure that it gets them in the end: an entrance whose train has to wait gathers them from all
+// of its rivals, and with all of them it wins every dispute. Once it has them all and its train is
+// in, it spends them all at once. That puts it behind every rival, which can't make a cycle.
+import ./link { Link, Message, Phase }
+import ./sections { Sections, in_both }
+
+// An entrance's position in the layout.
+pub type Id = Size
+
+pub type Entrance {
+  pub readonly links: Map<Id, Link>,  // by rival
+  pub readonly phase: Phase = :idle,
+  pub readonly needed: Sections = sections.empty(),  // the route of the current train
+  pub readonly is_gathering: Bool = false,           // the paper's "hungry" and "eating"
+}
+
+// `reaches` has, for each entrance, all the sections that its routes cross. Of two rivals, the
+// earlier starts with their tokens.
+pub fn Entrance.new(id: Id, reaches: [Sections]) -> Entrance {
+  require id < reaches.size
+
+  var links = Map<Id, Link>()
+  for other, reach in reaches {
+    if other != id and reach.has_any(reaches[id]) {
+      links[other] = Link(in_both(reach, reaches[id]), has_tokens: id < other)
+    }
+  }
+
+  Entrance { links }
+}
+
+// A train has come up to the signal.
+pub fn Entrance.start(edit self, route: Sections) {
+  require @phase == :idle
+
+  @phase = :waiting
+  @needed = route
+}
+
+// The train has left the junction.
+pub fn Entrance.clear(edit self) {
+  require @phase == :running
+
+  @phase = :idle
+  @needed = sections.empty()
+}
+
+pub fn Entrance.receive(edit self, rival: Id, message: Message) {
+  edit link = @links.get(rival) else panic("only rivals send messages")
+  link.receive(message)
+}
+
+// Lets the waiting train in if it has its tokens, and returns whether it did.
+pub fn Entrance.try_to_enter(edit self) -> Bool {
+  if @phase != :waiting or not @links.all((_, link) => link.admits(@needed)) { return false }
+  @phase = :running
+  true
+}
+
+// Starts or finishes gathering the precedence tokens, and returns true if it has spent them. A
+// train that can enter at once costs no gathering, so call this after `try_to_enter`.
+pub fn Entrance.gather(edit self) -> Bool {
+  if @phase == :waiting { @is_gathering = true }
+  if not @is_gathering or not @links.all((_, link) => link.retains_precedence_token()) {
+    return false
+  }
+
+  @is_gathering = @phase == :waiting
+  for _, edit link in @links { link.mark_precedence(is_fresh: @is_gathering) }
+  not @is_gathering
+}
+
+// Returns what's due to this rival, if anything is. The caller has to deliver it.
+pub fn Entrance.next_message(edit self, rival: Id) -> Message? {
+  edit link = @links.get(rival) else panic("only rivals get messages")
+  link.next_message(@phase, @needed, @is_gathering)
+}
