@@ -5,8 +5,8 @@
 // make sure that it gets them in the end: an entrance whose train has to wait gathers them from all
 // of its rivals, and with all of them it wins every dispute. Once it has them all and its train is
 // in, it spends them all at once. That puts it behind every rival, which can't make a cycle.
-import ./link { Link, Message, Phase }
-import ./sections { Sections, in_both }
+import ./link { Item, Link, Message, Phase }
+import ./sections { Sections }
 
 // An entrance's position in the layout.
 pub type Id = Size
@@ -17,16 +17,51 @@ pub type Entrance {
   pub readonly needed: Sections = sections.empty(),  // the route of the current train
   pub readonly is_gathering: Bool = false,           // the paper's "hungry" and "eating"
 }
+  // A train runs only while its entrance has every token for its route.
+  claim if @phase == :running {
+    every _, link in @links {
+      every section: Int {
+        if link.shared.has(section) and @needed.has(section) { link.tokens.has(section) }
+      }
+    }
+  }
+
+pub spec fn Entrance.holds(self, rival: Id, item: Item) -> Bool {
+  @links.get(rival) is some(link) and link.holds(item)
+}
+
+pub spec fn Entrance.shares(self, rival: Id, section: Int) -> Bool {
+  @links.get(rival) is some(link) and link.shared.has(section)
+}
+
+pub spec fn Entrance.has_same_rivals(self, before: Entrance) -> Bool {
+  (every rival: Id { @links.has(rival) == before.links.has(rival) }) and every rival: Id {
+    every section: Int { @shares(rival, section) == before.shares(rival, section) }
+  }
+}
 
 // `reaches` has, for each entrance, all the sections that its routes cross. Of two rivals, the
 // earlier starts with their tokens.
 pub fn Entrance.new(id: Id, reaches: [Sections]) -> Entrance {
   require id < reaches.size
+  claim result.phase == :idle and result.needed.is_empty()
+  claim every other: Id {
+    result.links.has(other)
+      == (other < reaches.size and other != id and reaches[other].has_any(reaches[id]))
+  }
+
+  claim every other, link in result.links { link.is_new(reaches[id], reaches[other], id < other) }
 
   var links = Map<Id, Link>()
   for other, reach in reaches {
+    invariant every rival: Id {
+      links.has(rival) == (rival < other and rival != id and reaches[rival].has_any(reaches[id]))
+    }
+
+    invariant every rival, link in links { link.is_new(reaches[id], reaches[rival], id < rival) }
+
     if other != id and reach.has_any(reaches[id]) {
-      links[other] = Link(in_both(reach, reaches[id]), has_tokens: id < other)
+      links[other] = Link(reaches[id], reach, has_tokens: id < other)
     }
   }
 
@@ -50,6 +85,14 @@ pub fn Entrance.clear(edit self) {
 }
 
 pub fn Entrance.receive(edit self, rival: Id, message: Message) {
+  claim @has_same_rivals(old self) and @phase == old @phase and @needed == old @needed
+  claim every other: Id {
+    every item: Item {
+      @holds(other, item)
+        == ((old self).holds(other, item) or (other == rival and message.carries(item)))
+    }
+  }
+
   edit link = @links.get(rival) else panic("only rivals send messages")
   link.receive(message)
 }
@@ -64,6 +107,11 @@ pub fn Entrance.try_to_enter(edit self) -> Bool {
 // Starts or finishes gathering the precedence tokens, and returns true if it has spent them. A
 // train that can enter at once costs no gathering, so call this after `try_to_enter`.
 pub fn Entrance.gather(edit self) -> Bool {
+  claim @has_same_rivals(old self) and @phase == old @phase and @needed == old @needed
+  claim every rival: Id {
+    every item: Item { @holds(rival, item) == (old self).holds(rival, item) }
+  }
+
   if @phase == :waiting { @is_gathering = true }
   if not @is_gathering or not @links.all((_, link) => link.retains_precedence_token()) {
     return false
@@ -76,6 +124,15 @@ pub fn Entrance.gather(edit self) -> Bool {
 
 // Returns what's due to this rival, if anything is. The caller has to deliver it.
 pub fn Entrance.next_message(edit self, rival: Id) -> Message? {
+  claim @has_same_rivals(old self) and @phase == old @phase and @needed == old @needed
+  claim every other: Id {
+    every item: Item {
+      Int(@holds(other, item))
+          + Int(other == rival and result is some(message) and message.carries(item))
+        == Int((old self).holds(other, item))
+    }
+  }
+
   edit link = @links.get(rival) else panic("only rivals get messages")
   link.next_message(@phase, @needed, @is_gathering)
 }

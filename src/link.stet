@@ -29,8 +29,43 @@ pub type Link {
   pub readonly has_precedence_slip: Bool,
 }
 
-// One of the two ends has to start with all the tokens, and the other with all the slips.
-pub fn Link.new(shared: Sections, has_tokens: Bool) -> Link {
+// Each of the things that two rivals pass between them.
+pub type Item = token(Int) | slip(Int) | precedence_token | precedence_slip
+
+pub spec fn Message.carries(self, item: Item) -> Bool {
+  match item {
+    :token(section) => @tokens.has(section)
+    :slip(section) => @requests.has(section)
+    :precedence_token => @passes_precedence
+    :precedence_slip => @requests_precedence
+  }
+}
+
+pub spec fn Link.holds(self, item: Item) -> Bool {
+  match item {
+    :token(section) => @tokens.has(section)
+    :slip(section) => @slips.has(section)
+    :precedence_token => @precedence != :absent
+    :precedence_slip => @has_precedence_slip
+  }
+}
+
+pub spec fn Link.is_new(self, ours: Sections, theirs: Sections, has_tokens: Bool) -> Bool {
+  @precedence == (if has_tokens { :spent } else { :absent })
+    and @has_precedence_slip != has_tokens
+    and every section: Int {
+      @shared.has(section) == (ours.has(section) and theirs.has(section))
+        and @tokens.has(section) == (@shared.has(section) and has_tokens)
+        and @slips.has(section) == (@shared.has(section) and not has_tokens)
+    }
+}
+
+// Takes the sections that each end's routes cross. One of the two ends has to start with all the
+// tokens, and the other with all the slips.
+pub fn Link.new(ours: Sections, theirs: Sections, has_tokens: Bool) -> Link {
+  claim result.is_new(ours, theirs, has_tokens)
+
+  shared = in_both(ours, theirs)
   Link {
     shared,
     tokens: if has_tokens { shared } else { sections.empty() },
@@ -41,6 +76,10 @@ pub fn Link.new(shared: Sections, has_tokens: Bool) -> Link {
 }
 
 pub fn Link.receive(edit self, message: Message) {
+  claim every item: Item {
+    @holds(item) == ((old self).holds(item) or message.carries(item))
+  }
+
   @tokens.add_all(message.tokens)
   @slips.add_all(message.requests)
   if message.passes_precedence { @precedence = :fresh }
@@ -94,6 +133,12 @@ pub fn Link.next_message(
         and (old @slips).has(section)
         and not (phase == :running and needed.has(section))
         and not (phase == :waiting and needed.has(section) and old @precedence == :fresh))
+  }
+
+  // What's sent is what has left this end.
+  claim every item: Item {
+    Int(@holds(item)) + Int(result is some(message) and message.carries(item))
+      == Int((old self).holds(item))
   }
 
   var tokens = @requested()

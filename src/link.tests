@@ -1,7 +1,7 @@
 // The two ends of a link that shares sections 0 and 1.
 fn pair() -> (Link, Link) {
   shared = sections.of([0, 1])
-  (Link(shared, has_tokens: true), Link(shared, has_tokens: false))
+  (Link(shared, shared, has_tokens: true), Link(shared, shared, has_tokens: false))
 }
 
 // Carries a message from one end to the other, and returns the tokens and the requests in it.

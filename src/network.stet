@@ -1,0 +1,112 @@
+// The rules of a whole junction, as claims about all its entrances and the messages between them.
+//
+// The program never has such a value, since each entrance lives in its own thread. But each method
+// here is one call that a thread makes on its real Entrance, and they can come in any order. So the
+// claims hold however the threads are scheduled, and however late a message is.
+import ./entrance { Entrance, Id }
+import ./link { Item, Message }
+import ./sections { Sections }
+
+pub data Letter { from: Id, to: Id, message: Message }
+
+pub type Network {
+  pub readonly reaches: List<Sections>,
+  pub readonly entrances: List<Entrance>,
+  pub readonly letters: List<Letter>,  // sent, and not yet received
+}
+  claim is_wired(@reaches, @entrances)
+  claim every letter in @letters { are_rivals(@reaches, letter.from, letter.to) }
+  // Every token and slip exists exactly once, and there are no others.
+  claim every a in 0..@entrances.size {
+    every b in 0..@entrances.size {
+      every item: Item {
+        copies(@entrances, @letters, a, b, item) == Int(is_issued(@reaches, a, b, item))
+      }
+    }
+  }
+
+spec fn are_rivals(reaches: [Sections], a: Id, b: Id) -> Bool {
+  a < reaches.size and b < reaches.size and a != b and reaches[a].has_any(reaches[b])
+}
+
+spec fn is_shared(reaches: [Sections], a: Id, b: Id, section: Int) -> Bool {
+  a < reaches.size
+    and b < reaches.size
+    and a != b
+    and reaches[a].has(section)
+    and reaches[b].has(section)
+}
+
+// Each entrance knows its rivals and what it shares with them, and its train keeps to its reach.
+spec fn is_wired(reaches: [Sections], entrances: [Entrance]) -> Bool {
+  entrances.size == reaches.size and every a in 0..entrances.size {
+    (every section: Int {
+      if entrances[a].needed.has(section) { reaches[a].has(section) }
+    })
+      and (every b: Id { entrances[a].links.has(b) == are_rivals(reaches, a, b) })
+      and every b: Id {
+        every section: Int {
+          entrances[a].shares(b, section) == is_shared(reaches, a, b, section)
+        }
+      }
+  }
+}
+
+spec fn is_issued(reaches: [Sections], a: Id, b: Id, item: Item) -> Bool {
+  match item {
+    :token(section) | :slip(section) => is_shared(reaches, a, b, section)
+    :precedence_token | :precedence_slip => are_rivals(reaches, a, b)
+  }
+}
+
+spec fn Letter.carries(self, a: Id, b: Id, item: Item) -> Bool {
+  ((@from == a and @to == b) or (@from == b and @to == a)) and @message.carries(item)
+}
+
+// How many there are of one of a pair's items, at either end or on the way.
+spec fn copies(entrances: [Entrance], letters: [Letter], a: Id, b: Id, item: Item) -> Int {
+  Int(entrances.get(a) is some(first) and first.holds(b, item))
+    + Int(entrances.get(b) is some(second) and second.holds(a, item))
+    + letters.count(letter => letter.carries(a, b, item))
+}
+
+pub fn Network.new(reaches: [Sections]) -> Network {
+  Network {
+    reaches,
+    entrances: List.filled_by(reaches.size, id => Entrance(id, reaches)),
+    letters: [],
+  }
+}
+
+pub fn Network.start(edit self, id: Id, route: Sections) {
+  require id < @reaches.size, @reaches[id].has_all(route)
+
+  @entrances[id].start(route)
+}
+
+pub fn Network.clear(edit self, id: Id) { @entrances[id].clear() }
+
+pub fn Network.try_to_enter(edit self, id: Id) -> Bool { @entrances[id].try_to_enter() }
+
+pub fn Network.gather(edit self, id: Id) { _ = @entrances[id].gather() }
+
+pub fn Network.send(edit self, from: Id, to: Id) {
+  message = @entrances[from].next_message(to) else return
+  @letters.push(Letter { from, to, message })
+}
+
+pub fn Network.deliver(edit self, index: Size) {
+  letter = @letters.remove(index)
+  @entrances[letter.to].receive(letter.from, letter.message)
+}
+
+// No section is ever held by two trains.
+pub proof fn trains_never_meet(network: Network, a: Id, b: Id, section: Int) {
+  require a < network.entrances.size, b < network.entrances.size, a != b
+  require network.entrances[a].phase == :running, network.entrances[b].phase == :running
+  claim not (network.entrances[a].needed.has(section) and network.entrances[b].needed.has(section))
+
+  prove copies(network.entrances, network.letters, a, b, :token(section)) <= 1
+  prove network.entrances[a].shares(b, section) == is_shared(network.reaches, a, b, section)
+  prove network.entrances[b].shares(a, section) == is_shared(network.reaches, a, b, section)
+}
