@@ -5,7 +5,7 @@
 // make sure that it gets them in the end: an entrance whose train has to wait gathers them from all
 // of its rivals, and with all of them it wins every dispute. Once it has them all and its train is
 // in, it spends them all at once. That puts it behind every rival, which can't make a cycle.
-import ./link { Item, Link, Message, Phase }
+import ./link { Item, Link, Message, Phase, Precedence }
 import ./sections { Sections }
 
 // An entrance's position in the layout.
@@ -32,6 +32,10 @@ pub spec fn Entrance.holds(self, rival: Id, item: Item) -> Bool {
 
 pub spec fn Entrance.shares(self, rival: Id, section: Int) -> Bool {
   @links.get(rival) is some(link) and link.shared.has(section)
+}
+
+pub spec fn Entrance.precedence_with(self, rival: Id) -> Precedence {
+  if @links.get(rival) is some(link) { link.precedence } else { :absent }
 }
 
 pub spec fn Entrance.has_same_rivals(self, before: Entrance) -> Bool {
@@ -93,6 +97,15 @@ pub fn Entrance.receive(edit self, rival: Id, message: Message) {
     }
   }
 
+  claim every other: Id {
+    @precedence_with(other)
+      == if other == rival and message.passes_precedence {
+        :fresh
+      } else {
+        (old self).precedence_with(other)
+      }
+  }
+
   edit link = @links.get(rival) else panic("only rivals send messages")
   link.receive(message)
 }
@@ -104,22 +117,35 @@ pub fn Entrance.try_to_enter(edit self) -> Bool {
   true
 }
 
-// Starts or finishes gathering the precedence tokens, and returns true if it has spent them. A
-// train that can enter at once costs no gathering, so call this after `try_to_enter`.
-pub fn Entrance.gather(edit self) -> Bool {
+// What an entrance does with its precedence tokens when it has all of them.
+pub type Marking = refreshed | spent
+
+// Starts or finishes gathering the precedence tokens, and returns what it did to them, if anything.
+// A train that can enter at once costs no gathering, so call this after `try_to_enter`.
+pub fn Entrance.gather(edit self) -> Marking? {
   claim @has_same_rivals(old self) and @phase == old @phase and @needed == old @needed
   claim every rival: Id {
     every item: Item { @holds(rival, item) == (old self).holds(rival, item) }
   }
 
+  claim every rival: Id {
+    if result is some(marking) and @links.has(rival) {
+      (old self).holds(rival, :precedence_token)
+        and @precedence_with(rival) == if marking == :spent { :spent } else { :fresh }
+    } else {
+      @precedence_with(rival) == (old self).precedence_with(rival)
+    }
+  }
+
   if @phase == :waiting { @is_gathering = true }
   if not @is_gathering or not @links.all((_, link) => link.retains_precedence_token()) {
-    return false
+    return none
   }
 
   @is_gathering = @phase == :waiting
+  if @is_gathering and @links.all((_, link) => link.precedence == :fresh) { return none }
   for _, edit link in @links { link.mark_precedence(is_fresh: @is_gathering) }
-  not @is_gathering
+  if @is_gathering { :refreshed } else { :spent }
 }
 
 // Returns what's due to this rival, if anything is. The caller has to deliver it.
@@ -130,6 +156,15 @@ pub fn Entrance.next_message(edit self, rival: Id) -> Message? {
       Int(@holds(other, item))
           + Int(other == rival and result is some(message) and message.carries(item))
         == Int((old self).holds(other, item))
+    }
+  }
+
+  // Only a spent precedence token is passed on.
+  claim every other: Id {
+    if other == rival and result is some(message) and message.passes_precedence {
+      (old self).precedence_with(other) == :spent and @precedence_with(other) == :absent
+    } else {
+      @precedence_with(other) == (old self).precedence_with(other)
     }
   }
 

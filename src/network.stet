@@ -13,6 +13,10 @@ pub type Network {
   pub readonly reaches: List<Sections>,
   pub readonly entrances: List<Entrance>,
   pub readonly letters: List<Letter>,  // sent, and not yet received
+
+  // The proof that precedence has no cycle: it always goes to the entrance with the higher rank.
+  ranks: List<Int>,
+  rank_limit: Int,
 }
   claim is_wired(@reaches, @entrances)
   claim every letter in @letters { are_rivals(@reaches, letter.from, letter.to) }
@@ -23,6 +27,21 @@ pub type Network {
         copies(@entrances, @letters, a, b, item) == Int(is_issued(@reaches, a, b, item))
       }
     }
+  }
+
+  claim @ranks.size == @entrances.size
+    and every rank in @ranks { -@rank_limit < rank < @rank_limit }
+  claim every a in 0..@entrances.size {
+    every b in 0..@entrances.size {
+      match @entrances[a].precedence_with(b) {
+        :fresh => @ranks[a] > @ranks[b]
+        :spent => @ranks[a] < @ranks[b]
+        :absent => true
+      }
+    }
+  }
+  claim every letter in @letters {
+    if letter.message.passes_precedence { @ranks[letter.to] > @ranks[letter.from] }
   }
 
 spec fn are_rivals(reaches: [Sections], a: Id, b: Id) -> Bool {
@@ -75,6 +94,8 @@ pub fn Network.new(reaches: [Sections]) -> Network {
     reaches,
     entrances: List.filled_by(reaches.size, id => Entrance(id, reaches)),
     letters: [],
+    ranks: List.filled_by(reaches.size, id => id),
+    rank_limit: reaches.size + 1,
   }
 }
 
@@ -88,7 +109,20 @@ pub fn Network.clear(edit self, id: Id) { @entrances[id].clear() }
 
 pub fn Network.try_to_enter(edit self, id: Id) -> Bool { @entrances[id].try_to_enter() }
 
-pub fn Network.gather(edit self, id: Id) { _ = @entrances[id].gather() }
+pub fn Network.gather(edit self, id: Id) {
+  spec before = self
+  marking = @entrances[id].gather() else return
+
+  // It holds all of its precedence tokens, so none is on a wire, and it's free to take any rank.
+  prove every letter in @letters {
+    if letter.message.passes_precedence { letter.from != id and letter.to != id }
+  } by {
+    is_at_neither_end(before, letter)
+  }
+
+  @ranks[id] = if marking == :refreshed { @rank_limit } else { -@rank_limit }
+  @rank_limit += 1
+}
 
 pub fn Network.send(edit self, from: Id, to: Id) {
   message = @entrances[from].next_message(to) else return
@@ -109,4 +143,44 @@ pub proof fn trains_never_meet(network: Network, a: Id, b: Id, section: Int) {
   prove copies(network.entrances, network.letters, a, b, :token(section)) <= 1
   prove network.entrances[a].shares(b, section) == is_shared(network.reaches, a, b, section)
   prove network.entrances[b].shares(a, section) == is_shared(network.reaches, a, b, section)
+}
+
+// Whether `a` has precedence over `b`, or will have once a message or a request has arrived.
+pub spec fn Network.precedes(self, a: Id, b: Id) -> Bool {
+  a < @entrances.size
+    and b < @entrances.size
+    and (@entrances[a].precedence_with(b) == :fresh
+      or @entrances[b].precedence_with(a) == :spent
+      or any letter in @letters {
+        letter.from == b and letter.to == a and letter.message.passes_precedence
+      })
+}
+
+// A chain of entrances, each ahead of the next, never comes back to its start.
+pub proof fn precedence_has_no_cycle(network: Network, chain: [Id]) {
+  require chain.size >= 2, every i in 1..chain.size { network.precedes(chain[i - 1], chain[i]) }
+  claim chain[0] != chain[chain.size - 1]
+
+  ranks_fall(network, chain, chain.size - 1)
+}
+
+proof fn ranks_fall(network: Network, chain: [Id], end: Int) {
+  require 1 <= end < chain.size,
+    every i in 1..chain.size { network.precedes(chain[i - 1], chain[i]) }
+  claim chain[0] < network.ranks.size and chain[end] < network.ranks.size
+  claim network.ranks[chain[0]] > network.ranks[chain[end]]
+
+  if end > 1 { ranks_fall(network, chain, end - 1) }
+  prove network.precedes(chain[end - 1], chain[end])
+}
+
+proof fn is_at_neither_end(network: Network, letter: Letter) {
+  require network.letters.has(letter), letter.message.passes_precedence
+  claim are_rivals(network.reaches, letter.from, letter.to)
+    and are_rivals(network.reaches, letter.to, letter.from)
+  claim not network.entrances[letter.from].holds(letter.to, :precedence_token)
+  claim not network.entrances[letter.to].holds(letter.from, :precedence_token)
+
+  prove copies(network.entrances, network.letters, letter.from, letter.to, :precedence_token) <= 1
+  prove letter.carries(letter.from, letter.to, :precedence_token)
 }
