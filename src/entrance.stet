@@ -159,6 +159,13 @@ pub fn Entrance.next_message(edit self, rival: Id) -> Message? {
     }
   }
 
+  claim every section: Int {
+    (result is some(message) and message.tokens.has(section))
+      == (old @links)[rival].must_give(@phase, @needed, section)
+  }
+
+  claim if result is none { (old @links)[rival].is_quiet(@phase, @needed) }
+
   // Only a spent precedence token is passed on.
   claim every other: Id {
     if other == rival and result is some(message) and message.passes_precedence {

@@ -118,6 +118,22 @@ pub fn Link.mark_precedence(edit self, is_fresh: Bool) {
   @precedence = if is_fresh { :fresh } else { :spent }
 }
 
+// A requested token is given up unless it's in use, or is needed and we have precedence.
+pub spec fn Link.must_give(self, phase: Phase, needed: Sections, section: Int) -> Bool {
+  @tokens.has(section)
+    and @slips.has(section)
+    and not (phase == :running and needed.has(section))
+    and not (phase == :waiting and needed.has(section) and @precedence == :fresh)
+}
+
+// No section token has to be given up, and none is left to ask for.
+pub spec fn Link.is_quiet(self, phase: Phase, needed: Sections) -> Bool {
+  every section: Int {
+    not @must_give(phase, needed, section)
+      and not (needed.has(section) and @slips.has(section) and not @tokens.has(section))
+  }
+}
+
 // Returns what's due to the rival, if anything is, and gives up all that the message carries.
 // `needed` is the route of the entrance's train.
 pub fn Link.next_message(
@@ -126,14 +142,12 @@ pub fn Link.next_message(
   needed: Sections,
   wants_precedence: Bool,
 ) -> Message? {
-  // A requested token is given up unless it's in use, or is needed and we have precedence.
   claim every section: Int {
     (result is some(message) and message.tokens.has(section))
-      == ((old @tokens).has(section)
-        and (old @slips).has(section)
-        and not (phase == :running and needed.has(section))
-        and not (phase == :waiting and needed.has(section) and old @precedence == :fresh))
+      == (old self).must_give(phase, needed, section)
   }
+
+  claim if result is none { (old self).is_quiet(phase, needed) }
 
   // What's sent is what has left this end.
   claim every item: Item {

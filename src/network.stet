@@ -4,7 +4,7 @@
 // here is one call that a thread makes on its real Entrance, and they can come in any order. So the
 // claims hold however the threads are scheduled, and however late a message is.
 import ./entrance { Entrance, Id }
-import ./link { Item, Message }
+import ./link { Item, Link, Message }
 import ./sections { Sections }
 
 pub data Letter { from: Id, to: Id, message: Message }
@@ -132,6 +132,87 @@ pub fn Network.send(edit self, from: Id, to: Id) {
 pub fn Network.deliver(edit self, index: Size) {
   letter = @letters.remove(index)
   @entrances[letter.to].receive(letter.from, letter.message)
+}
+
+// Whether nothing more will happen until another train comes.
+pub fn Network.is_at_rest(self) -> Bool {
+  // The junction never locks up with a train waiting.
+  claim if result {
+    every entrance in @entrances { entrance.phase == :idle }
+  }
+
+  if not @letters.is_empty() or @entrances.any(entrance => can_act(entrance)) { return false }
+  prove every id in 0..@entrances.size { @entrances[id].phase == :idle } by {
+    is_not_left_waiting(self, id)
+  }
+
+  true
+}
+
+fn can_act(entrance: Entrance) -> Bool {
+  claim if not result { is_resting(entrance) }
+
+  var entering = copy entrance
+  if entrance.phase == :running or entering.try_to_enter() { return true }
+  for rival, _ in entrance.links {
+    invariant every other, link in entrance.links {
+      _rest.has(other) or link.is_quiet(entrance.phase, entrance.needed)
+    }
+
+    var sending = copy entrance
+    if sending.next_message(rival) is not none { return true }
+  }
+
+  false
+}
+
+// It has nothing to send, and if it has a train, that's waiting for a token.
+spec fn is_resting(entrance: Entrance) -> Bool {
+  entrance.phase != :running
+    and (every _, link in entrance.links { link.is_quiet(entrance.phase, entrance.needed) })
+    and (entrance.phase == :idle
+      or not every _, link in entrance.links { has_tokens_for(link, entrance.needed) })
+}
+
+spec fn has_tokens_for(link: Link, needed: Sections) -> Bool {
+  every section: Int {
+    if link.shared.has(section) and needed.has(section) { link.tokens.has(section) }
+  }
+}
+
+// A rival that keeps a token from us must be waiting too, at a higher rank, and ranks run out.
+proof fn is_not_left_waiting(network: Network, id: Id) {
+  require id < network.entrances.size, network.letters.is_empty()
+  require every entrance in network.entrances { is_resting(entrance) }
+  claim network.entrances[id].phase == :idle
+  decreases network.rank_limit - network.ranks[id]
+
+  entrance = network.entrances[id]
+  prove is_resting(entrance)
+  prove every rival, link in entrance.links { has_tokens_for(link, entrance.needed) } by {
+    prove are_rivals(network.reaches, id, rival)
+    if network.ranks[rival] > network.ranks[id] { is_not_left_waiting(network, rival) }
+    prove every section: Int {
+      if link.shared.has(section) and entrance.needed.has(section) { link.tokens.has(section) }
+    } by {
+      is_not_kept(network, id, rival, section)
+    }
+  }
+}
+
+proof fn is_not_kept(network: Network, id: Id, rival: Id, section: Int) {
+  require id < network.entrances.size, rival < network.entrances.size, network.letters.is_empty()
+  require is_resting(network.entrances[id]), is_resting(network.entrances[rival])
+  require network.entrances[id].shares(rival, section), network.entrances[id].needed.has(section)
+  require if network.ranks[rival] > network.ranks[id] { network.entrances[rival].phase == :idle }
+  claim network.entrances[id].holds(rival, :token(section))
+
+  prove is_shared(network.reaches, id, rival, section)
+  prove copies(network.entrances, network.letters, id, rival, :token(section)) == 1
+  prove copies(network.entrances, network.letters, id, rival, :slip(section)) == 1
+  prove if network.entrances[rival].precedence_with(id) == :fresh {
+    network.ranks[rival] > network.ranks[id]
+  }
 }
 
 // No section is ever held by two trains.

@@ -48,3 +48,21 @@ test "in any order of calls, trains never meet and all get through" (
 
   expect cleared == 4 * entrance_count
 }
+
+test "a junction isn't at rest from a train's arrival until it has cleared" {
+  route = sections.of([0])
+  var network = Network([route, route])
+  expect network.is_at_rest()
+  network.start(1, route)
+  for (from, to) in [(1, 0), (0, 1)] {
+    expect not network.is_at_rest()
+    network.send(from, to)
+    expect not network.is_at_rest()
+    network.deliver(0)
+  }
+
+  expect not network.is_at_rest()
+  expect network.try_to_enter(1) and not network.is_at_rest()
+  network.clear(1)
+  expect network.is_at_rest()
+}
