@@ -1,0 +1,127 @@
+// A junction and its trains, and the file that describes them.
+import ./entrance { Id }
+import ./sections { Sections }
+
+// A time or a length of time, in simulated seconds.
+pub type Seconds = Int
+
+// The largest number in a file, which is 31 years. It keeps the clock far from overflow.
+const max_seconds = 1_000_000_000
+
+// A train's position in `Layout.trains`.
+pub type TrainId = Size
+
+pub data Route { name: Text, entrance: Id, sections: Sections }
+pub data Train { name: Text, route: Size, arrives: Seconds, run_time: Seconds }
+
+pub data Layout {
+  sections: List<Text>,
+  entrances: List<Text>,
+  routes: List<Route>,
+  trains: List<Train>,  // in order of arrival, and in the file's order where they tie
+  delay: Seconds,       // how long a message takes
+}
+
+pub data Mistake { line: Int, message: Text }
+
+pub fn Layout.route_of(self, train: TrainId) -> read Route { @routes[@trains[train].route] }
+
+// For each entrance, all the sections that its routes cross.
+pub fn Layout.reaches(self) -> List<Sections> {
+  var reaches = List.filled(@entrances.size, sections.empty())
+  for route in @routes { reaches[route.entrance].add_all(route.sections) }
+  reaches
+}
+
+pub fn Layout.section_names(self, these: Sections) -> Text {
+  these.list().map(section => @sections[section][..]).join(" ")
+}
+
+// Each Map gives a name's position.
+type Parser {
+  line: Int = 0,
+  section_ids: Map<Text, Size> = Map(),
+  entrance_ids: Map<Text, Size> = Map(),
+  route_ids: Map<Text, Size> = Map(),
+  train_names: Set<Text> = Set(),
+  routes: List<Route> = [],
+  trains: List<Train> = [],
+  delay: Seconds? = none,
+}
+
+pub fn parse(file: [u8]) -> Layout {
+  var parser = Parser {}
+  for line in (file.strip_prefix("\u{feff}") else file).split('\n') { parser.read_line(line) }
+  parser.trains.sort_by_int(train => train.arrives)
+  Layout {
+    sections: parser.section_ids.keys(),
+    entrances: parser.entrance_ids.keys(),
+    routes: take parser.routes,
+    trains: take parser.trains,
+    delay: parser.delay else 1,
+  }
+}
+
+fn Parser.mistake(self, take message: Text) -> Mistake { Mistake { line: @line, message } }
+
+fn Parser.read_line(edit self, line: [u8]) {
+  @line += 1
+  text = line.cut('#').0.utf8() else fail @mistake("this isn't UTF-8 text")
+  words = text.words().list()
+  if words.any(word => word.char_list().any(char => char.is_unsafe_to_print())) {
+    fail @mistake("there's a control character here")
+  }
+
+  match words {
+    [] => {}
+    ["sections", _, ..] => for name in words[1..] { @add_section(name) }
+    ["route", name, "from", entrance, "over", _, ..] => @add_route(name, entrance, words[5..])
+    ["train", name, "on", route, "at", arrives, "for", run_time] =>
+      @add_train(name, route, @seconds(arrives, 0), @seconds(run_time, 1))
+    ["delay", seconds] => {
+      if @delay is not none { fail @mistake("the delay is already set") }
+      @delay = @seconds(seconds, 1)
+    }
+    [keyword, ..] => fail @mistake("expected {form_of(keyword)}")
+  }
+}
+
+table form_of(keyword: Str) -> Str {
+  "sections" => "`sections NAME...`"
+  "route"    => "`route NAME from ENTRANCE over SECTION...`"
+  "train"    => "`train NAME on ROUTE at SECOND for SECONDS`"
+  "delay"    => "`delay SECONDS`"
+  else       => "a line that begins with sections, route, train or delay"
+}
+
+fn Parser.seconds(self, word: Str, least: Seconds) -> Seconds {
+  if word.parse_digits(10) is some(seconds) and least <= seconds <= max_seconds {
+    return Int(seconds)
+  }
+
+  fail @mistake("{word} isn't a whole number of seconds from {least} to {max_seconds}")
+}
+
+fn Parser.add_section(edit self, name: Str) {
+  if @section_ids.has(name) { fail @mistake("there's already a section {name}") }
+  @section_ids.put(name, @section_ids.size)
+}
+
+fn Parser.add_route(edit self, name: Str, entrance_name: Str, section_names: [Str]) {
+  if @route_ids.has(name) { fail @mistake("there's already a route {name}") }
+  var crossed = sections.empty()
+  for section in section_names {
+    id = @section_ids.get(section) else fail @mistake("no earlier line has a section {section}")
+    if not crossed.add(id) { fail @mistake("this route has section {section} twice") }
+  }
+
+  entrance = @entrance_ids.get_or_insert(entrance_name, @entrance_ids.size)
+  @route_ids.put(name, @routes.size)
+  @routes.push(Route { name, entrance, sections: crossed })
+}
+
+fn Parser.add_train(edit self, name: Str, route_name: Str, arrives: Seconds, run_time: Seconds) {
+  route = @route_ids.get(route_name) else fail @mistake("no earlier line has a route {route_name}")
+  if not @train_names.add(name) { fail @mistake("there's already a train {name}") }
+  @trains.push(Train { name, route, arrives, run_time })
+}
