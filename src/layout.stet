@@ -33,6 +33,12 @@ pub fn Layout.reaches(self) -> List<Sections> {
   reaches
 }
 
+pub fn Layout.trains_by_entrance(self) -> List<List<TrainId>> {
+  var trains = List<List<TrainId>>.filled(@entrances.size, [])
+  for train in 0..@trains.size { trains[@route_of(train).entrance].push(train) }
+  trains
+}
+
 pub fn Layout.section_names(self, these: Sections) -> Text {
   these.list().map(section => @sections[section][..]).join(" ")
 }

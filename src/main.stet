@@ -6,10 +6,13 @@ import io
 import system
 import ./layout
 import ./report
+import ./threads
+import ./trips
 
 // Simulates a junction whose entrances share track by passing tokens to their rivals.
 data Options {
   file: cli.FileOrDash?,  // the layout and its trains (standard input if it's left out)
+  threads: threads.ThreadCount = threads.most_threads,  // run the entrances on at most N threads
 }
 
 Options is cli.Cli { file as "FILE" }
@@ -24,7 +27,11 @@ fn main() -> u8 {
     return io.report(1, "junction: line {mistake.line}: {system.unquoted_line(mistake.message)}")
   }
 
-  io.with_stdout(write => report.write_rivals(junction, write)) catch e {
+  events = threads.run(junction, options.threads)
+  io.with_stdout(write => {
+    report.write_rivals(junction, write)
+    report.write_trips(junction, trips.of(junction, events), write)
+  }) catch e {
     return io.report(3, "junction: output was lost: {e}")
   }
 

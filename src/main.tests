@@ -40,3 +40,13 @@ test "a mistake and a missing file each have their exit code" with scenarios {
       == CommandResult { exit_code: 2, stderr: "junction: \"x\": no such file or folder\n" }
   })
 }
+
+test "a train waits for one that crosses its route" with scenarios {
+  with_tool(() => {
+    report = run_command("crossing").stdout
+    expect report.contains("T1 from west over A B: arrives 0, enters 0, clears 10 (no wait)\n")
+    expect report.contains("T2 from north over B C: arrives 1, enters 11, clears 16 (waits 10 s)\n")
+    expect run_command("crossing --threads 1").stdout == report
+    expect run_command("crossing --threads 0").exit_code == 2
+  })
+}

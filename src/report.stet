@@ -2,6 +2,7 @@
 import io
 import ./layout { Layout }
 import ./sections { in_both }
+import ./trips { Trip }
 
 pub fn write_rivals(layout: Layout, write: fn([u8]) fails io.Error) {
   write("RIVALS\n")
@@ -23,4 +24,23 @@ pub fn write_rivals(layout: Layout, write: fn([u8]) fails io.Error) {
       "No two entrances share a section.\n"
     }
   )
+}
+
+pub fn write_trips(layout: Layout, trips: [Trip], write: fn([u8]) fails io.Error) {
+  write("\nTRIPS\n")
+  if trips.is_empty() { write("There are no trains.\n") }
+  for id, trip in trips {
+    train = layout.trains[id]
+    route = layout.route_of(id)
+    waited = if trip.enters == train.arrives {
+      "no wait"
+    } else {
+      "waits {trip.enters - train.arrives} s"
+    }
+
+    write(
+      "{train.name} from {layout.entrances[route.entrance]} over {layout.section_names(route.sections)}: "
+    )
+    write("arrives {train.arrives}, enters {trip.enters}, clears {trip.clears} ({waited})\n")
+  }
 }

@@ -1,0 +1,94 @@
+// What one entrance's thread owns: its Entrance, its trains and its log.
+import ./entrance { Entrance, Id, Marking }
+import ./layout { Layout, Seconds, TrainId }
+import ./link { Message }
+import ./sections { Sections }
+import ./wires { Letter }
+
+pub data Event { time: Seconds, entrance: Id, deed: Deed }
+
+pub type Deed =
+  | reached_signal(TrainId)
+  | entered(TrainId)
+  | cleared(TrainId)
+  | marked(Marking)
+  | sent(rival: Id, message: Message)
+
+pub type SignalBox {
+  id: Id,
+  entrance: Entrance,
+  rivals: List<Id>,
+  trains: List<TrainId>,  // in order of arrival
+  cleared_count: Size = 0,
+  clears_at: Seconds = 0,  // while a train is running
+  log: List<Event> = [],
+}
+
+pub fn SignalBox.new(id: Id, reaches: [Sections], trains: [TrainId]) -> SignalBox {
+  entrance = Entrance(id, reaches)
+  SignalBox { id, rivals: entrance.links.keys(), entrance, trains }
+}
+
+// Does all that's due in this second, and returns the letters to send: at most one to each rival.
+pub fn SignalBox.take_turn(
+  edit self,
+  layout: Layout,
+  now: Seconds,
+  mail: [Letter<Message>],
+) -> List<Letter<Message>> {
+  for letter in mail { @entrance.receive(letter.peer, letter.message) }
+  @move_trains(layout, now)
+  if @entrance.gather() is some(marking) { @note(now, :marked(marking)) }
+
+  var letters = List<Letter<Message>>()
+  for index in 0..@rivals.size {
+    rival = @rivals[index]
+    if @entrance.next_message(rival) is some(message) {
+      @note(now, :sent(rival, message))
+      letters.push(Letter { peer: rival, message })
+    }
+  }
+
+  letters
+}
+
+// When it next needs a turn, if no mail comes first.
+pub fn SignalBox.alarm(self, layout: Layout) -> Seconds? {
+  match @entrance.phase {
+    :idle => layout.trains[try @first_train()].arrives
+    :waiting => none
+    :running => @clears_at
+  }
+}
+
+// Returns the log of a run that has ended.
+pub fn SignalBox.close(take self) -> List<Event> {
+  if @first_train() is not none { panic("a run ends only when every train has cleared") }
+  take @log
+}
+
+// The earliest train that hasn't cleared, which may not have arrived yet.
+fn SignalBox.first_train(self) -> TrainId? { @trains.get(@cleared_count) }
+
+fn SignalBox.move_trains(edit self, layout: Layout, now: Seconds) {
+  if @entrance.phase == :running and @clears_at == now {
+    @entrance.clear()
+    @note(now, :cleared(@trains[@cleared_count]))
+    @cleared_count += 1
+  }
+
+  train = @first_train() else return
+  if @entrance.phase == :idle and layout.trains[train].arrives <= now {
+    @entrance.start(layout.route_of(train).sections)
+    @note(now, :reached_signal(train))
+  }
+
+  if @entrance.try_to_enter() {
+    @clears_at = now + layout.trains[train].run_time
+    @note(now, :entered(train))
+  }
+}
+
+fn SignalBox.note(edit self, time: Seconds, take deed: Deed) {
+  @log.push(Event { time, entrance: @id, deed })
+}

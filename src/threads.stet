@@ -1,0 +1,60 @@
+// Runs a layout's trains, with a thread for each entrance.
+import cores
+import tasks
+import ./entrance { Id }
+import ./layout { Layout }
+import ./link { Message }
+import ./signal_box { Event, SignalBox }
+import ./wires
+
+// This is as many as the runtime can start.
+pub const most_threads = 256
+pub type ThreadCount = Int where 1 <= it <= most_threads
+
+locked port Wires = wires.Wires<Message>
+locked port Logs = LogShelf { hand_in, collect }
+
+type LogShelf { logs: List<List<Event>> }
+
+fn LogShelf.hand_in(edit self, id: Id, take log: List<Event>) { @logs[id] = log }
+
+fn LogShelf.collect(edit self) -> List<Event> {
+  var events = List<Event>()
+  for edit log in @logs { events.append(replace(edit log, [])) }
+  events.sort_by_int(event => event.time)
+  events
+}
+
+// Returns all that happened, in order of time and then of entrance. If there are more entrances
+// than threads, each thread runs several as tasks.
+pub fn run(layout: Layout, max_threads: ThreadCount) -> List<Event> {
+  entrance_count = layout.entrances.size
+  if entrance_count == 0 { return [] }
+  thread_count = min(entrance_count, max_threads)
+  reaches = layout.reaches()
+  trains = layout.trains_by_entrance()
+  bells = List.filled_by(entrance_count, _ => tasks.Notify.new())
+
+  with Wires = wires.Wires<Message>.new(bells, layout.delay),
+      Logs = LogShelf { logs: List.filled(entrance_count, []) } {
+    cores.each(thread_count, thread => {
+      tasks.each_index((entrance_count - thread).ceil_div(thread_count), index => {
+        id = thread + index * thread_count
+        work(SignalBox(id, reaches, trains[id]), id, layout, bells[id])
+      })
+    })
+
+    Logs.collect()
+  }
+}
+
+fn work(take box: SignalBox, id: Id, layout: Layout, bell: tasks.Notify) {
+  loop {
+    :ok(turn) = bell.wait_for_item(() => Wires.begin_turn(id)) else panic("nothing cancels a run")
+    :at(now, mail) = turn else break
+    letters = box.take_turn(layout, now, mail)
+    Wires.end_turn(id, letters, box.alarm(layout))
+  }
+
+  Logs.hand_in(id, box.close())
+}
