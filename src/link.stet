@@ -21,6 +21,9 @@ pub data Message {
   requests_precedence: Bool,
 }
 
+// The tokens that the sender gives up although it needs them, and so asks to have back.
+pub fn Message.yielded(self) -> Sections { in_both(@tokens, @requests) }
+
 pub type Link {
   pub readonly shared: Sections,
   pub readonly tokens: Sections,
@@ -88,6 +91,8 @@ pub fn Link.receive(edit self, message: Message) {
 
 // The tokens that the rival is waiting for.
 pub fn Link.requested(self) -> Sections { in_both(@tokens, @slips) }
+
+pub fn Link.has_requests(self) -> Bool { @tokens.has_any(@slips) }
 
 // The rule that settles a dispute: whether the tokens that our train needs stay here.
 fn Link.may_keep(self, phase: Phase) -> Bool {

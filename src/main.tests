@@ -50,3 +50,24 @@ test "a train waits for one that crosses its route" with scenarios {
     expect run_command("crossing --threads 0").exit_code == 2
   })
 }
+
+const triangle: [u8] = embed "../examples/triangle.txt"
+
+test "every kind of wait is explained" with scenarios {
+  with_tool(() => {
+    expect run_command("", input: triangle).stdout.contains("""
+      W2 from west over A B: arrives 5, enters 48, clears 68 (waits 43 s)
+           5 to 20  it queues behind W1
+          20 to 21  west lacks precedence, so it yields B to north and asks again
+          20 to 21  west lacks precedence, so it yields A to east and asks again
+          21 to 32  north keeps B: needed for N1, which has precedence
+          21 to 31  east keeps A: in use by E1
+          31 to 32  east sends A
+          32 to 47  north keeps B: in use by N1
+          47 to 48  north sends B
+      E2 from east over C: arrives 60, enters 62, clears 67 (waits 2 s)
+          60 to 61  east asks north for C
+          61 to 62  north sends C
+      """)
+  })
+}

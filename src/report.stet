@@ -1,8 +1,10 @@
 // The parts of the report, in words for a trainee.
 import io
+import ./entrance { Id }
 import ./layout { Layout }
 import ./sections { in_both }
-import ./trips { Trip }
+import ./signal_box { Hold }
+import ./trips { Cause, Trip }
 
 pub fn write_rivals(layout: Layout, write: fn([u8]) fails io.Error) {
   write("RIVALS\n")
@@ -42,5 +44,30 @@ pub fn write_trips(layout: Layout, trips: [Trip], write: fn([u8]) fails io.Error
       "{train.name} from {layout.entrances[route.entrance]} over {layout.section_names(route.sections)}: "
     )
     write("arrives {train.arrives}, enters {trip.enters}, clears {trip.clears} ({waited})\n")
+
+    // No time in this trip is wider than its last, so the causes line up.
+    width = "{trip.enters}".size
+    for wait in trip.waits {
+      span = "{"{wait.from}".pad_start(width)} to {"{wait.until}".pad_start(width)}"
+      write("    {span}  {explain(layout, route.entrance, wait.cause)}\n")
+    }
   }
+}
+
+fn explain(layout: Layout, entrance: Id, cause: Cause) -> Text {
+  names = layout.entrances[..]
+  match cause {
+    :behind(train) => "it queues behind {layout.trains[train].name}"
+    :asking(rival, sections) =>
+      "{names[entrance]} asks {names[rival]} for {layout.section_names(sections)}"
+    :yielding(rival, sections) => "{names[entrance]} lacks precedence, so it yields {layout.section_names(sections)} to {names[rival]} and asks again"
+    :kept(rival, hold) =>
+      "{names[rival]} keeps {layout.section_names(hold.sections)}: {reason_for(layout, hold)}"
+    :coming(rival, sections) => "{names[rival]} sends {layout.section_names(sections)}"
+  }
+}
+
+fn reason_for(layout: Layout, hold: Hold) -> Text {
+  train = layout.trains[hold.train].name
+  if hold.is_in_use { "in use by {train}" } else { "needed for {train}, which has precedence" }
 }

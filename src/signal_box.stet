@@ -13,6 +13,17 @@ pub type Deed =
   | cleared(TrainId)
   | marked(Marking)
   | sent(rival: Id, message: Message)
+  | keeps(rival: Id, Hold?)  // It stands until the next of these for that rival.
+
+// Tokens that a rival has asked for, and that are kept for one of our trains. If that isn't using
+// them yet, we have precedence.
+pub data Hold { sections: Sections, train: TrainId, is_in_use: Bool }
+
+fn Hold.equals(self, other: Hold) -> Bool {
+  @sections.key() == other.sections.key()
+    and @train == other.train
+    and @is_in_use == other.is_in_use
+}
 
 pub type SignalBox {
   id: Id,
@@ -20,7 +31,8 @@ pub type SignalBox {
   rivals: List<Id>,
   trains: List<TrainId>,  // in order of arrival
   cleared_count: Size = 0,
-  clears_at: Seconds = 0,  // while a train is running
+  clears_at: Seconds = 0,        // while a train is running
+  holds: Map<Id, Hold> = Map(),  // by rival, as they were last logged
   log: List<Event> = [],
 }
 
@@ -47,6 +59,8 @@ pub fn SignalBox.take_turn(
       @note(now, :sent(rival, message))
       letters.push(Letter { peer: rival, message })
     }
+
+    @note_hold(now, rival)
   }
 
   letters
@@ -87,6 +101,25 @@ fn SignalBox.move_trains(edit self, layout: Layout, now: Seconds) {
     @clears_at = now + layout.trains[train].run_time
     @note(now, :entered(train))
   }
+}
+
+// Logs any change in what we're keeping from this rival, once all that's due to it has been sent.
+fn SignalBox.note_hold(edit self, now: Seconds, rival: Id) {
+  link = @entrance.links[rival]
+  if not link.has_requests() {
+    if @holds.swap_remove(rival) is not none { @note(now, :keeps(rival, none)) }
+    return
+  }
+
+  hold = Hold {
+    sections: link.requested(),
+    train: @trains[@cleared_count],
+    is_in_use: @entrance.phase == :running,
+  }
+
+  if @holds.get(rival) is some(logged) and logged.equals(hold) { return }
+  @holds[rival] = hold
+  @note(now, :keeps(rival, hold))
 }
 
 fn SignalBox.note(edit self, time: Seconds, take deed: Deed) {
