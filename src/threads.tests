@@ -1,4 +1,6 @@
+import ./inspector { inspect }
 import ./layout { parse }
+import ./samples { busy_layout }
 import ./trips
 
 // Each route crosses both of the others, and every entrance has two trains at once.
@@ -31,4 +33,36 @@ test "a run is the same on any number of threads, in whatever order they go" {
   alone = story(run(junction, 1))
   thread_count = each(2, 3)
   expect story(simulate(only: [], () => run(junction, thread_count))) == alone
+}
+
+test "every run keeps the spec's rules" (seed: u32) {
+  junction = busy_layout(seed)
+  inspect(junction, run(junction, 2))
+}
+
+// The longest that a train waits to cross both lines, while each has `flood` trains queued up. The
+// lines' trains overlap, so there's never a moment when both of its sections happen to be free.
+fn wait_in_flood(flood: Int, place: Size) -> Int {
+  var routes: List<Text> = ["route up from up over A", "route down from down over B"]
+  routes.insert(place, "route across from branch over A B")
+  var file = "sections A B\n{routes.join("\n")}\ntrain X on across at 23 for 10\n"
+  for train in 0..flood {
+    file.add("train U{train} on up at 0 for 10\ntrain D{train} on down at 5 for 10\n")
+  }
+
+  junction = parse(file)
+  events = run(junction, 1)
+  inspect(junction, events)
+  trips.of(junction, events)[junction.trains.size - 1].enters - 23
+}
+
+test "busy rivals can't starve a train" {
+  flood = each(5, 100)
+
+  // It waits only for the trains that are running when it asks. The later clears at 30, and its
+  // token takes a second.
+  expect wait_in_flood(flood, each(1, 2)) == 8
+
+  // If the branch starts with the tokens, the up line runs 2 s later, since it has to ask first.
+  expect wait_in_flood(flood, 0) == 10
 }
