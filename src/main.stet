@@ -6,6 +6,7 @@ import io
 import system
 import ./layout
 import ./report
+import ./tally
 import ./threads
 import ./trips
 
@@ -28,9 +29,11 @@ fn main() -> u8 {
   }
 
   events = threads.run(junction, options.threads)
+  all_trips = trips.of(junction, events)
   io.with_stdout(write => {
     report.write_rivals(junction, write)
-    report.write_trips(junction, trips.of(junction, events), write)
+    report.write_trips(junction, all_trips, write)
+    report.write_totals(junction, tally.by_entrance(junction, events, all_trips), write)
   }) catch e {
     return io.report(3, "junction: output was lost: {e}")
   }

@@ -71,3 +71,20 @@ test "every kind of wait is explained" with scenarios {
       """)
   })
 }
+
+// East, for one, sends each rival a message at 0 (a request), at 21 (its spent precedence token),
+// at 31 (a section's token) and at 60 (a request).
+test "the report ends with each entrance's counts" with scenarios {
+  with_tool(() => {
+    expect run_command("", input: triangle).stdout.ends_with("""
+      TOTALS
+      entrance  trips  delayed  longest wait  yields  messages sent
+      west          2        1          43 s       2              5
+      north         1        1          32 s       1              5
+      east          2        2          21 s       0              8
+      (all)         5        4          43 s       3             18
+      Messages per trip: 3.6
+
+      """)
+  })
+}

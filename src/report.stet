@@ -1,9 +1,11 @@
 // The parts of the report, in words for a trainee.
 import io
+import unicode
 import ./entrance { Id }
 import ./layout { Layout }
 import ./sections { in_both }
 import ./signal_box { Hold }
+import ./tally { Tally }
 import ./trips { Cause, Trip }
 
 pub fn write_rivals(layout: Layout, write: fn([u8]) fails io.Error) {
@@ -70,4 +72,29 @@ fn explain(layout: Layout, entrance: Id, cause: Cause) -> Text {
 fn reason_for(layout: Layout, hold: Hold) -> Text {
   train = layout.trains[hold.train].name
   if hold.is_in_use { "in use by {train}" } else { "needed for {train}, which has precedence" }
+}
+
+pub fn write_totals(layout: Layout, tallies: [Tally], write: fn([u8]) fails io.Error) {
+  var rows: List<List<Text>> = [
+    ["entrance", "trips", "delayed", "longest wait", "yields", "messages sent"],
+  ]
+  for id, counts in tallies { rows.push(row(layout.entrances[id], counts)) }
+  total = tally.total(tallies)
+  rows.push(row("(all)", total))
+  write("\nTOTALS\n")
+  write(unicode.format_table(rows, [:left, :right, :right, :right, :right, :right]))
+  if total.trips > 0 {
+    write("Messages per trip: {(F64(total.messages) / F64(total.trips)).to_fixed(1)}\n")
+  }
+}
+
+fn row(name: Str, counts: Tally) -> List<Text> {
+  [
+    name,
+    "{counts.trips}",
+    "{counts.delayed}",
+    "{counts.longest_wait} s",
+    "{counts.yields}",
+    "{counts.messages}",
+  ]
 }
