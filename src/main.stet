@@ -1,4 +1,4 @@
-// junction [FILE]
+// junction [--timeline] [--threads N] [FILE]
 //
 // Reads a layout and its trains, runs them through the junction, and reports on the run.
 import cli
@@ -13,6 +13,7 @@ import ./trips
 // Simulates a junction whose entrances share track by passing tokens to their rivals.
 data Options {
   file: cli.FileOrDash?,  // the layout and its trains (standard input if it's left out)
+  timeline: Bool,  // also list every movement and message, in order of time
   threads: threads.ThreadCount = threads.most_threads,  // run the entrances on at most N threads
 }
 
@@ -32,6 +33,7 @@ fn main() -> u8 {
   all_trips = trips.of(junction, events)
   io.with_stdout(write => {
     report.write_rivals(junction, write)
+    if options.timeline { report.write_timeline(junction, events, write) }
     report.write_trips(junction, all_trips, write)
     report.write_totals(junction, tally.by_entrance(junction, events, all_trips), write)
   }) catch e {

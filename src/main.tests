@@ -88,3 +88,28 @@ test "the report ends with each entrance's counts" with scenarios {
       """)
   })
 }
+
+test "the timeline has every movement and message, and is shown only on request" with scenarios {
+  with_tool(() => {
+    expect not run_command("crossing").stdout.contains("TIMELINE")
+    expect run_command("crossing --timeline").stdout.contains("""
+      TIMELINE
+       0  west: T1 is at the signal
+       0  west: T1 enters A B
+       1  north: T2 is at the signal
+       1  north: to west: asks for B, asks for precedence
+       2  west: to north: passes precedence
+       2  west: keeps B from north: in use by T1
+      10  west: T1 clears
+      10  west: to north: gives B
+      11  north: T2 enters B C
+      11  north: spends its precedence tokens
+      16  north: T2 clears
+
+      TRIPS
+      """)
+    expect run_command("--timeline", input: triangle).stdout.contains(
+      " 1  north: to east: yields C, asks for C, passes precedence, asks for precedence\n"
+    )
+  })
+}

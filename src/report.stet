@@ -3,8 +3,9 @@ import io
 import unicode
 import ./entrance { Id }
 import ./layout { Layout }
-import ./sections { in_both }
-import ./signal_box { Hold }
+import ./link { Message }
+import ./sections { in_both, without }
+import ./signal_box { Deed, Event, Hold }
 import ./tally { Tally }
 import ./trips { Cause, Trip }
 
@@ -28,6 +29,47 @@ pub fn write_rivals(layout: Layout, write: fn([u8]) fails io.Error) {
       "No two entrances share a section.\n"
     }
   )
+}
+
+pub fn write_timeline(layout: Layout, events: [Event], write: fn([u8]) fails io.Error) {
+  last = events.last() else return
+  width = "{last.time}".size
+  write("\nTIMELINE\n")
+  for event in events {
+    words = describe(layout, event.deed) else continue
+    write("{"{event.time}".pad_start(width)}  {layout.entrances[event.entrance]}: {words}\n")
+  }
+}
+
+// Returns none for the end of a hold, which shows as the message that carries its tokens.
+fn describe(layout: Layout, deed: Deed) -> Text? {
+  match deed {
+    :reached_signal(train) => "{layout.trains[train].name} is at the signal"
+    :entered(train) =>
+      "{layout.trains[train].name} enters {layout.section_names(layout.route_of(train).sections)}"
+    :cleared(train) => "{layout.trains[train].name} clears"
+    :marked(:refreshed) => "has all its precedence tokens, and makes them fresh"
+    :marked(:spent) => "spends its precedence tokens"
+    :sent(rival, message) => "to {layout.entrances[rival]}: {contents(layout, message)}"
+    :keeps(rival, some(hold)) => "keeps {layout.section_names(hold.sections)} from {layout.entrances[rival]}: {reason_for(layout, hold)}"
+    :keeps(_, none) => none
+  }
+}
+
+fn contents(layout: Layout, message: Message) -> Text {
+  yielded = message.yielded()
+  var parts = List<Text>()
+  for (verb, sections) in [
+    ("gives", without(message.tokens, yielded)),
+    ("yields", yielded),
+    ("asks for", message.requests),
+  ] {
+    if not sections.is_empty() { parts.push("{verb} {layout.section_names(sections)}") }
+  }
+
+  if message.passes_precedence { parts.push("passes precedence") }
+  if message.requests_precedence { parts.push("asks for precedence") }
+  parts.join(", ")
 }
 
 pub fn write_trips(layout: Layout, trips: [Trip], write: fn([u8]) fails io.Error) {
