@@ -1,0 +1,85 @@
+#!/usr/bin/env python3
+"""Runs the built program on real threads, and checks its printed report against the input."""
+import os
+import random
+import re
+import subprocess
+import time
+
+TRIP = re.compile(r"(\S+) from (\S+) over (.*): arrives (\d+), enters (\d+), clears (\d+) ")
+WAIT = re.compile(r" +(\d+) to +(\d+)  (.*)")
+
+
+def write_layout(entrances, sections, trains, last_arrival):
+    """Writes the file `layout`, and returns each train's entrance, sections and times."""
+    rng = random.Random(1)
+    routes = [
+        (f"e{entrance}", {f"S{(2 * entrance + step) % sections}" for step in rng.sample(range(8), 3)})
+        for entrance in range(entrances)
+        for _ in range(3)
+    ]
+    expected = {}
+    with open("layout", "w") as file:
+        print("sections", *(f"S{section}" for section in range(sections)), file=file)
+        for number, (entrance, crossed) in enumerate(routes):
+            print(f"route r{number} from {entrance} over", *sorted(crossed), file=file)
+        for train in range(trains):
+            route = rng.randrange(len(routes))
+            arrives, run_time = rng.randrange(last_arrival), rng.randint(5, 40)
+            print(f"train T{train} on r{route} at {arrives} for {run_time}", file=file)
+            expected[f"T{train}"] = (*routes[route], arrives, run_time)
+    return expected
+
+
+def run(*options):
+    """Returns the report, and the most threads that were seen, if this system shows them."""
+    most_threads = None
+    with open("report", "w") as file:
+        process = subprocess.Popen([os.environ["PROGRAM"], "layout", *options], stdout=file)
+        tasks = f"/proc/{process.pid}/task"
+        while process.poll() is None:
+            if os.path.isdir(tasks):
+                most_threads = max(most_threads or 0, len(os.listdir(tasks)))
+            time.sleep(0.002)
+    assert process.returncode == 0, process.returncode
+    with open("report") as file:
+        return file.read(), most_threads
+
+
+def check(report, expected):
+    trips_part, totals_part = report.split("\nTRIPS\n")[1].split("\nTOTALS\n")
+    trips = []
+    for line in trips_part.splitlines():
+        if wait := WAIT.match(line):
+            trips[-1][1].append((int(wait[1]), int(wait[2]), wait[3]))
+        else:
+            trips.append((TRIP.match(line).groups(), []))
+    assert sorted(trip[0] for trip, _ in trips) == sorted(expected), "each train runs once"
+
+    stays, yields = {}, {}
+    for (name, entrance, crossed, *times), waits in trips:
+        arrives, enters, clears = map(int, times)
+        assert expected[name] == (entrance, set(crossed.split()), arrives, clears - enters), name
+        explained = arrives
+        for start, end, cause in waits:
+            assert start <= explained, f"{name} has no reason to wait at {explained}"
+            explained = max(explained, end)
+            yields[entrance] = yields.get(entrance, 0) + (" yields " in cause)
+        assert explained == enters, f"{name} has no reason to wait at {explained}"
+        for section in crossed.split():
+            stays.setdefault(section, []).append((enters, clears))
+
+    for section, spans in stays.items():
+        spans.sort()
+        assert all(a[1] <= b[0] for a, b in zip(spans, spans[1:])), f"two trains hold {section}"
+    for entrance, *_, counted, _ in map(str.split, totals_part.splitlines()[1:-2]):
+        assert int(counted) == yields.get(entrance, 0), f"the yields of {entrance}"
+
+
+# The second layout has more entrances than there can be threads.
+for entrances, sections, trains, last_arrival in [(8, 16, 100_000, 2_000_000), (300, 600, 20_000, 10_000)]:
+    expected = write_layout(entrances, sections, trains, last_arrival)
+    report, most_threads = run()
+    check(report, expected)
+    assert most_threads is None or most_threads >= min(entrances, 256), most_threads
+    assert run("--threads", "1")[0] == report, "the report depends on the threads"
