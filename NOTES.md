@@ -13,3 +13,13 @@
 5. Every train gets through: the junction never locks up, and a busy entrance can't keep another's train waiting for ever.
 6. A trip costs few messages.
 7. The report is true: every second of every wait has its reason, and every yield is counted.
+
+## Other rules that a user would notice
+- An entrance handles one train at a time, in order of arrival, and in the file's order where they tie. The next one asks for its tokens only once the last has cleared.
+- A train takes its whole route at once, and releases it at once. The order of a route's sections doesn't matter, and the report lists them in the order that they were declared.
+- Of two rivals, the one whose first route comes earlier in the file starts with their section tokens, and with their precedence token, spent.
+- A request that arrives in the second in which a train would enter is dealt with first.
+- An entrance whose train got in before it had all its precedence tokens keeps the fresh ones until it has the rest. So it may win several disputes in a row with one rival.
+- An entrance asks all its rivals for precedence, even those whose sections this trip doesn't cross. That never delays a train that has its section tokens.
+- Times are whole seconds up to 1,000,000,000. A run time and the delay are at least 1.
+- A name is one word, and case matters. No two sections, routes or trains share a name.
