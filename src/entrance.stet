@@ -58,12 +58,6 @@ pub fn Entrance.new(id: Id, reaches: [Sections]) -> Entrance {
 
   var links = Map<Id, Link>()
   for other, reach in reaches {
-    invariant every rival: Id {
-      links.has(rival) == (rival < other and rival != id and reaches[rival].has_any(reaches[id]))
-    }
-
-    invariant every rival, link in links { link.is_new(reaches[id], reaches[rival], id < rival) }
-
     if other != id and reach.has_any(reaches[id]) {
       links[other] = Link(reaches[id], reach, has_tokens: id < other)
     }

@@ -188,9 +188,7 @@ proof fn is_not_left_waiting(network: Network, id: Id) {
   decreases network.rank_limit - network.ranks[id]
 
   entrance = network.entrances[id]
-  prove is_resting(entrance)
   prove every rival, link in entrance.links { has_tokens_for(link, entrance.needed) } by {
-    prove are_rivals(network.reaches, id, rival)
     if network.ranks[rival] > network.ranks[id] { is_not_left_waiting(network, rival) }
     prove every section: Int {
       if link.shared.has(section) and entrance.needed.has(section) { link.tokens.has(section) }
@@ -207,7 +205,6 @@ proof fn is_not_kept(network: Network, id: Id, rival: Id, section: Int) {
   require if network.ranks[rival] > network.ranks[id] { network.entrances[rival].phase == :idle }
   claim network.entrances[id].holds(rival, :token(section))
 
-  prove is_shared(network.reaches, id, rival, section)
   prove copies(network.entrances, network.letters, id, rival, :token(section)) == 1
   prove copies(network.entrances, network.letters, id, rival, :slip(section)) == 1
   prove if network.entrances[rival].precedence_with(id) == :fresh {
@@ -222,8 +219,6 @@ pub proof fn trains_never_meet(network: Network, a: Id, b: Id, section: Int) {
   claim not (network.entrances[a].needed.has(section) and network.entrances[b].needed.has(section))
 
   prove copies(network.entrances, network.letters, a, b, :token(section)) <= 1
-  prove network.entrances[a].shares(b, section) == is_shared(network.reaches, a, b, section)
-  prove network.entrances[b].shares(a, section) == is_shared(network.reaches, a, b, section)
 }
 
 // Whether `a` has precedence over `b`, or will have once a message or a request has arrived.
@@ -252,7 +247,6 @@ proof fn ranks_fall(network: Network, chain: [Id], end: Int) {
   claim network.ranks[chain[0]] > network.ranks[chain[end]]
 
   if end > 1 { ranks_fall(network, chain, end - 1) }
-  prove network.precedes(chain[end - 1], chain[end])
 }
 
 proof fn is_at_neither_end(network: Network, letter: Letter) {
@@ -263,5 +257,4 @@ proof fn is_at_neither_end(network: Network, letter: Letter) {
   claim not network.entrances[letter.to].holds(letter.from, :precedence_token)
 
   prove copies(network.entrances, network.letters, letter.from, letter.to, :precedence_token) <= 1
-  prove letter.carries(letter.from, letter.to, :precedence_token)
 }
