@@ -69,6 +69,7 @@ pub fn Entrance.new(id: Id, reaches: [Sections]) -> Entrance {
 // A train has come up to the signal.
 pub fn Entrance.start(edit self, route: Sections) {
   require @phase == :idle
+  claim @phase == :waiting and every section: Int { @needed.has(section) == route.has(section) }
 
   @phase = :waiting
   @needed = route
@@ -106,6 +107,9 @@ pub fn Entrance.receive(edit self, rival: Id, message: Message) {
 
 // Lets the waiting train in if it has its tokens, and returns whether it did.
 pub fn Entrance.try_to_enter(edit self) -> Bool {
+  claim identical(@needed, old @needed)
+  claim if result { old @phase == :waiting and @phase == :running } else { @phase == old @phase }
+
   if @phase != :waiting or not @links.all((_, link) => link.admits(@needed)) { return false }
   @phase = :running
   true
