@@ -51,7 +51,10 @@ fn describe(layout: Layout, deed: Deed) -> Text? {
     :marked(:refreshed) => "has all its precedence tokens, and makes them fresh"
     :marked(:spent) => "spends its precedence tokens"
     :sent(rival, message) => "to {layout.entrances[rival]}: {contents(layout, message)}"
-    :keeps(rival, some(hold)) => "keeps {layout.section_names(hold.sections)} from {layout.entrances[rival]}: {reason_for(layout, hold)}"
+    :keeps(rival, some(hold)) => {
+      kept = layout.section_names(hold.sections)
+      "keeps {kept} from {layout.entrances[rival]}: {reason_for(layout, hold)}"
+    }
     :keeps(_, none) => none
   }
 }
@@ -84,9 +87,8 @@ pub fn write_trips(layout: Layout, trips: [Trip], write: fn([u8]) fails io.Error
       "waits {trip.enters - train.arrives} s"
     }
 
-    write(
-      "{train.name} from {layout.entrances[route.entrance]} over {layout.section_names(route.sections)}: "
-    )
+    crossed = layout.section_names(route.sections)
+    write("{train.name} from {layout.entrances[route.entrance]} over {crossed}: ")
     write("arrives {train.arrives}, enters {trip.enters}, clears {trip.clears} ({waited})\n")
 
     // No time in this trip is wider than its last, so the causes line up.
@@ -104,7 +106,10 @@ fn explain(layout: Layout, entrance: Id, cause: Cause) -> Text {
     :behind(train) => "it queues behind {layout.trains[train].name}"
     :asking(rival, sections) =>
       "{names[entrance]} asks {names[rival]} for {layout.section_names(sections)}"
-    :yielding(rival, sections) => "{names[entrance]} lacks precedence, so it yields {layout.section_names(sections)} to {names[rival]} and asks again"
+    :yielding(rival, sections) => {
+      yielded = layout.section_names(sections)
+      "{names[entrance]} lacks precedence, so it yields {yielded} to {names[rival]} and asks again"
+    }
     :kept(rival, hold) =>
       "{names[rival]} keeps {layout.section_names(hold.sections)}: {reason_for(layout, hold)}"
     :coming(rival, sections) => "{names[rival]} sends {layout.section_names(sections)}"
