@@ -1,5 +1,7 @@
-// Replays the log of a run a second at a time, and holds it to the rules in SPEC.md. It keeps its
-// own account of where everything is, and calls none of the code that makes the decisions.
+// Replays the log of a run a second at a time, and holds it to the rules in SPEC.md and NOTES.md.
+// It keeps its own account of where everything is, and calls none of the code that makes the
+// decisions. In each second, all that the rules call for has to happen, and nothing else may.
+import ./entrance { Marking }
 import ./layout { Layout }
 import ./link { Message }
 import ./signal_box { Event }
@@ -13,11 +15,14 @@ fn token(a: Int, b: Int, section: Int?) -> Token {
 
 fn Token.other(self, entrance: Int) -> Int { @low + @high - entrance }
 
+// How far a request for a token has got.
+type Request = unsent | on_wire | heard
+
 // `owner` has the token, or will have once it's off the wire.
 data Place {
   owner: Int,
   is_on_wire: Bool = false,
-  is_requested: Bool = false,
+  request: Request = :unsent,
   is_fresh: Bool = false,
 }
 
@@ -26,6 +31,7 @@ type Inspector {
   waiting: Map<Int, Size> = Map(),  // trains, by entrance
   running: Map<Int, Size> = Map(),
   entered: Map<Size, Int> = Map(),  // times, by train
+  gathering: Set<Int> = Set(),      // entrances that have had a train wait since they last spent
 }
 
 pub fn inspect(layout: Layout, events: [Event]) {
@@ -50,12 +56,12 @@ pub fn inspect(layout: Layout, events: [Event]) {
       if event.deed is :sent(rival, message) { inspector.deliver(event.entrance, rival, message) }
     }
 
-    inspector.watch_second(layout, by_time.get(now) else [])
+    inspector.watch_second(layout, now, by_time.get(now) else [])
     expect not inspector.has_cycle()
   }
 
   expect inspector.entered.size == layout.trains.size and inspector.running.is_empty()
-  expect inspector.places.all((_, place) => not place.is_on_wire and not place.is_requested)
+  expect inspector.places.all((_, place) => not place.is_on_wire and place.request == :unsent)
 }
 
 fn tokens_in(from: Int, to: Int, sections: [Size], has_precedence_token: Bool) -> List<Token> {
@@ -71,8 +77,8 @@ fn Inspector.deliver(edit self, from: Int, to: Int, message: Message) {
   }
 
   for wanted in tokens_in(from, to, message.requests.list(), message.requests_precedence) {
-    expect @has(to, wanted) and not @places[wanted].is_requested
-    @places[wanted].is_requested = true
+    expect @has(to, wanted) and @places[wanted].request == :on_wire
+    @places[wanted].request = :heard
   }
 }
 
@@ -80,8 +86,17 @@ fn Inspector.has(self, entrance: Int, wanted: Token) -> Bool {
   @places[wanted].owner == entrance and not @places[wanted].is_on_wire
 }
 
-fn Inspector.watch_second(edit self, layout: Layout, events: [Event]) {
-  for event in events { @watch_state(layout, event) }
+fn Inspector.watch_second(edit self, layout: Layout, now: Int, events: [Event]) {
+  for event in events { @watch_train(layout, event) }
+  @expect_no_dawdling(layout, now)
+  for entrance in 0..layout.entrances.size { @watch_marking(layout, entrance, events) }
+  @watch_tokens(layout, events)
+  @watch_requests(layout, events)
+  expect_no_spare_message(events)
+  @expect_safe_running(layout)
+}
+
+fn Inspector.watch_tokens(edit self, layout: Layout, events: [Event]) {
   due = @places.keys().filter(each => @must_be_given(layout, each))
   var given = Set<Token>()
   for event in events {
@@ -94,8 +109,98 @@ fn Inspector.watch_second(edit self, layout: Layout, events: [Event]) {
   }
 
   expect given == Set.of(due)
+}
 
-  // Each section has one train at most, whose entrance has every token for it.
+// An entrance asks at once for each token that it lacks and wants, and only once.
+fn Inspector.watch_requests(edit self, layout: Layout, events: [Event]) {
+  due = @places.filter_map((each, place) => {
+    asker = each.other(place.owner)
+    is_wanted =
+      crosses(layout, @waiting.get(asker), each) or (each.section is none and @gathering.has(asker))
+    if is_wanted and place.request == :unsent { each } else { none }
+  })
+
+  var asked = Set<Token>()
+  for Event { entrance, deed, .. } in events {
+    :sent(rival, message) = deed else continue
+    for wanted in tokens_in(entrance, rival, message.requests.list(), message.requests_precedence) {
+      expect @places[wanted].owner == rival
+      @places[wanted].request = :on_wire
+      asked.add(wanted)
+    }
+  }
+
+  expect asked == Set.of(due)
+}
+
+// No message is empty, and no two in one second could have gone as one.
+fn expect_no_spare_message(events: [Event]) {
+  var used_wires = Set<(Int, Int)>()
+  for event in events {
+    :sent(rival, message) = event.deed else continue
+    expect used_wires.add((event.entrance, rival))
+    expect message.passes_precedence
+      or message.requests_precedence
+      or message.tokens.count() + message.requests.count() > 0
+  }
+}
+
+// An entrance that has gathered its precedence tokens has them fresh until its train is in, and
+// then spends them.
+fn Inspector.watch_marking(edit self, layout: Layout, entrance: Int, events: [Event]) {
+  is_waiting = @waiting.has(entrance)
+  if is_waiting { @gathering.add(entrance) }
+  tokens = @tokens_of(entrance).filter(each => each.section is none)
+  var due = List<Marking>()
+  if @gathering.has(entrance) and tokens.all(each => @can_count_on(layout, entrance, each)) {
+    if not is_waiting {
+      due.push(:spent)
+      @gathering.swap_remove(entrance)
+    } else if tokens.any(each => not @places[each].is_fresh) {
+      due.push(:refreshed)
+    }
+
+    for each in tokens { @places[each].is_fresh = is_waiting }
+  }
+
+  logged = events.filter_map(event => {
+    if event.entrance == entrance and event.deed is :marked(marking) { marking } else { none }
+  })
+
+  expect logged == due
+}
+
+// No train is left short of a free signal, or at a signal that it could pass.
+fn Inspector.expect_no_dawdling(self, layout: Layout, now: Int) {
+  for id, train in layout.trains {
+    if train.arrives > now or @entered.has(id) { continue }
+    entrance = layout.route_of(id).entrance
+    expect @waiting.has(entrance) or @running.has(entrance)
+  }
+
+  for _, train in @waiting { expect not @may_enter(layout, train) }
+}
+
+fn Inspector.may_enter(self, layout: Layout, train: Size) -> Bool {
+  entrance = layout.route_of(train).entrance
+  @tokens_for(layout, train).all(each => @can_count_on(layout, entrance, each))
+}
+
+fn Inspector.can_count_on(self, layout: Layout, entrance: Int, wanted: Token) -> Bool {
+  @has(entrance, wanted) and not @must_be_given(layout, wanted)
+}
+
+// All the tokens between this entrance and its rivals, wherever they are.
+fn Inspector.tokens_of(self, entrance: Int) -> List<Token> {
+  @places.keys().filter(each => each.low == entrance or each.high == entrance)
+}
+
+fn Inspector.tokens_for(self, layout: Layout, train: Size) -> List<Token> {
+  @tokens_of(layout.route_of(train).entrance).filter(each => crosses(layout, train, each))
+}
+
+// Each section has one train at most, whose entrance has every token for it.
+fn Inspector.expect_safe_running(self, layout: Layout) {
   for section in 0..layout.sections.size {
     expect @running.count((_, train) => layout.route_of(train).sections.has(section)) <= 1
   }
@@ -107,7 +212,7 @@ fn Inspector.watch_second(edit self, layout: Layout, events: [Event]) {
   }
 }
 
-fn Inspector.watch_state(edit self, layout: Layout, event: Event) {
+fn Inspector.watch_train(edit self, layout: Layout, event: Event) {
   match event.deed {
     :reached_signal(train) => {
       expect layout.route_of(train).entrance == event.entrance
@@ -120,6 +225,7 @@ fn Inspector.watch_state(edit self, layout: Layout, event: Event) {
       @waiting[event.entrance] = train
     }
     :entered(train) => {
+      expect @may_enter(layout, train)
       expect @waiting.swap_remove(event.entrance) == train and not @entered.has(train)
       @running[event.entrance] = train
       @entered[train] = event.time
@@ -128,13 +234,7 @@ fn Inspector.watch_state(edit self, layout: Layout, event: Event) {
       expect @running.swap_remove(event.entrance) == train
       expect event.time == @entered[train] + layout.trains[train].run_time
     }
-    :marked(marking) => for each in @places.keys() {
-      if each.section is none and [each.low, each.high].has(event.entrance) {
-        expect @has(event.entrance, each)
-        @places[each].is_fresh = marking == :refreshed
-      }
-    }
-    :sent(_, _) | :keeps(_, _) => {}
+    :marked(_) | :sent(_, _) | :keeps(_, _) => {}
   }
 }
 
@@ -150,7 +250,7 @@ fn Inspector.must_be_given(self, layout: Layout, wanted: Token) -> Bool {
   has_precedence = @has(place.owner, precedence) and @places[precedence].is_fresh
   is_using = crosses(layout, @running.get(place.owner), wanted)
   is_needed = wanted.section is none or crosses(layout, @waiting.get(place.owner), wanted)
-  place.is_requested and not (is_using or (is_needed and has_precedence))
+  place.request == :heard and not (is_using or (is_needed and has_precedence))
 }
 
 // Takes away entrances that nobody is ahead of, until none is left or the rest are in a cycle.
