@@ -16,6 +16,7 @@
 
 ## Other rules that a user would notice
 - An entrance handles one train at a time, in order of arrival, and in the file's order where they tie. The next one asks for its tokens only once the last has cleared.
+- In each second of a wait at the signal, the report accounts once for each token that the train lacks. A train that's further back is said to queue behind the one just ahead of it.
 - A train takes its whole route at once, and releases it at once. The order of a route's sections doesn't matter, and the report lists them in the order that they were declared.
 - Of two rivals, the one whose first route comes earlier in the file starts with their section tokens, and with their precedence token, spent.
 - A request that arrives in the second in which a train would enter is dealt with first.

@@ -2,7 +2,7 @@
 // It keeps its own account of where everything is, and calls none of the code that makes the
 // decisions. In each second, all that the rules call for has to happen, and nothing else may.
 import ./entrance { Marking }
-import ./layout { Layout }
+import ./layout { Layout, Train }
 import ./link { Message }
 import ./signal_box { Event }
 
@@ -24,7 +24,11 @@ data Place {
   is_on_wire: Bool = false,
   request: Request = :unsent,
   is_fresh: Bool = false,
+  was_yielded: Bool = false,  // Its last owner's train was waiting for it when it left.
 }
+
+// Why a train is waiting in one second, in the report's words. It names one section at most.
+pub data Reason { train: Text, second: Int, words: Text }
 
 type Inspector {
   places: Map<Token, Place> = Map(),
@@ -32,9 +36,11 @@ type Inspector {
   running: Map<Int, Size> = Map(),
   entered: Map<Size, Int> = Map(),  // times, by train
   gathering: Set<Int> = Set(),      // entrances that have had a train wait since they last spent
+  reasons: List<Reason> = [],
 }
 
-pub fn inspect(layout: Layout, events: [Event]) {
+// Returns a reason for each second in which a train queues, and for each token that it then lacks.
+pub fn inspect(layout: Layout, events: [Event]) -> ignorable List<Reason> {
   var inspector = Inspector {}
   for first in layout.routes {
     for second in layout.routes.filter(route => route.entrance > first.entrance) {
@@ -58,10 +64,12 @@ pub fn inspect(layout: Layout, events: [Event]) {
 
     inspector.watch_second(layout, now, by_time.get(now) else [])
     expect not inspector.has_cycle()
+    inspector.explain_waits(layout, now)
   }
 
   expect inspector.entered.size == layout.trains.size and inspector.running.is_empty()
   expect inspector.places.all((_, place) => not place.is_on_wire and place.request == :unsent)
+  take inspector.reasons
 }
 
 fn tokens_in(from: Int, to: Int, sections: [Size], has_precedence_token: Bool) -> List<Token> {
@@ -103,7 +111,8 @@ fn Inspector.watch_tokens(edit self, layout: Layout, events: [Event]) {
     :sent(rival, message) = event.deed else continue
     for sent in tokens_in(event.entrance, rival, message.tokens.list(), message.passes_precedence) {
       expect @has(event.entrance, sent)
-      @places[sent] = Place { owner: rival, is_on_wire: true, is_fresh: true }
+      was_yielded = crosses(layout, @waiting.get(event.entrance), sent)
+      @places[sent] = Place { owner: rival, is_on_wire: true, is_fresh: true, was_yielded }
       given.add(sent)
     }
   }
@@ -267,4 +276,45 @@ fn Inspector.has_cycle(self) -> Bool {
   }
 
   not edges.is_empty()
+}
+
+fn Inspector.explain_waits(edit self, layout: Layout, second: Int) {
+  for id, train in layout.trains {
+    if train.arrives > second or @entered.has(id) { continue }
+    entrance = layout.route_of(id).entrance
+    sentences: List<Text> = if @waiting.get(entrance) == id {
+      @tokens_for(layout, id).filter_map(each => @why_lacking(layout, entrance, each))
+    } else {
+      ["it queues behind {train_ahead(layout, id).name}"]
+    }
+
+    for words in sentences { @reasons.push(Reason { train: train.name, second, words }) }
+  }
+}
+
+fn train_ahead(layout: Layout, train: Size) -> Train {
+  entrance = layout.route_of(train).entrance
+  layout.trains[..train].last_where(each => layout.routes[each.route].entrance == entrance)
+    else panic("an entrance's first train never queues")
+}
+
+// Returns none if the entrance has the token.
+fn Inspector.why_lacking(self, layout: Layout, entrance: Int, wanted: Token) -> Text? {
+  if @has(entrance, wanted) { return none }
+  place = @places[wanted]
+  rival = wanted.other(entrance)
+  (ours, theirs) = (layout.entrances[entrance], layout.entrances[rival])
+  section = layout.sections[try wanted.section]
+  if place.owner == entrance {
+    "{theirs} sends {section}"
+  } else if place.is_on_wire and place.was_yielded {
+    "{ours} lacks precedence, so it yields {section} to {theirs} and asks again"
+  } else if place.request == :on_wire {
+    "{ours} asks {theirs} for {section}"
+  } else if @running.get(rival) is some(train) {
+    "{theirs} keeps {section}: in use by {layout.trains[train].name}"
+  } else {
+    name = layout.trains[@waiting[rival]].name
+    "{theirs} keeps {section}: needed for {name}, which has precedence"
+  }
 }
