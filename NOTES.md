@@ -1,6 +1,7 @@
 # Notes
 
 ## Open questions about the spec
+- **May one rival pass a waiting train hundreds of times?** Here it may, as in the algorithm that the spec names, which limits the wait (rule 5) but not the number of passes. An entrance spends its precedence only once it has all its precedence tokens, and until then every train of its own wins. One slow train can hold that up through a chain of rivals. In `chain_layout` (src/fairness.tests), X waits 2,001 s and is passed 399 times because of a train that runs for 2,000 s on other track. A fixed limit would need a change to the algorithm, such as holding back an entrance's next train until it has spent its precedence, and then those trains would wait for the slow one instead.
 - **Who has precedence while the precedence token is spent?** The spec names the drinking philosophers algorithm, in which that token is either clean or dirty. Here those are called fresh and spent, and an entrance has precedence over a rival only while it holds their token fresh. While it's spent, neither has precedence, and the token goes to the one that asks.
 - **What counts as yielding?** Here an entrance yields when it sends a rival tokens that its own waiting train needs. One message is one yield. Handing over a token that it has no use for isn't one.
 - **How few is "few" messages?** Here it's at most six for each trip and rival, over a whole run, and none for a trip whose entrance already holds its tokens.
@@ -11,6 +12,8 @@
 3. An entrance gives up a requested token unless it's using it, or needs it and has precedence.
 4. Precedence never forms a cycle.
 5. Every train gets through: the junction never locks up, and a busy entrance can't keep another's train waiting for ever.
+   - A rival that has heard a waiting train's request, and has then spent its precedence, doesn't pass that train again. So an entrance with only one rival passes it once at most.
+   - However many trains there are, none stands at its signal for longer than entrances × (2 × the longest run + 7 × the delay).
 6. A trip costs few messages.
 7. The report is true: every second of every wait has its reason, and every yield is counted.
 
@@ -20,7 +23,7 @@
 - A train takes its whole route at once, and releases it at once. The order of a route's sections doesn't matter, and the report lists them in the order that they were declared.
 - Of two rivals, the one whose first route comes earlier in the file starts with their section tokens, and with their precedence token, spent.
 - A request that arrives in the second in which a train would enter is dealt with first.
-- An entrance whose train got in before it had all its precedence tokens keeps the fresh ones until it has the rest. So it may win several disputes in a row with one rival.
+- An entrance whose train got in before it had all its precedence tokens keeps the fresh ones until it has the rest. Until then it wins every dispute with those rivals.
 - An entrance asks all its rivals for precedence, even those whose sections this trip doesn't cross. That never delays a train that has its section tokens.
 - Times are whole seconds up to 1,000,000,000. A run time and the delay are at least 1.
 - A name is one word, and case matters. No two sections, routes or trains share a name.

@@ -25,3 +25,29 @@ pub fn busy_layout(seed: u32) -> Layout {
 
   parse(file)
 }
+
+// A layout whose routes are short, so that one entrance can hold up another through a third. It has
+// a few trains named t0, t1 and so on, which arrive by second 30 and may be slow. Some entrances
+// also have a flood of quick trains, which would take `flood_time` on a clear line.
+pub fn flooded_layout(seed: u32, flood_time: Int) -> Layout {
+  var rng = random.new(seed)
+  all = List.filled_by(rng.between(2, 7), section => "S{section}")
+  var file = "delay {rng.between(1, 2)}\nsections {all.join(" ")}\n"
+  entrance_count = rng.between(2, 6)
+  route_count = 2 * entrance_count
+  for route in 0..route_count {
+    crossed = rng.sample(all, rng.between(1, 2)).join(" ")
+    file.add("route r{route} from e{route % entrance_count} over {crossed}\n")
+    run_time = if rng.below(3) == 0 { 30 } else { rng.between(1, 5) }
+    file.add("train t{route} on r{route} at {rng.between(0, 30)} for {run_time}\n")
+  }
+
+  for flood in 0..rng.between(1, 3) {
+    (route, start, run_time) = (rng.below(route_count), rng.between(0, 30), rng.between(3, 8))
+    for train in 0..flood_time.ceil_div(run_time) {
+      file.add("train f{flood}-{train} on r{route} at {start} for {run_time}\n")
+    }
+  }
+
+  parse(file)
+}
