@@ -38,6 +38,24 @@ pub spec fn Entrance.precedence_with(self, rival: Id) -> Precedence {
   if @links.get(rival) is some(link) { link.precedence } else { :absent }
 }
 
+pub spec fn Entrance.owes(self, rival: Id, item: Item) -> Bool {
+  @links.get(rival) is some(link) and link.owes(item, @phase, @needed, @is_gathering)
+}
+
+// Whether it has this item, and doesn't have to send it.
+pub spec fn Entrance.keeps(self, rival: Id, item: Item) -> Bool {
+  @holds(rival, item) and not @owes(rival, item)
+}
+
+pub spec fn Entrance.has_gathered(self) -> Bool {
+  every rival, _ in @links { @keeps(rival, :precedence_token) }
+}
+
+// Whether a train is waiting, and its entrance can keep every token for its route.
+pub spec fn Entrance.may_enter(self) -> Bool {
+  @phase == :waiting and every _, link in @links { link.keeps_all(@needed) }
+}
+
 pub spec fn Entrance.has_same_rivals(self, before: Entrance) -> Bool {
   (every rival: Id { @links.has(rival) == before.links.has(rival) }) and every rival: Id {
     every section: Int { @shares(rival, section) == before.shares(rival, section) }
@@ -107,6 +125,7 @@ pub fn Entrance.receive(edit self, rival: Id, message: Message) {
 
 // Lets the waiting train in if it has its tokens, and returns whether it did.
 pub fn Entrance.try_to_enter(edit self) -> Bool {
+  claim result == (old self).may_enter()
   claim identical(@needed, old @needed)
   claim if result { old @phase == :waiting and @phase == :running } else { @phase == old @phase }
 
@@ -121,6 +140,17 @@ pub type Marking = refreshed | spent
 // Starts or finishes gathering the precedence tokens, and returns what it did to them, if anything.
 // A train that can enter at once costs no gathering, so call this after `try_to_enter`.
 pub fn Entrance.gather(edit self) -> Marking? {
+  // It gathers from when a train has to wait, until that's in and it has all its precedence tokens.
+  claim (result == :spent)
+    == (old @is_gathering and @phase != :waiting and (old self).has_gathered())
+  claim @is_gathering == (@phase == :waiting or (old @is_gathering and result != :spent))
+
+  // If it has them all sooner, the train has precedence over every rival.
+  claim (result == :refreshed)
+    == (@phase == :waiting
+      and (old self).has_gathered()
+      and any _, link in old @links { link.precedence == :spent })
+
   claim @has_same_rivals(old self) and @phase == old @phase and @needed == old @needed
   claim every rival: Id {
     every item: Item { @holds(rival, item) == (old self).holds(rival, item) }
@@ -157,11 +187,11 @@ pub fn Entrance.next_message(edit self, rival: Id) -> Message? {
     }
   }
 
-  claim every section: Int {
-    (result is some(message) and message.tokens.has(section))
-      == (old @links)[rival].must_give(@phase, @needed, section)
+  claim every item: Item {
+    (result is some(message) and message.carries(item)) == (old self).owes(rival, item)
   }
 
+  claim if result is some(message) { not message.is_empty() }
   claim if result is none { (old @links)[rival].is_quiet(@phase, @needed) }
 
   // Only a spent precedence token is passed on.

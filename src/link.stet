@@ -44,6 +44,12 @@ pub spec fn Message.carries(self, item: Item) -> Bool {
   }
 }
 
+pub spec fn Message.is_empty(self) -> Bool {
+  not @passes_precedence and not @requests_precedence and every section: Int {
+    not @carries(:token(section)) and not @carries(:slip(section))
+  }
+}
+
 pub spec fn Link.holds(self, item: Item) -> Bool {
   match item {
     :token(section) => @tokens.has(section)
@@ -105,9 +111,20 @@ fn Link.may_keep(self, phase: Phase) -> Bool {
 
 fn Link.owes_precedence(self) -> Bool { @precedence == :spent and @has_precedence_slip }
 
+// Whether a waiting train has every token that it needs from this link, and can keep them.
+pub spec fn Link.keeps_all(self, needed: Sections) -> Bool {
+  every section: Int {
+    if @shared.has(section) and needed.has(section) {
+      @tokens.has(section) and not @must_give(:waiting, needed, section)
+    }
+  }
+}
+
 // Whether this link lets a waiting train enter. A token that we have to give up doesn't count, or
 // a stream of trains could hold on to it for ever.
 pub fn Link.admits(self, needed: Sections) -> Bool {
+  claim result == @keeps_all(needed)
+
   ours = in_both(@shared, needed)
   @tokens.has_all(ours) and (@may_keep(:waiting) or not @slips.has_any(ours))
 }
@@ -131,6 +148,29 @@ pub spec fn Link.must_give(self, phase: Phase, needed: Sections, section: Int) -
     and not (phase == :waiting and needed.has(section) and @precedence == :fresh)
 }
 
+// A token is asked for if it's needed, has gone or is about to, and hasn't been asked for yet.
+pub spec fn Link.must_ask(self, phase: Phase, needed: Sections, section: Int) -> Bool {
+  needed.has(section)
+    and @slips.has(section)
+    and (not @tokens.has(section) or @must_give(phase, needed, section))
+}
+
+// Whether this item has to go in the next message. Nothing else may.
+pub spec fn Link.owes(
+  self,
+  item: Item,
+  phase: Phase,
+  needed: Sections,
+  wants_precedence: Bool,
+) -> Bool {
+  match item {
+    :token(section) => @must_give(phase, needed, section)
+    :slip(section) => @must_ask(phase, needed, section)
+    :precedence_token => @has_precedence_slip and @precedence == :spent
+    :precedence_slip => @has_precedence_slip and wants_precedence and @precedence != :fresh
+  }
+}
+
 // No section token has to be given up, and none is left to ask for.
 pub spec fn Link.is_quiet(self, phase: Phase, needed: Sections) -> Bool {
   every section: Int {
@@ -147,11 +187,12 @@ pub fn Link.next_message(
   needed: Sections,
   wants_precedence: Bool,
 ) -> Message? {
-  claim every section: Int {
-    (result is some(message) and message.tokens.has(section))
-      == (old self).must_give(phase, needed, section)
+  claim every item: Item {
+    (result is some(message) and message.carries(item))
+      == (old self).owes(item, phase, needed, wants_precedence)
   }
 
+  claim if result is some(message) { not message.is_empty() }
   claim if result is none { (old self).is_quiet(phase, needed) }
 
   // What's sent is what has left this end.
