@@ -42,6 +42,12 @@ pub spec fn Entrance.owes(self, rival: Id, item: Item) -> Bool {
   @links.get(rival) is some(link) and link.owes(item, @phase, @needed, @is_gathering)
 }
 
+pub spec fn Entrance.owes_nothing(self) -> Bool {
+  every rival: Id {
+    every item: Item { not @owes(rival, item) }
+  }
+}
+
 // Whether it has this item, and doesn't have to send it.
 pub spec fn Entrance.keeps(self, rival: Id, item: Item) -> Bool {
   @holds(rival, item) and not @owes(rival, item)

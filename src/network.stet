@@ -3,7 +3,7 @@
 // The program never has such a value, since each entrance lives in its own thread. But each method
 // here is one call that a thread makes on its real Entrance, and they can come in any order. So the
 // claims hold however the threads are scheduled, and however late a message is.
-import ./entrance { Entrance, Id }
+import ./entrance { Entrance, Id, Marking }
 import ./link { Item, Link, Message }
 import ./sections { Sections }
 
@@ -44,6 +44,31 @@ pub type Network {
     if letter.message.passes_precedence { @ranks[letter.to] > @ranks[letter.from] }
   }
 
+  // Only an entrance that's gathering has precedence, or has it coming, or has asked for it.
+  claim every a in 0..@entrances.size {
+    every b in 0..@entrances.size {
+      if are_rivals(@reaches, a, b) and not @entrances[a].is_gathering {
+        match @entrances[a].precedence_with(b) {
+          :fresh => false
+          :spent => true
+          :absent => @entrances[a].holds(b, :precedence_slip)
+        }
+      }
+    }
+  }
+  claim every letter in @letters {
+    if letter.message.passes_precedence { @entrances[letter.to].is_gathering }
+  }
+
+  // Once an entrance is ahead of a rival, it stays ahead for as long as its train waits.
+  claim every method {
+    every a in 0..@entrances.size {
+      every b in 0..@entrances.size {
+        if (old self).is_ahead(a, b) and @entrances[a].phase == :waiting { @is_ahead(a, b) }
+      }
+    }
+  }
+
 spec fn are_rivals(reaches: [Sections], a: Id, b: Id) -> Bool {
   a < reaches.size and b < reaches.size and a != b and reaches[a].has_any(reaches[b])
 }
@@ -82,6 +107,10 @@ spec fn Letter.carries(self, a: Id, b: Id, item: Item) -> Bool {
   ((@from == a and @to == b) or (@from == b and @to == a)) and @message.carries(item)
 }
 
+spec fn Letter.passes_precedence(self, from: Id, to: Id) -> Bool {
+  @from == from and @to == to and @message.passes_precedence
+}
+
 // How many there are of one of a pair's items, at either end or on the way.
 spec fn copies(entrances: [Entrance], letters: [Letter], a: Id, b: Id, item: Item) -> Int {
   Int(entrances.get(a) is some(first) and first.holds(b, item))
@@ -107,11 +136,27 @@ pub fn Network.start(edit self, id: Id, route: Sections) {
 
 pub fn Network.clear(edit self, id: Id) { @entrances[id].clear() }
 
-pub fn Network.try_to_enter(edit self, id: Id) -> Bool { @entrances[id].try_to_enter() }
+pub fn Network.try_to_enter(edit self, id: Id) -> Bool {
+  // A train never takes a section that a rival who's ahead has been heard to ask for.
+  claim every rival in 0..@entrances.size {
+    every section: Int {
+      if result and (old self).is_ahead(rival, id) and @entrances[id].needed.has(section) {
+        not @entrances[id].holds(rival, :slip(section))
+      }
+    }
+  }
 
-pub fn Network.gather(edit self, id: Id) {
+  @entrances[id].try_to_enter()
+}
+
+pub fn Network.gather(edit self, id: Id) -> ignorable Marking? {
+  // To spend precedence is to fall behind every rival that has been heard to ask for it.
+  claim every rival in 0..@entrances.size {
+    if result == :spent and @entrances[id].holds(rival, :precedence_slip) { @is_ahead(rival, id) }
+  }
+
   spec before = self
-  marking = @entrances[id].gather() else return
+  marking = try @entrances[id].gather()
 
   // It holds all of its precedence tokens, so none is on a wire, and it's free to take any rank.
   prove every letter in @letters {
@@ -122,6 +167,7 @@ pub fn Network.gather(edit self, id: Id) {
 
   @ranks[id] = if marking == :refreshed { @rank_limit } else { -@rank_limit }
   @rank_limit += 1
+  marking
 }
 
 pub fn Network.send(edit self, from: Id, to: Id) {
@@ -130,8 +176,28 @@ pub fn Network.send(edit self, from: Id, to: Id) {
 }
 
 pub fn Network.deliver(edit self, index: Size) {
+  spec before = self
   letter = @letters.remove(index)
+
+  // The proof of who stays ahead is much quicker with this.
+  prove every from: Id {
+    every to: Id {
+      before.letters.count(each => each.passes_precedence(from, to))
+        == @letters.count(each => each.passes_precedence(from, to))
+          + Int(letter.passes_precedence(from, to))
+    }
+  }
+
   @entrances[letter.to].receive(letter.from, letter.message)
+
+  // A precedence token that's owed is here already, so this letter didn't bring it.
+  prove every a in 0..@entrances.size {
+    every b in 0..@entrances.size {
+      if before.entrances[b].owes(a, :precedence_token) { @entrances[b].owes(a, :precedence_token) }
+    }
+  } by {
+    if letter.message.passes_precedence { is_at_neither_end(before, letter) }
+  }
 }
 
 // Whether nothing more will happen until another train comes.
@@ -232,7 +298,40 @@ pub spec fn Network.precedes(self, a: Id, b: Id) -> Bool {
       })
 }
 
-// A chain of entrances, each ahead of the next, never comes back to its start.
+// Whether `a` has precedence over `b`, or `b` has sent it or has to.
+pub spec fn Network.is_ahead(self, a: Id, b: Id) -> Bool {
+  a < @entrances.size
+    and b < @entrances.size
+    and (@entrances[a].precedence_with(b) == :fresh
+      or @entrances[b].owes(a, :precedence_token)
+      or @letters.count(letter => letter.passes_precedence(from: b, to: a)) > 0)
+}
+
+// Gathering never locks up. Once all that's due has been sent and received, if any entrance is
+// gathering, then one has all its precedence tokens. That one spends them when its train is in.
+pub proof fn someone_finishes_gathering(network: Network, id: Id) {
+  require id < network.entrances.size, network.entrances[id].is_gathering
+  require network.letters.is_empty(),
+    every entrance in network.entrances { entrance.owes_nothing() }
+  claim any entrance in network.entrances { entrance.is_gathering and entrance.has_gathered() }
+  decreases network.rank_limit - network.ranks[id]
+
+  entrance = network.entrances[id]
+  if entrance.links.keys().first_where(each => not entrance.keeps(each, :precedence_token))
+      is some(rival) {
+    prove are_rivals(network.reaches, id, rival)
+    prove copies(network.entrances, network.letters, id, rival, :precedence_token) == 1
+    prove copies(network.entrances, network.letters, id, rival, :precedence_slip) == 1
+    prove not entrance.owes(rival, :precedence_slip)
+    prove not network.entrances[rival].owes(id, :precedence_token)
+    prove network.entrances[rival].precedence_with(id) == :fresh
+    someone_finishes_gathering(network, rival)
+  } else {
+    prove entrance.has_gathered()
+  }
+}
+
+// A chain of entrances, each preceding the next, never comes back to its start.
 pub proof fn precedence_has_no_cycle(network: Network, chain: [Id]) {
   require chain.size >= 2, every i in 1..chain.size { network.precedes(chain[i - 1], chain[i]) }
   claim chain[0] != chain[chain.size - 1]
