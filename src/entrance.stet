@@ -62,6 +62,11 @@ pub spec fn Entrance.may_enter(self) -> Bool {
   @phase == :waiting and every _, link in @links { link.keeps_all(@needed) }
 }
 
+// Whether a waiting train has set off a gathering, and there's no precedence left to spend.
+pub spec fn Entrance.is_ready_to_send(self) -> Bool {
+  if @phase == :waiting { @is_gathering } else { not (@is_gathering and @has_gathered()) }
+}
+
 pub spec fn Entrance.has_same_rivals(self, before: Entrance) -> Bool {
   (every rival: Id { @links.has(rival) == before.links.has(rival) }) and every rival: Id {
     every section: Int { @shares(rival, section) == before.shares(rival, section) }
@@ -199,6 +204,13 @@ pub fn Entrance.next_message(edit self, rival: Id) -> Message? {
 
   claim if result is some(message) { not message.is_empty() }
   claim if result is none { (old @links)[rival].is_quiet(@phase, @needed) }
+
+  // One message settles all that's due to this rival.
+  claim every other: Id {
+    every item: Item {
+      @owes(other, item) == (other != rival and (old self).owes(other, item))
+    }
+  }
 
   // Only a spent precedence token is passed on.
   claim every other: Id {

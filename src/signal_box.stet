@@ -1,7 +1,7 @@
 // What one entrance's thread owns: its Entrance, its trains and its log.
 import ./entrance { Entrance, Id, Marking }
 import ./layout { Layout, Seconds, TrainId }
-import ./link { Message }
+import ./link { Item, Message }
 import ./sections { Sections }
 import ./wires { Letter }
 
@@ -35,6 +35,14 @@ pub type SignalBox {
   holds: Map<Id, Hold> = Map(),  // by rival, as they were last logged
   log: List<Event> = [],
 }
+  claim every rival: Id { @rivals.has(rival) == @entrance.links.has(rival) }
+
+// How many of these letters, to or from this rival, carry the item.
+spec fn copies_in(letters: [Letter<Message>], rival: Id, item: Item) -> Int {
+  letters.count(letter => letter.peer == rival and letter.message.carries(item))
+}
+
+spec fn messages_in(log: [Event]) -> Int { log.count(event => event.deed is :sent(_, _)) }
 
 pub fn SignalBox.new(id: Id, reaches: [Sections], trains: [TrainId]) -> SignalBox {
   entrance = Entrance(id, reaches)
@@ -48,12 +56,78 @@ pub fn SignalBox.take_turn(
   now: Seconds,
   mail: [Letter<Message>],
 ) -> List<Letter<Message>> {
-  for letter in mail { @entrance.receive(letter.peer, letter.message) }
+  // Every rival is answered in full.
+  claim @entrance.owes_nothing()
+
+  // All that was here or came in the mail is now either here or in one letter, and nothing else is.
+  claim every rival: Id {
+    every item: Item {
+      Int(@entrance.holds(rival, item)) + copies_in(result, rival, item)
+        == Int((old @entrance).holds(rival, item) or copies_in(mail, rival, item) > 0)
+    }
+  }
+
+  // The report counts messages from the log.
+  claim messages_in(@log) == messages_in(old @log) + result.size
+
+  receive_all(edit @entrance, mail)
   @move_trains(layout, now)
   if @entrance.gather() is some(marking) { @note(now, :marked(marking)) }
+  @answer_rivals(now)
+}
+
+fn receive_all(edit entrance: Entrance, mail: [Letter<Message>]) {
+  claim entrance.has_same_rivals(old entrance)
+  claim every rival: Id {
+    every item: Item {
+      entrance.holds(rival, item)
+        == ((old entrance).holds(rival, item) or copies_in(mail, rival, item) > 0)
+    }
+  }
+
+  for index, letter in mail {
+    invariant entrance.has_same_rivals(old entrance)
+    invariant every rival: Id {
+      every item: Item {
+        entrance.holds(rival, item)
+          == ((old entrance).holds(rival, item) or copies_in(mail[..index], rival, item) > 0)
+      }
+    }
+
+    entrance.receive(letter.peer, letter.message)
+  }
+}
+
+fn SignalBox.answer_rivals(edit self, now: Seconds) -> List<Letter<Message>> {
+  proved require @entrance.is_ready_to_send()
+  claim @entrance.owes_nothing()
+  claim messages_in(@log) == messages_in(old @log) + result.size
+
+  // The letters carry exactly what was due.
+  claim every rival: Id {
+    every item: Item {
+      copies_in(result, rival, item) == Int((old @entrance).owes(rival, item))
+        and @entrance.holds(rival, item) == (old @entrance).keeps(rival, item)
+    }
+  }
 
   var letters = List<Letter<Message>>()
   for index in 0..@rivals.size {
+    invariant messages_in(@log) == messages_in(old @log) + letters.size
+    invariant every rival: Id {
+      every item: Item {
+        if @rivals[..index].has(rival) {
+          not @entrance.owes(rival, item)
+            and copies_in(letters, rival, item) == Int((old @entrance).owes(rival, item))
+            and @entrance.holds(rival, item) == (old @entrance).keeps(rival, item)
+        } else {
+          @entrance.owes(rival, item) == (old @entrance).owes(rival, item)
+            and copies_in(letters, rival, item) == 0
+            and @entrance.holds(rival, item) == (old @entrance).holds(rival, item)
+        }
+      }
+    }
+
     rival = @rivals[index]
     if @entrance.next_message(rival) is some(message) {
       @note(now, :sent(rival, message))
@@ -85,6 +159,9 @@ pub fn SignalBox.close(take self) -> List<Event> {
 fn SignalBox.first_train(self) -> TrainId? { @trains.get(@cleared_count) }
 
 fn SignalBox.move_trains(edit self, layout: Layout, now: Seconds) {
+  claim messages_in(@log) == messages_in(old @log)
+  claim identical(@entrance.links, old @entrance.links)
+
   if @entrance.phase == :running and @clears_at == now {
     @entrance.clear()
     @note(now, :cleared(@trains[@cleared_count]))
