@@ -49,12 +49,32 @@ pub fn run(layout: Layout, max_threads: ThreadCount) -> List<Event> {
 }
 
 fn work(take box: SignalBox, id: Id, layout: Layout, bell: tasks.Notify) {
+  // The box gets the mail that the wires last gave this station, and the wires get all its letters.
+  claim before SignalBox.take_turn(_, _, now, mail) {
+    last wait_for_turn(id, _) returned :at(time, given) and time == now and identical(given, mail)
+  }
+
+  claim before Wires.end_turn(station, letters, _) {
+    station == id and last SignalBox.take_turn returned written and identical(written, letters)
+  }
+
+  // No turn is skipped or repeated.
+  claim if succeeds {
+    SignalBox.take_turn.calls.size == wait_for_turn.calls.size - 1
+      and Wires.end_turn.calls.size == SignalBox.take_turn.calls.size
+      and last wait_for_turn returned :over
+  }
+
   loop {
-    :ok(turn) = bell.wait_for_item(() => Wires.begin_turn(id)) else panic("nothing cancels a run")
-    :at(now, mail) = turn else break
+    :at(now, mail) = wait_for_turn(id, bell) else break
     letters = box.take_turn(layout, now, mail)
     Wires.end_turn(id, letters, box.alarm(layout))
   }
 
   Logs.hand_in(id, box.close())
+}
+
+fn wait_for_turn(id: Id, bell: tasks.Notify) -> wires.Turn<Message> {
+  :ok(turn) = bell.wait_for_item(() => Wires.begin_turn(id)) else panic("nothing cancels a run")
+  turn
 }
