@@ -1,0 +1,192 @@
+// The rules that depend on a wire keeping its messages in order, as claims about any two rivals.
+//
+// As with a Network, the program never has such a value, but each method is a call that a thread
+// makes on its real Entrance. They can come in any order, and other rivals may say anything.
+import ./entrance { Entrance, Id }
+import ./link { Item, Message, Precedence }
+import ./sections { Sections }
+
+data Letter { message: Message }
+
+data Side {
+  entrance: Entrance,
+  rival: Id,
+  inbox: List<Letter> = [],  // on their way here, oldest first
+}
+
+// Each method acts on `near`, so the sides have to be swapped for the other to act.
+pub type Pair { near: Side, far: Side }
+  claim @near.faces(@far) and @far.faces(@near)
+  claim every item: Item {
+    @near.owned(item) + @far.owned(item) == Int(@near.is_issued(item))
+  }
+  claim @near.is_orderly(@far) and @far.is_orderly(@near)
+  claim @near.asks_for_both(@far) and @far.asks_for_both(@near)
+
+spec fn Letter.carries(self, item: Item) -> Bool { @message.carries(item) }
+
+spec fn Side.holds(self, item: Item) -> Bool { @entrance.holds(@rival, item) }
+
+spec fn Side.incoming(self, item: Item) -> Int { @inbox.count(letter => letter.carries(item)) }
+
+spec fn Side.owned(self, item: Item) -> Int { Int(@holds(item)) + @incoming(item) }
+
+spec fn Side.precedence(self) -> Precedence { @entrance.precedence_with(@rival) }
+
+spec fn Side.waits_for(self, section: Int) -> Bool {
+  @entrance.phase == :waiting and @entrance.needed.has(section)
+}
+
+spec fn Side.is_asked_for(self, section: Int) -> Bool {
+  @holds(:token(section)) and @holds(:slip(section))
+}
+
+spec fn Side.faces(self, other: Side) -> Bool {
+  @entrance.links.has(@rival) and every section: Int {
+    @entrance.shares(@rival, section) == other.entrance.shares(other.rival, section)
+      and not (@entrance.phase == :idle and @entrance.needed.has(section))
+  }
+}
+
+spec fn Side.is_issued(self, item: Item) -> Bool {
+  match item {
+    :token(section) | :slip(section) => @entrance.shares(@rival, section)
+    :precedence_token | :precedence_slip => true
+  }
+}
+
+// It asks only for tokens that it wants, and wants them until they come. A request to have one back
+// never gets here before the token does.
+spec fn Side.is_orderly(self, other: Side) -> Bool {
+  @is_orderly_about(other, :precedence_token, :precedence_slip, @entrance.is_gathering)
+    and every section: Int {
+      @is_orderly_about(other, :token(section), :slip(section), @waits_for(section))
+    }
+}
+
+spec fn Side.is_orderly_about(self, other: Side, token: Item, slip: Item, is_wanted: Bool) -> Bool {
+  (@incoming(token) == 0 or (is_wanted and not @holds(slip)))
+    and (other.owned(token) == 0 or is_wanted or @holds(slip))
+    and @incoming(slip) <= @owned(token)
+    and every i in 0..@inbox.size {
+      every j in i + 1..@inbox.size { not (@inbox[i].carries(slip) and @inbox[j].carries(token)) }
+    }
+}
+
+spec fn Side.has_yet_to_ask_precedence(self) -> Bool {
+  @holds(:precedence_slip) and not @holds(:precedence_token)
+}
+
+// A request for precedence that doesn't just ask to have it back.
+spec fn Letter.opens_gathering(self) -> Bool {
+  @carries(:precedence_slip) and not @carries(:precedence_token)
+}
+
+// Its request for precedence is never later than its request for a section.
+spec fn Side.asks_for_both(self, other: Side) -> Bool {
+  every section: Int {
+    (if other.is_asked_for(section) {
+      not @has_yet_to_ask_precedence()
+        and every letter in other.inbox { not letter.opens_gathering() }
+    })
+      and every i in 0..other.inbox.size {
+        if other.inbox[i].carries(:slip(section)) {
+          not @has_yet_to_ask_precedence()
+            and every j in i + 1..other.inbox.size { not other.inbox[j].opens_gathering() }
+        }
+      }
+  }
+}
+
+pub fn Pair.new(reaches: [Sections], near: Id, far: Id) -> Pair {
+  require near < reaches.size, far < reaches.size, near != far, reaches[near].has_any(reaches[far])
+
+  Pair {
+    near: Side { entrance: Entrance(near, reaches), rival: far },
+    far: Side { entrance: Entrance(far, reaches), rival: near },
+  }
+}
+
+pub fn Pair.swap_sides(edit self) { swap(edit @near, edit @far) }
+
+pub fn Pair.start(edit self, route: Sections) { @near.entrance.start(route) }
+
+pub fn Pair.try_to_enter(edit self) -> Bool { @near.entrance.try_to_enter() }
+
+pub fn Pair.clear(edit self) { @near.entrance.clear() }
+
+pub fn Pair.gather(edit self) { _ = @near.entrance.gather() }
+
+pub fn Pair.send(edit self) {
+  // `SignalBox.answer_rivals` is proved to meet this.
+  require @near.entrance.phase != :waiting or @near.entrance.is_gathering
+
+  spec before = self
+  message = @near.entrance.next_message(@near.rival) else return
+  prove every item: Item {
+    Int(@near.holds(item)) + Int(message.carries(item)) == Int(before.near.holds(item))
+  }
+
+  prove every item: Item {
+    if before.near.holds(item) {
+      @near.incoming(item) == 0
+        and @far.owned(item) == 0
+        and every letter in @far.inbox { not letter.carries(item) }
+    }
+  }
+
+  spec sent = message
+  @far.inbox.push(Letter { message })
+  prove every item: Item {
+    @far.incoming(item) == before.far.incoming(item) + Int(sent.carries(item))
+  }
+
+  prove @far.is_orderly_about(
+    @near, :precedence_token, :precedence_slip, @far.entrance.is_gathering,
+  )
+  prove every section: Int {
+    @far.is_orderly_about(@near, :token(section), :slip(section), @far.waits_for(section))
+  }
+
+  prove not @near.entrance.owes(@near.rival, :precedence_slip)
+  prove if @near.entrance.phase == :waiting { not @near.has_yet_to_ask_precedence() }
+  prove every item: Item { @near.owned(item) + @far.owned(item) <= 1 }
+  prove @near.is_orderly(@far)
+  prove every section: Int {
+    if @far.owned(:slip(section)) > 0 and @far.owned(:token(section)) > 0 {
+      @near.waits_for(section)
+    }
+  }
+
+  prove every section: Int {
+    every letter in @far.inbox {
+      if letter.carries(:slip(section)) { @near.waits_for(section) }
+    }
+  }
+}
+
+pub fn Pair.receive(edit self) {
+  letter = @near.inbox.remove(0)
+  @near.entrance.receive(@near.rival, letter.message)
+}
+
+pub fn Pair.send_elsewhere(edit self, other: Id) {
+  require other != @near.rival
+
+  _ = @near.entrance.next_message(other)
+}
+
+pub fn Pair.receive_from_elsewhere(edit self, other: Id, message: Message) {
+  require other != @near.rival
+
+  @near.entrance.receive(other, message)
+}
+
+// An entrance that has heard a request for a section has to pass on its precedence once it's spent.
+pub proof fn spending_gives_way(pair: Pair, section: Int) {
+  require pair.near.is_asked_for(section), pair.near.precedence() == :spent
+  claim pair.near.entrance.owes(pair.near.rival, :precedence_token)
+
+  prove pair.near.owned(:precedence_token) + pair.far.owned(:precedence_token) == 1
+  prove pair.near.owned(:precedence_slip) + pair.far.owned(:precedence_slip) == 1
+}
