@@ -4,17 +4,17 @@
 - **May one rival pass a waiting train hundreds of times?** Here it may, as in the algorithm that the spec names, which limits the wait (rule 5) but not the number of passes. An entrance spends its precedence only once it has all its precedence tokens, and until then every train of its own wins. One slow train can hold that up through a chain of rivals. In `chain_layout` (src/fairness.tests), X waits 2,001 s and is passed 399 times because of a train that runs for 2,000 s on other track. A fixed limit would need a change to the algorithm, such as holding back an entrance's next train until it has spent its precedence, and then those trains would wait for the slow one instead.
 - **Who has precedence while the precedence token is spent?** The spec names the drinking philosophers algorithm, in which that token is either clean or dirty. Here those are called fresh and spent, and an entrance has precedence over a rival only while it holds their token fresh. While it's spent, neither has precedence, and the token goes to the one that asks.
 - **What counts as yielding?** Here an entrance yields when it sends a rival tokens that its own waiting train needs. One message is one yield. Handing over a token that it has no use for isn't one.
-- **How few is "few" messages?** Here it's at most six for each trip and rival, over a whole run, and none for a trip whose entrance already holds its tokens.
+- **How few is "few" messages?** Here it's at most five for each trip and rival, over a whole run, and none for a trip whose entrance already holds its tokens.
 
 ## Rules that must always hold
 1. No section is ever held by two trains.
 2. Every token exists exactly once: at one of its two rivals, or on its way between them.
-3. An entrance gives up a requested token unless it's using it, or needs it and has precedence.
+3. An entrance gives up a requested token unless it's using it, or needs it and has precedence. It asks for precedence when a train has to wait, spends it once it has all its precedence tokens and no train waiting, and passes on a spent one on request.
 4. Precedence never forms a cycle.
 5. Every train gets through: the junction never locks up, and a busy entrance can't keep another's train waiting for ever.
    - A rival that has heard a waiting train's request, and has then spent its precedence, doesn't pass that train again. So an entrance with only one rival passes it once at most.
    - However many trains there are, none stands at its signal for longer than entrances × (2 × the longest run + 7 × the delay).
-6. A trip costs few messages.
+6. A trip costs few messages. None is empty, and none carries anything that isn't due.
 7. The report is true: every second of every wait has its reason, and every yield is counted.
 
 ## Other rules that a user would notice

@@ -55,9 +55,9 @@ These hold for the entrances' own code, in any layout, in whatever order they ac
 - Whenever an entrance answers a rival, it gives up exactly the requested section tokens that it isn't using, and doesn't both need and have precedence for.
 - Precedence never forms a cycle.
 - The junction never locks up: if no train is running, no message is on its way and no entrance has anything to do, then no train is waiting.
+- If their messages stay in order, two rivals exchange at most five for each trip that either makes (src/pair.stet).
 
 ## What's only tested
 - The code around the entrances: reading the layout, the threads, the wires and the clock. So it's only tested that each message is delivered once, and each request is answered at once. An inspector replays random runs against the rules in SPEC.md, and a script checks the built program's reports.
 - No train starves, however busy its rivals are. Each run also checks at its end that every train has cleared.
-- Over a run, two rivals exchange at most six messages for each trip that either makes.
 - The report: that every second of a wait has a true reason, and that the counts are right.

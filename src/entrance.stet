@@ -77,7 +77,7 @@ pub spec fn Entrance.has_same_rivals(self, before: Entrance) -> Bool {
 // earlier starts with their tokens.
 pub fn Entrance.new(id: Id, reaches: [Sections]) -> Entrance {
   require id < reaches.size
-  claim result.phase == :idle and result.needed.is_empty()
+  claim result.phase == :idle and result.needed.is_empty() and not result.is_gathering
   claim every other: Id {
     result.links.has(other)
       == (other < reaches.size and other != id and reaches[other].has_any(reaches[id]))

@@ -2,16 +2,24 @@
 //
 // As with a Network, the program never has such a value, but each method is a call that a thread
 // makes on its real Entrance. They can come in any order, and other rivals may say anything.
+part proofs/message_limit
+
 import ./entrance { Entrance, Id }
 import ./link { Item, Message, Precedence }
 import ./sections { Sections }
 
-data Letter { message: Message }
+// Credit is only there to prove the limit on messages (proofs/message_limit.stet).
+type Credit = Int where 0 <= it <= 3
+
+data Letter { message: Message, credit: Credit }
 
 data Side {
   entrance: Entrance,
   rival: Id,
   inbox: List<Letter> = [],  // on their way here, oldest first
+  trips: Int = 0,
+  messages_sent: Int = 0,
+  credit: Credit = 0,
 }
 
 // Each method acts on `near`, so the sides have to be swapped for the other to act.
@@ -22,6 +30,13 @@ pub type Pair { near: Side, far: Side }
   }
   claim @near.is_orderly(@far) and @far.is_orderly(@near)
   claim @near.asks_for_both(@far) and @far.asks_for_both(@near)
+  claim @near.can_pay(@far) and @far.can_pay(@near)
+  claim @near.has_paid_letters(@far) and @far.has_paid_letters(@near)
+  claim @near.most_messages() + @far.most_messages() <= 5 * (@near.trips + @far.trips)
+
+pub proof fn trips_cost_five_messages_at_most(pair: Pair) {
+  claim pair.near.messages_sent + pair.far.messages_sent <= 5 * (pair.near.trips + pair.far.trips)
+}
 
 spec fn Letter.carries(self, item: Item) -> Bool { @message.carries(item) }
 
@@ -109,19 +124,31 @@ pub fn Pair.new(reaches: [Sections], near: Id, far: Id) -> Pair {
 
 pub fn Pair.swap_sides(edit self) { swap(edit @near, edit @far) }
 
-pub fn Pair.start(edit self, route: Sections) { @near.entrance.start(route) }
+pub fn Pair.start(edit self, route: Sections) {
+  @near.entrance.start(route)
+  @near.trips += 1
+  @near.credit = 3
+}
 
 pub fn Pair.try_to_enter(edit self) -> Bool { @near.entrance.try_to_enter() }
 
-pub fn Pair.clear(edit self) { @near.entrance.clear() }
+pub fn Pair.clear(edit self) {
+  @near.entrance.clear()
+  @near.credit = max(@near.credit, 1)
+}
 
-pub fn Pair.gather(edit self) { _ = @near.entrance.gather() }
+pub fn Pair.gather(edit self) {
+  proof mail_is_for_waiting_trains(@near, @far)
+  proof mail_is_for_waiting_trains(@far, @near)
+  if @near.entrance.gather() == :spent { @near.credit = max(@near.credit, 1) }
+}
 
 pub fn Pair.send(edit self) {
   // `SignalBox.answer_rivals` is proved to meet this.
   require @near.entrance.phase != :waiting or @near.entrance.is_gathering
 
   spec before = self
+  credit = replace(edit @near.credit, 0)
   message = @near.entrance.next_message(@near.rival) else return
   prove every item: Item {
     Int(@near.holds(item)) + Int(message.carries(item)) == Int(before.near.holds(item))
@@ -136,7 +163,19 @@ pub fn Pair.send(edit self) {
   }
 
   spec sent = message
-  @far.inbox.push(Letter { message })
+  prove credit >= 1
+  prove every section: Int {
+    if message.carries(:slip(section)) { before.near.waits_for(section) }
+  }
+
+  prove every section: Int {
+    if credit <= 2 and message.carries(:slip(section)) {
+      before.near.must_yield(section) and message.carries(:token(section))
+    }
+  }
+
+  @far.inbox.push(Letter { message, credit: credit - 1 })
+  @near.messages_sent += 1
   prove every item: Item {
     @far.incoming(item) == before.far.incoming(item) + Int(sent.carries(item))
   }
@@ -163,11 +202,49 @@ pub fn Pair.send(edit self) {
       if letter.carries(:slip(section)) { @near.waits_for(section) }
     }
   }
+
+  spec last = before.far.inbox.size
+  prove if credit <= 2 { not @far.inbox[last].opens_gathering() }
+  prove every section: Int {
+    if credit <= 2 and sent.carries(:slip(section)) {
+      @near.has_had_its_say(@far.inbox, last + 1) and (credit == 2 or @far.has_precedence_by(last))
+    }
+  } by {
+    yielding_gives_up_precedence(before, section)
+  }
+
+  prove if credit == 2 { @far.is_first_reply(@near, last) }
+  prove if credit == 1 { @far.needs_no_reply(last) }
+  prove every i in 0..last {
+    if @far.inbox[i].credit == 1 { @far.is_first_reply(@near, i) }
+  }
+
+  prove every i in 0..last {
+    if @far.inbox[i].credit == 0 { @far.needs_no_reply(i) }
+  }
 }
 
 pub fn Pair.receive(edit self) {
+  spec before = self
   letter = @near.inbox.remove(0)
   @near.entrance.receive(@near.rival, letter.message)
+  @near.credit = max(@near.credit, letter.credit)
+  prove every i in 0..@near.inbox.size { identical(@near.inbox[i], before.near.inbox[i + 1]) }
+  prove identical(letter, before.near.inbox[0])
+  prove every item: Item {
+    @near.incoming(item) + Int(letter.carries(item)) == before.near.incoming(item)
+  }
+
+  prove if letter.carries(:precedence_slip) { @near.holds(:precedence_token) }
+  prove every section: Int {
+    if letter.carries(:slip(section)) { @near.holds(:token(section)) }
+  }
+
+  prove every section: Int {
+    if @near.is_asked_for(section) {
+      before.near.is_asked_for(section) or letter.carries(:slip(section))
+    }
+  }
 }
 
 pub fn Pair.send_elsewhere(edit self, other: Id) {

@@ -26,5 +26,5 @@ test "a pair takes a signal box's calls, and all its trains get through" (seed: 
     if pair.act_at_random(edit rng, edit trains_left) { entered += 1 }
   }
 
-  expect entered == 20
+  expect entered == 20 and pair.near.trips + pair.far.trips == 20
 }

@@ -26,10 +26,8 @@ test "a yield is counted each time a token leaves while a waiting train needs it
   expect tallies_for(junction).map(tally => tally.yields) == yields
 }
 
-// With each rival, a train's request can set off two replies, since each side may yield once before
-// one of them has precedence. Its clearing can cost a message and one such reply. The sixth is the
-// precedence token.
-test "two rivals exchange at most six messages for each of their trips" (seed: u32) {
+// This is proved of the entrances (pair.stet). Here it's tried on the whole program.
+test "two rivals exchange at most five messages for each of their trips" (seed: u32) {
   junction = busy_layout(seed)
   trains = junction.trains_by_entrance()
   var counts = Map<(Size, Size), Int>()
@@ -39,7 +37,7 @@ test "two rivals exchange at most six messages for each of their trips" (seed: u
     }
   }
 
-  for (a, b), count in counts { expect count <= 6 * (trains[a].size + trains[b].size) }
+  for (a, b), count in counts { expect count <= 5 * (trains[a].size + trains[b].size) }
   expect total(tallies_for(junction)).messages == counts.values().sum()
 }
 

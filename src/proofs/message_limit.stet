@@ -1,0 +1,115 @@
+// Why a trip costs five messages with each rival at most.
+//
+// A train's arrival can set off three: its requests, the rival's reply, and a reply to that. Each
+// reply may yield and ask again, but after the second, precedence has settled the dispute. Clearing
+// can cost one more, and so can spending precedence.
+//
+// So those events give their side a *credit* of three, one and one. It takes some credit to send a
+// message, and the rest goes with the letter, to pay for the replies. The rules here say that
+// there's always enough.
+part of pair
+
+// Those that it has sent, and all that could follow if no more trains came.
+spec fn Side.most_messages(self) -> Int {
+  will_clear = @entrance.phase != :idle
+  may_spend = @entrance.phase == :waiting or @entrance.is_gathering
+  @messages_sent + @credit + @inbox.sum(letter => letter.credit) + Int(will_clear) + Int(may_spend)
+}
+
+// The less credit it has, the less it has left to say.
+spec fn Side.can_pay(self, other: Side) -> Bool {
+  (@credit >= 3 or @has_asked_for_all())
+    and (@credit >= 2 or every section: Int {
+      if @must_yield(section) { other.has_had_its_say(@inbox, 0) }
+    })
+    and (@credit >= 1 or @has_nothing_to_give())
+}
+
+spec fn Side.has_asked_for_all(self) -> Bool {
+  (@entrance.phase != :waiting or @entrance.is_gathering)
+    and not (@entrance.is_gathering and @has_yet_to_ask_precedence())
+    and every section: Int {
+      if @waits_for(section) and @holds(:slip(section)) { @holds(:token(section)) }
+    }
+}
+
+spec fn Side.must_yield(self, section: Int) -> Bool {
+  @is_asked_for(section) and @waits_for(section) and @precedence() != :fresh
+}
+
+spec fn Side.has_nothing_to_give(self) -> Bool {
+  not (@precedence() == :spent and @holds(:precedence_slip)) and every section: Int {
+    if @is_asked_for(section) { @entrance.needed.has(section) and not @must_yield(section) }
+  }
+}
+
+// It has precedence or has asked for it, and its letters from `first` on say no more about that.
+spec fn Side.has_had_its_say(self, letters: [Letter], first: Int) -> Bool {
+  @precedence() != :spent and not @has_yet_to_ask_precedence() and every i in 0..letters.size {
+    i < first or not (letters[i].carries(:precedence_token) or letters[i].carries(:precedence_slip))
+  }
+}
+
+// A letter with a credit of one can only set off a reply that needs none.
+spec fn Side.has_paid_letters(self, other: Side) -> Bool {
+  every i in 0..@inbox.size {
+    (@inbox[i].credit <= 2)
+      and (@inbox[i].credit != 1 or @is_first_reply(other, i))
+      and (@inbox[i].credit != 0 or @needs_no_reply(i))
+  }
+}
+
+spec fn Side.is_first_reply(self, other: Side, index: Int) -> Bool {
+  require 0 <= index < @inbox.size
+
+  every section: Int {
+    if @inbox[index].carries(:slip(section)) { other.has_had_its_say(@inbox, index + 1) }
+  }
+}
+
+// This letter only asks to have back what it brings, and we'll have precedence when it does.
+spec fn Side.needs_no_reply(self, index: Int) -> Bool {
+  require 0 <= index < @inbox.size
+
+  not @inbox[index].opens_gathering() and every section: Int {
+    if @inbox[index].carries(:slip(section)) {
+      @inbox[index].carries(:token(section)) and @has_precedence_by(index)
+    }
+  }
+}
+
+spec fn Side.has_precedence_by(self, index: Int) -> Bool {
+  @owned(:precedence_token) == 1
+    and @precedence() != :spent
+    and every i in 0..@inbox.size { i <= index or not @inbox[i].carries(:precedence_token) }
+}
+
+// Section tokens and requests are only ever under way for a train that's waiting.
+proof fn mail_is_for_waiting_trains(side: Side, other: Side) {
+  require every item: Item { side.owned(item) + other.owned(item) <= 1 }
+  require side.is_orderly(other), other.is_orderly(side)
+  claim every section: Int {
+    if side.is_asked_for(section) { other.waits_for(section) }
+  }
+
+  claim every i in 0..side.inbox.size {
+    every section: Int {
+      (if side.inbox[i].carries(:slip(section)) { other.waits_for(section) })
+        and (if side.inbox[i].carries(:token(section)) { side.waits_for(section) })
+    }
+  }
+}
+
+// An entrance that has to yield has no precedence to keep, and asks for it if it hasn't yet.
+proof fn yielding_gives_up_precedence(pair: Pair, section: Int) {
+  require pair.near.must_yield(section), pair.near.entrance.is_gathering
+  claim not pair.near.entrance.keeps(pair.near.rival, :precedence_token)
+  claim not pair.near.entrance.keeps(pair.near.rival, :precedence_slip)
+  claim if pair.near.credit <= 1 {
+    pair.far.precedence() != :spent
+      and pair.far.owned(:precedence_token) + Int(pair.near.holds(:precedence_token)) == 1
+  }
+
+  if pair.near.precedence() == :spent { spending_gives_way(pair, section) }
+  prove pair.near.owned(:precedence_token) + pair.far.owned(:precedence_token) == 1
+}
