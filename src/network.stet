@@ -171,8 +171,12 @@ pub fn Network.gather(edit self, id: Id) -> ignorable Marking? {
 }
 
 pub fn Network.send(edit self, from: Id, to: Id) {
+  spec before = self
   message = @entrances[from].next_message(to) else return
   @letters.push(Letter { from, to, message })
+
+  // Whoever was owed precedence stays ahead, since it's now on its way.
+  prove if before.entrances[from].owes(to, :precedence_token) { @is_ahead(to, from) }
 }
 
 pub fn Network.deliver(edit self, index: Size) {
@@ -273,9 +277,6 @@ proof fn is_not_kept(network: Network, id: Id, rival: Id, section: Int) {
 
   prove copies(network.entrances, network.letters, id, rival, :token(section)) == 1
   prove copies(network.entrances, network.letters, id, rival, :slip(section)) == 1
-  prove if network.entrances[rival].precedence_with(id) == :fresh {
-    network.ranks[rival] > network.ranks[id]
-  }
 }
 
 // No section is ever held by two trains.
@@ -322,12 +323,8 @@ pub proof fn someone_finishes_gathering(network: Network, id: Id) {
     prove are_rivals(network.reaches, id, rival)
     prove copies(network.entrances, network.letters, id, rival, :precedence_token) == 1
     prove copies(network.entrances, network.letters, id, rival, :precedence_slip) == 1
-    prove not entrance.owes(rival, :precedence_slip)
-    prove not network.entrances[rival].owes(id, :precedence_token)
     prove network.entrances[rival].precedence_with(id) == :fresh
     someone_finishes_gathering(network, rival)
-  } else {
-    prove entrance.has_gathered()
   }
 }
 

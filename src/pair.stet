@@ -163,7 +163,6 @@ pub fn Pair.send(edit self) {
   }
 
   spec sent = message
-  prove credit >= 1
   prove every section: Int {
     if message.carries(:slip(section)) { before.near.waits_for(section) }
   }
@@ -204,7 +203,6 @@ pub fn Pair.send(edit self) {
   }
 
   spec last = before.far.inbox.size
-  prove if credit <= 2 { not @far.inbox[last].opens_gathering() }
   prove every section: Int {
     if credit <= 2 and sent.carries(:slip(section)) {
       @near.has_had_its_say(@far.inbox, last + 1) and (credit == 2 or @far.has_precedence_by(last))

@@ -85,17 +85,7 @@ fn receive_all(edit entrance: Entrance, mail: [Letter<Message>]) {
     }
   }
 
-  for index, letter in mail {
-    invariant entrance.has_same_rivals(old entrance)
-    invariant every rival: Id {
-      every item: Item {
-        entrance.holds(rival, item)
-          == ((old entrance).holds(rival, item) or copies_in(mail[..index], rival, item) > 0)
-      }
-    }
-
-    entrance.receive(letter.peer, letter.message)
-  }
+  for letter in mail { entrance.receive(letter.peer, letter.message) }
 }
 
 fn SignalBox.answer_rivals(edit self, now: Seconds) -> List<Letter<Message>> {

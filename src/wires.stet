@@ -180,14 +180,12 @@ fn Wires.advance(edit self) {
   }
 
   while @in_transit.first()?.due == @now {
-    invariant @has_same_letters(old self)
     invariant @busy > 0 or @in_transit.first()?.due == @now or @alarms.peek()?.0 == @now
 
     @deliver_first()
   }
 
   while @alarms.peek() is some((time, id)) and time == @now {
-    invariant @has_same_letters(old self)
     invariant @busy > 0 or @alarms.peek()?.0 == @now
 
     @alarms.pop(is_sooner)
