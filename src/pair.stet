@@ -2,7 +2,7 @@
 //
 // As with a Network, the program never has such a value, but each method is a call that a thread
 // makes on its real Entrance. They can come in any order, and other rivals may say anything.
-part proofs/message_limit
+part proofs/message_limit, proofs/order
 
 import ./entrance { Entrance, Id }
 import ./link { Item, Message, Precedence }
@@ -38,6 +38,15 @@ pub proof fn trips_cost_five_messages_at_most(pair: Pair) {
   claim pair.near.messages_sent + pair.far.messages_sent <= 5 * (pair.near.trips + pair.far.trips)
 }
 
+// An entrance that has heard a request for a section has to pass on its precedence once it's spent.
+pub proof fn spending_gives_way(pair: Pair, section: Int) {
+  require pair.near.is_asked_for(section), pair.near.precedence() == :spent
+  claim pair.near.entrance.owes(pair.near.rival, :precedence_token)
+
+  prove pair.near.owned(:precedence_token) + pair.far.owned(:precedence_token) == 1
+  prove pair.near.owned(:precedence_slip) + pair.far.owned(:precedence_slip) == 1
+}
+
 spec fn Letter.carries(self, item: Item) -> Bool { @message.carries(item) }
 
 spec fn Side.holds(self, item: Item) -> Bool { @entrance.holds(@rival, item) }
@@ -67,49 +76,6 @@ spec fn Side.is_issued(self, item: Item) -> Bool {
   match item {
     :token(section) | :slip(section) => @entrance.shares(@rival, section)
     :precedence_token | :precedence_slip => true
-  }
-}
-
-// It asks only for tokens that it wants, and wants them until they come. A request to have one back
-// never gets here before the token does.
-spec fn Side.is_orderly(self, other: Side) -> Bool {
-  @is_orderly_about(other, :precedence_token, :precedence_slip, @entrance.is_gathering)
-    and every section: Int {
-      @is_orderly_about(other, :token(section), :slip(section), @waits_for(section))
-    }
-}
-
-spec fn Side.is_orderly_about(self, other: Side, token: Item, slip: Item, is_wanted: Bool) -> Bool {
-  (@incoming(token) == 0 or (is_wanted and not @holds(slip)))
-    and (other.owned(token) == 0 or is_wanted or @holds(slip))
-    and @incoming(slip) <= @owned(token)
-    and every i in 0..@inbox.size {
-      every j in i + 1..@inbox.size { not (@inbox[i].carries(slip) and @inbox[j].carries(token)) }
-    }
-}
-
-spec fn Side.has_yet_to_ask_precedence(self) -> Bool {
-  @holds(:precedence_slip) and not @holds(:precedence_token)
-}
-
-// A request for precedence that doesn't just ask to have it back.
-spec fn Letter.opens_gathering(self) -> Bool {
-  @carries(:precedence_slip) and not @carries(:precedence_token)
-}
-
-// Its request for precedence is never later than its request for a section.
-spec fn Side.asks_for_both(self, other: Side) -> Bool {
-  every section: Int {
-    (if other.is_asked_for(section) {
-      not @has_yet_to_ask_precedence()
-        and every letter in other.inbox { not letter.opens_gathering() }
-    })
-      and every i in 0..other.inbox.size {
-        if other.inbox[i].carries(:slip(section)) {
-          not @has_yet_to_ask_precedence()
-            and every j in i + 1..other.inbox.size { not other.inbox[j].opens_gathering() }
-        }
-      }
   }
 }
 
@@ -150,76 +116,12 @@ pub fn Pair.send(edit self) {
   spec before = self
   credit = replace(edit @near.credit, 0)
   message = @near.entrance.next_message(@near.rival) else return
-  prove every item: Item {
-    Int(@near.holds(item)) + Int(message.carries(item)) == Int(before.near.holds(item))
-  }
-
-  prove every item: Item {
-    if before.near.holds(item) {
-      @near.incoming(item) == 0
-        and @far.owned(item) == 0
-        and every letter in @far.inbox { not letter.carries(item) }
-    }
-  }
-
-  spec sent = message
-  prove every section: Int {
-    if message.carries(:slip(section)) { before.near.waits_for(section) }
-  }
-
-  prove every section: Int {
-    if credit <= 2 and message.carries(:slip(section)) {
-      before.near.must_yield(section) and message.carries(:token(section))
-    }
-  }
-
-  @far.inbox.push(Letter { message, credit: credit - 1 })
+  letter = Letter { message, credit: credit - 1 }
+  spec sent = letter
+  @far.inbox.push(letter)
   @near.messages_sent += 1
-  prove every item: Item {
-    @far.incoming(item) == before.far.incoming(item) + Int(sent.carries(item))
-  }
-
-  prove @far.is_orderly_about(
-    @near, :precedence_token, :precedence_slip, @far.entrance.is_gathering,
-  )
-  prove every section: Int {
-    @far.is_orderly_about(@near, :token(section), :slip(section), @far.waits_for(section))
-  }
-
-  prove not @near.entrance.owes(@near.rival, :precedence_slip)
-  prove if @near.entrance.phase == :waiting { not @near.has_yet_to_ask_precedence() }
-  prove every item: Item { @near.owned(item) + @far.owned(item) <= 1 }
-  prove @near.is_orderly(@far)
-  prove every section: Int {
-    if @far.owned(:slip(section)) > 0 and @far.owned(:token(section)) > 0 {
-      @near.waits_for(section)
-    }
-  }
-
-  prove every section: Int {
-    every letter in @far.inbox {
-      if letter.carries(:slip(section)) { @near.waits_for(section) }
-    }
-  }
-
-  spec last = before.far.inbox.size
-  prove every section: Int {
-    if credit <= 2 and sent.carries(:slip(section)) {
-      @near.has_had_its_say(@far.inbox, last + 1) and (credit == 2 or @far.has_precedence_by(last))
-    }
-  } by {
-    yielding_gives_up_precedence(before, section)
-  }
-
-  prove if credit == 2 { @far.is_first_reply(@near, last) }
-  prove if credit == 1 { @far.needs_no_reply(last) }
-  prove every i in 0..last {
-    if @far.inbox[i].credit == 1 { @far.is_first_reply(@near, i) }
-  }
-
-  prove every i in 0..last {
-    if @far.inbox[i].credit == 0 { @far.needs_no_reply(i) }
-  }
+  proof sending_keeps_order(before, sent, @near, @far)
+  proof sending_is_paid_for(before, sent, @near, @far)
 }
 
 pub fn Pair.receive(edit self) {
@@ -227,12 +129,15 @@ pub fn Pair.receive(edit self) {
   letter = @near.inbox.remove(0)
   @near.entrance.receive(@near.rival, letter.message)
   @near.credit = max(@near.credit, letter.credit)
+
+  // The rest of the inbox has moved up by one.
   prove every i in 0..@near.inbox.size { identical(@near.inbox[i], before.near.inbox[i + 1]) }
   prove identical(letter, before.near.inbox[0])
   prove every item: Item {
     @near.incoming(item) + Int(letter.carries(item)) == before.near.incoming(item)
   }
 
+  // A request finds its token here, and a token never finds a request.
   prove if letter.carries(:precedence_slip) { @near.holds(:precedence_token) }
   prove every section: Int {
     if letter.carries(:slip(section)) { @near.holds(:token(section)) }
@@ -255,13 +160,4 @@ pub fn Pair.receive_from_elsewhere(edit self, other: Id, message: Message) {
   require other != @near.rival
 
   @near.entrance.receive(other, message)
-}
-
-// An entrance that has heard a request for a section has to pass on its precedence once it's spent.
-pub proof fn spending_gives_way(pair: Pair, section: Int) {
-  require pair.near.is_asked_for(section), pair.near.precedence() == :spent
-  claim pair.near.entrance.owes(pair.near.rival, :precedence_token)
-
-  prove pair.near.owned(:precedence_token) + pair.far.owned(:precedence_token) == 1
-  prove pair.near.owned(:precedence_slip) + pair.far.owned(:precedence_slip) == 1
 }

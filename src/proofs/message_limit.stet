@@ -84,22 +84,6 @@ spec fn Side.has_precedence_by(self, index: Int) -> Bool {
     and every i in 0..@inbox.size { i <= index or not @inbox[i].carries(:precedence_token) }
 }
 
-// Section tokens and requests are only ever under way for a train that's waiting.
-proof fn mail_is_for_waiting_trains(side: Side, other: Side) {
-  require every item: Item { side.owned(item) + other.owned(item) <= 1 }
-  require side.is_orderly(other), other.is_orderly(side)
-  claim every section: Int {
-    if side.is_asked_for(section) { other.waits_for(section) }
-  }
-
-  claim every i in 0..side.inbox.size {
-    every section: Int {
-      (if side.inbox[i].carries(:slip(section)) { other.waits_for(section) })
-        and (if side.inbox[i].carries(:token(section)) { side.waits_for(section) })
-    }
-  }
-}
-
 // An entrance that has to yield has no precedence to keep, and asks for it if it hasn't yet.
 proof fn yielding_gives_up_precedence(pair: Pair, section: Int) {
   require pair.near.must_yield(section), pair.near.entrance.is_gathering
@@ -112,4 +96,40 @@ proof fn yielding_gives_up_precedence(pair: Pair, section: Int) {
 
   if pair.near.precedence() == :spent { spending_gives_way(pair, section) }
   prove pair.near.owned(:precedence_token) + pair.far.owned(:precedence_token) == 1
+}
+
+proof fn sending_is_paid_for(before: Pair, sent: Letter, near: Side, far: Side) {
+  require before.leads_to(sent, near, far), sent.credit == before.near.credit - 1
+  claim far.has_paid_letters(near)
+
+  sending_keeps_order(before, sent, near, far)
+  mail_is_for_waiting_trains(far, near)
+  last = before.far.inbox.size
+  prove identical(far.inbox[last], sent)
+
+  // A reply asks only for what it yields.
+  prove every section: Int {
+    if sent.credit <= 1 and sent.carries(:slip(section)) {
+      before.near.must_yield(section) and sent.carries(:token(section))
+    }
+  }
+
+  prove every section: Int {
+    if sent.credit <= 1 and sent.carries(:slip(section)) {
+      near.has_had_its_say(far.inbox, last + 1)
+        and (sent.credit == 1 or far.has_precedence_by(last))
+    }
+  } by {
+    yielding_gives_up_precedence(before, section)
+  }
+
+  prove if sent.credit == 1 { far.is_first_reply(near, last) }
+  prove if sent.credit == 0 { far.needs_no_reply(last) }
+  prove every i in 0..last {
+    if far.inbox[i].credit == 1 { far.is_first_reply(near, i) }
+  }
+
+  prove every i in 0..last {
+    if far.inbox[i].credit == 0 { far.needs_no_reply(i) }
+  }
 }

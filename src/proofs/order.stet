@@ -1,0 +1,107 @@
+// What can be on the wires between two rivals, and in what order.
+part of pair
+
+// It asks only for tokens that it wants, and wants them until they come. A request to have one back
+// never gets here before the token does.
+spec fn Side.is_orderly(self, other: Side) -> Bool {
+  @is_orderly_about(other, :precedence_token, :precedence_slip, @entrance.is_gathering)
+    and every section: Int {
+      @is_orderly_about(other, :token(section), :slip(section), @waits_for(section))
+    }
+}
+
+spec fn Side.is_orderly_about(self, other: Side, token: Item, slip: Item, is_wanted: Bool) -> Bool {
+  (@incoming(token) == 0 or (is_wanted and not @holds(slip)))
+    and (other.owned(token) == 0 or is_wanted or @holds(slip))
+    and @incoming(slip) <= @owned(token)
+    and every i in 0..@inbox.size {
+      every j in i + 1..@inbox.size { not (@inbox[i].carries(slip) and @inbox[j].carries(token)) }
+    }
+}
+
+spec fn Side.has_yet_to_ask_precedence(self) -> Bool {
+  @holds(:precedence_slip) and not @holds(:precedence_token)
+}
+
+// A request for precedence that doesn't just ask to have it back.
+spec fn Letter.opens_gathering(self) -> Bool {
+  @carries(:precedence_slip) and not @carries(:precedence_token)
+}
+
+// Its request for precedence is never later than its request for a section.
+spec fn Side.asks_for_both(self, other: Side) -> Bool {
+  every section: Int {
+    (if other.is_asked_for(section) {
+      not @has_yet_to_ask_precedence()
+        and every letter in other.inbox { not letter.opens_gathering() }
+    })
+      and every i in 0..other.inbox.size {
+        if other.inbox[i].carries(:slip(section)) {
+          not @has_yet_to_ask_precedence()
+            and every j in i + 1..other.inbox.size { not other.inbox[j].opens_gathering() }
+        }
+      }
+  }
+}
+
+// Section tokens and requests are only ever under way for a train that's waiting.
+proof fn mail_is_for_waiting_trains(side: Side, other: Side) {
+  require every item: Item { side.owned(item) + other.owned(item) <= 1 }
+  require side.is_orderly(other), other.is_orderly(side)
+  claim every section: Int {
+    if side.is_asked_for(section) { other.waits_for(section) }
+  }
+
+  claim every i in 0..side.inbox.size {
+    every section: Int {
+      (if side.inbox[i].carries(:slip(section)) { other.waits_for(section) })
+        and (if side.inbox[i].carries(:token(section)) { side.waits_for(section) })
+    }
+  }
+}
+
+// Whether these are the two sides once the near one has sent this letter.
+spec fn Pair.leads_to(self, sent: Letter, near: Side, far: Side) -> Bool {
+  identical(far.inbox, @far.inbox + [sent])
+    and identical(far.entrance, @far.entrance)
+    and far.rival == @far.rival
+    and identical(near.inbox, @near.inbox)
+    and near.entrance.phase == @near.entrance.phase
+    and identical(near.entrance.needed, @near.entrance.needed)
+    and near.entrance.is_gathering == @near.entrance.is_gathering
+    and (near.entrance.phase != :waiting or near.entrance.is_gathering)
+    and (sent.carries(:precedence_token) or near.precedence() == @near.precedence())
+    and every item: Item {
+      sent.carries(item) == @near.entrance.owes(@near.rival, item)
+        and Int(near.holds(item)) + Int(sent.carries(item)) == Int(@near.holds(item))
+    }
+}
+
+proof fn sending_keeps_order(before: Pair, sent: Letter, near: Side, far: Side) {
+  require before.leads_to(sent, near, far)
+  claim every item: Item { near.owned(item) + far.owned(item) <= 1 }
+  claim near.is_orderly(far) and far.is_orderly(near) and near.asks_for_both(far)
+
+  prove every item: Item {
+    if before.near.holds(item) {
+      near.incoming(item) == 0
+        and before.far.owned(item) == 0
+        and every letter in before.far.inbox { not letter.carries(item) }
+    }
+  }
+
+  prove every item: Item {
+    far.incoming(item) == before.far.incoming(item) + Int(sent.carries(item))
+  }
+
+  prove every item: Item { near.owned(item) + far.owned(item) <= 1 }
+  prove far.is_orderly_about(near, :precedence_token, :precedence_slip, far.entrance.is_gathering)
+  prove every section: Int {
+    far.is_orderly_about(near, :token(section), :slip(section), far.waits_for(section))
+  }
+
+  prove near.is_orderly(far)
+  prove if near.entrance.phase == :waiting { not near.has_yet_to_ask_precedence() }
+
+  mail_is_for_waiting_trains(far, near)
+}
