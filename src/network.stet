@@ -137,6 +137,8 @@ pub fn Network.start(edit self, id: Id, route: Sections) {
 pub fn Network.clear(edit self, id: Id) { @entrances[id].clear() }
 
 pub fn Network.try_to_enter(edit self, id: Id) -> Bool {
+  claim result == (old @entrances)[id].may_enter()
+
   // A train never takes a section that a rival who's ahead has been heard to ask for.
   claim every rival in 0..@entrances.size {
     every section: Int {
