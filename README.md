@@ -42,6 +42,7 @@ That gives this report:
 - Two entrances are *rivals* if their routes share a section. They have one token for each section that they share, and a train enters when its entrance has every token for its route.
 - A token stays where it is until it's asked for. It's then given up, unless it's in use, or its holder needs it and has precedence. To give up a token that you need is to *yield*.
 - Each pair of rivals also has a *precedence token*, which gives precedence to its holder while it's fresh. An entrance whose train has to wait asks all its rivals for theirs. Once it has them all and its train is in, it spends them, which puts it behind every rival. A spent token goes to the rival on request, and is fresh when it gets there.
+- Until an entrance spends its precedence, its trains go on winning. So if a slow train holds up its gathering, even from far away, many of them can pass a rival's waiting train. NOTES.md has the limits.
 - All that an entrance has to tell a rival in one second goes in one message.
 
 The threads share only the wires and a simulated clock, which can't look inside a message. A layout always gives the same report.
@@ -49,15 +50,33 @@ The threads share only the wires and a simulated clock, which can't look inside 
 There can be 256 threads at most, and any more entrances share them. `--threads N` lowers that, which helps if the system allows few open files (a thread takes two), and `--threads 1` is usually the fastest. With 8 entrances, 100,000 trains take about 4 s and 240 MB, or under 1 s on one thread. Finding the rivals compares every pair of entrances, so 10,000 of them take over half a minute.
 
 ## What's proved
-These hold for the entrances' own code, in any layout, in whatever order they act, and however late their messages are (src/network.stet):
+**The entrances,** in any layout, in whatever order they act, and however late their messages are (src/entrance.stet and src/network.stet):
 - Two entrances never have trains running on the same section.
 - Every token exists exactly once, at one of its two rivals or on its way between them.
-- Whenever an entrance answers a rival, it gives up exactly the requested section tokens that it isn't using, and doesn't both need and have precedence for.
+- Whenever an entrance answers a rival, it gives up exactly the requested section tokens that it isn't using, and doesn't both need and have precedence for. It passes the precedence token exactly when that's spent and requested.
+- It asks once for each section token that its train lacks, and for each precedence token that it lacks while it's gathering. It asks for nothing else, and sends no empty message.
+- It starts gathering when a train has to wait, and spends its precedence exactly when it has gathered all the tokens and has no train waiting.
 - Precedence never forms a cycle.
+- An entrance that has precedence over a rival, or is owed it, stays ahead for as long as its train waits. Meanwhile no train of that rival's enters a section for which the request has arrived.
 - The junction never locks up: if no train is running, no message is on its way and no entrance has anything to do, then no train is waiting.
-- If their messages stay in order, two rivals exchange at most five for each trip that either makes (src/pair.stet).
+- Nor does gathering: once all that's due has been sent and received, if any entrances are gathering, then one of them has all its precedence tokens.
+
+**Any two rivals,** if their messages stay in order, whatever the other entrances do (src/pair.stet):
+- They exchange at most five messages for each trip that either makes.
+- One that's keeping a requested section owes the other precedence as soon as it has spent its own.
+
+**The code around them:**
+- Each entrance is given exactly its own trains, in order, and no section of their routes is left out when its rivals are found (src/layout.stet).
+- In each turn, a signal box sends every rival all that's due. Each token that it had or received is then either still there or in exactly one letter, and it logs as many messages as it sends (src/signal_box.stet).
+- The wires hand each letter to its receiver once, unchanged, in order and after exactly the delay. A run doesn't end with a letter unread (src/wires.stet).
+- A thread gives its box the mail of each turn that it gets, and gives the wires exactly the letters that the box wrote (src/threads.stet).
+
+**Where the proofs stop.** Each part is proved by itself. The claims about a junction and a pair use the real entrances, joined by plain lists of letters. The last group shows that the boxes and wires behave as those lists do, but no one proof covers the running program. Nor do the proofs say that a call ends, or that it doesn't panic.
 
 ## What's only tested
-- The code around the entrances: reading the layout, the threads, the wires and the clock. So it's only tested that each message is delivered once, and each request is answered at once. An inspector replays random runs against the rules in SPEC.md, and a script checks the built program's reports.
-- No train starves, however busy its rivals are. Each run also checks at its end that every train has cleared.
-- The report: that every second of a wait has a true reason, and that the counts are right.
+- Reading the layout, starting and waking the threads, and setting their alarms. An inspector replays random runs a second at a time, and requires exactly the movements and messages that the rules call for, so a train may not stand at a signal that it could pass. A script checks the built program's reports.
+- No train starves. The proofs give the steps of that argument, but not its conclusion. The limits in NOTES.md on waiting and passing are tested on random layouts of up to six entrances, under floods that outlast the longest wait allowed.
+- The report. On random runs, each second of a printed wait has to account for exactly the tokens that the train lacks, with the right rival, train and reason. The counts of yields and messages are tested on random runs too, and the rest on examples.
+
+## What's checked as it runs
+A run stops with a panic if it ends before every train has cleared, if a message comes from an entrance that isn't a rival, or if a thread ends a turn that it hasn't begun.
