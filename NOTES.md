@@ -12,7 +12,7 @@
 3. An entrance gives up a requested token unless it's using it, or needs it and has precedence. It asks for precedence when a train has to wait, spends it once it has all its precedence tokens and no train waiting, and passes on a spent one on request.
 4. Precedence never forms a cycle.
 5. Every train gets through: the junction never locks up, and a busy entrance can't keep another's train waiting for ever.
-   - A rival that has heard a waiting train's request, and has then spent its precedence, doesn't pass that train again. So an entrance with only one rival passes it once at most.
+   - A rival that has heard a waiting train's request, and has then spent its precedence, doesn't pass that train again. So an entrance with only one rival passes it once at most after hearing its request.
    - However many trains there are, none stands at its signal for longer than entrances × (2 × the longest run + 7 × the delay).
 6. A trip costs few messages. None is empty, and none carries anything that isn't due.
 7. The report is true: every second of every wait has its reason, and every yield is counted.
