@@ -13,6 +13,11 @@ test "a file with every kind of line" {
   expect layout.trains[0] == Train { name: "z", route: 1, arrives: 0, run_time: 5 }
 }
 
+test "a carriage return ends a line, and its comment" {
+  layout = parse("# Mine\rsections A\rroute r from west over A\rtrain t on r at 0 for 1\r")
+  expect layout.sections == ["A"] and layout.trains.size == 1
+}
+
 expect parse("").delay == 1
 expect parse([0xff]) fails Mistake { line: 1, message: "this isn't UTF-8 text" }
 
