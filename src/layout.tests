@@ -1,3 +1,5 @@
+import random
+
 const start = "sections A B\nroute r from west over A\n"
 
 test "a file with every kind of line" {
@@ -44,4 +46,52 @@ test complaint {
   "delay 1000000001"             => "3: 1000000001 isn't a whole number of seconds from 1 to 1000000000"
   "delay 0"                      => "3: 0 isn't a whole number of seconds from 1 to 1000000000"
   "delay 1\ndelay 1"             => "4: the delay is already set"
+}
+
+const some_names: List<Text> = ["A", "a", "over", "7", "Köln", "Orléans", "서울"]
+
+// Returns a layout, and the lines of a file that describes it.
+fn draw_layout(edit rng: random.Rng) -> (Layout, List<Text>) {
+  section_names = rng.sample(some_names, rng.between(1, 4))
+  entrances = rng.sample(some_names, rng.between(1, 3))
+  delay = rng.between(1, 9)
+  var lines = section_names.map(name => "sections {name}")
+  lines.push("delay {delay}")
+
+  var routes = List<Route>()
+  for index, name in rng.sample(some_names, rng.between(entrances.size, 6)) {
+    entrance = index % entrances.size
+    crossed = rng.sample(List<Size>.filled_by(section_names.size, id => id), rng.between(1, 3))
+    crossed_names = crossed.map(id => section_names[id]).join(" ")
+    lines.push("route {name} from {entrances[entrance]} over {crossed_names}")
+    routes.push(Route { name, entrance, sections: sections.of(crossed) })
+  }
+
+  var trains = List<Train>()
+  for name in rng.sample(some_names, rng.below(6)) {
+    (route, arrives, run_time) = (rng.below(routes.size), rng.below(4), rng.between(1, 99))
+    lines.push("train {name} on {routes[route].name} at {arrives} for {run_time}")
+    trains.push(Train { name, route, arrives, run_time })
+  }
+
+  trains.sort_by(train => train.arrives)
+  (Layout { sections: section_names, entrances, routes, trains, delay }, lines)
+}
+
+fn one_of(edit rng: random.Rng, choices: [Str]) -> Text { choices[rng.below(choices.size)] }
+
+test "every line is read and counted, however it ends" (seed: u32) {
+  var rng = random.new(seed)
+  (layout, lines) = draw_layout(edit rng)
+  var file = ""
+  for line in lines {
+    file.add(line + one_of(edit rng, ["", " # a comment"]))
+    file.add(one_of(edit rng, ["\n", "\r\n", "\r", "\u{85}", "\u{2028}", "\u{2029}"]))
+  }
+
+  expect parse(file) == layout
+  expect parse(file + "delay 1") fails Mistake {
+    line: lines.size + 1,
+    message: "the delay is already set",
+  }
 }
