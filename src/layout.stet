@@ -75,7 +75,10 @@ type Parser {
 
 pub fn parse(file: [u8]) -> Layout {
   var parser = Parser {}
-  for line in (file.strip_prefix("\u{feff}") else file).split('\n') { parser.read_line(line) }
+  for line in with_line_feeds(file.strip_prefix("\u{feff}") else file).split('\n') {
+    parser.read_line(line)
+  }
+
   parser.trains.sort_by_int(train => train.arrives)
   Layout {
     sections: parser.section_ids.keys(),
@@ -84,6 +87,13 @@ pub fn parse(file: [u8]) -> Layout {
     trains: take parser.trains,
     delay: parser.delay else 1,
   }
+}
+
+// Every kind of line ending has to end a comment, or that would swallow the lines after it.
+fn with_line_feeds(file: [u8]) -> List<u8> {
+  var text = file.replace("\r\n", "\n")
+  for ending in ["\r", "\u{85}", "\u{2028}", "\u{2029}"] { text = text.replace(ending, "\n") }
+  text
 }
 
 fn Parser.mistake(self, take message: Text) -> Mistake { Mistake { line: @line, message } }
