@@ -20,6 +20,12 @@ test "a carriage return ends a line, and its comment" {
   expect layout.sections == ["A"] and layout.trains.size == 1
 }
 
+test "an entrance doesn't become its own rival by a difference that can't be seen" {
+  pasted = each("Köln\u{a0}", "Köln\u{200b}", "Ko\u{308}ln")
+  layout = parse("sections A\nroute r from Köln over A\nroute s from {pasted} over A")
+  expect layout.entrances == ["Köln"]
+}
+
 expect parse("").delay == 1
 expect parse([0xff]) fails Mistake { line: 1, message: "this isn't UTF-8 text" }
 
