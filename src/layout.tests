@@ -1,4 +1,5 @@
 import random
+import unicode
 
 const start = "sections A B\nroute r from west over A\n"
 
@@ -100,4 +101,42 @@ test "every line is read and counted, however it ends" (seed: u32) {
     line: lines.size + 1,
     message: "the delay is already set",
   }
+}
+
+// Leaves out the control characters, which a layout may not have.
+fn characters_where(is_wanted: fn(Char) -> Bool) -> List<Char> {
+  var found = List<Char>()
+  for code in 0..0x110000 {
+    if Char.of(u32(code)) is some(char) and is_wanted(char) and not char.is_unsafe_to_print() {
+      found.push(char)
+    }
+  }
+
+  found
+}
+
+const spaces = characters_where(char => char.is_space())
+const invisibles = characters_where(char => unicode.is_default_ignorable(char))
+
+// Returns other text that looks the same.
+fn retyped(edit rng: random.Rng, text: Str) -> Text {
+  var typed = ""
+  for char in text.chars {
+    if rng.below(8) == 0 { typed.push_char(invisibles[rng.below(invisibles.size)]) }
+    if rng.below(2) == 0 {
+      typed.push_char(char)
+    } else if char == ' ' {
+      typed.push_char(spaces[rng.below(spaces.size)])
+    } else {
+      typed.add(unicode.nfd("{char}"))
+    }
+  }
+
+  typed
+}
+
+test "files that look the same are the same layout" (seed: u32) {
+  var rng = random.new(seed)
+  (layout, lines) = draw_layout(edit rng)
+  expect parse(retyped(edit rng, lines.join("\n"))) == layout
 }
