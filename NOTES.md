@@ -27,4 +27,5 @@
 - An entrance asks all its rivals for precedence, even those whose sections this trip doesn't cross. That never delays a train that has its section tokens.
 - Times are whole seconds up to 1,000,000,000. A run time and the delay are at least 1.
 - A name is one word, and case matters. No two sections, routes or trains share a name.
+- Any kind of space ends a word. Invisible characters are dropped, and it doesn't matter whether an accent is typed with its letter or after it. Control characters are refused, except in a comment.
 - A line ends with LF, CR LF or CR, or with Unicode's next-line, line separator or paragraph separator.

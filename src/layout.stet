@@ -1,4 +1,5 @@
 // A junction and its trains, and the file that describes them.
+import unicode
 import ./entrance { Id }
 import ./sections { Sections }
 
@@ -75,10 +76,7 @@ type Parser {
 
 pub fn parse(file: [u8]) -> Layout {
   var parser = Parser {}
-  for line in with_line_feeds(file.strip_prefix("\u{feff}") else file).split('\n') {
-    parser.read_line(line)
-  }
-
+  for line in with_line_feeds(file).split('\n') { parser.read_line(line) }
   parser.trains.sort_by_int(train => train.arrives)
   Layout {
     sections: parser.section_ids.keys(),
@@ -96,16 +94,23 @@ fn with_line_feeds(file: [u8]) -> List<u8> {
   text
 }
 
+// Drops invisible characters, such as a byte order mark, and joins accents to their letters, so
+// that neither can make two names out of one.
+fn as_it_looks(text: Str) -> Text {
+  unicode.nfc(unicode.split_where(text, char => unicode.is_default_ignorable(char)).join(""))
+}
+
 fn Parser.mistake(self, take message: Text) -> Mistake { Mistake { line: @line, message } }
 
 fn Parser.read_line(edit self, line: [u8]) {
   @line += 1
   text = line.cut('#').0.utf8() else fail @mistake("this isn't UTF-8 text")
-  words = text.words().list()
-  if words.any(word => word.char_list().any(char => char.is_unsafe_to_print())) {
+  if text.words().any(word => word.char_list().any(char => char.is_unsafe_to_print())) {
     fail @mistake("there's a control character here")
   }
 
+  visible = as_it_looks(text)
+  words = unicode.words(visible)
   match words {
     [] => {}
     ["sections", _, ..] => for name in words[1..] { @add_section(name) }

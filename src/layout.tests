@@ -41,6 +41,7 @@ test complaint {
   "sections"                     => "3: expected `sections NAME...`"
   "sections B"                   => "3: there's already a section B"
   "sections \u{1b}[2J"           => "3: there's a control character here"
+  "sections C\u{202e}D"          => "3: there's a control character here"
   "route s from east over"       => "3: expected `route NAME from ENTRANCE over SECTION...`"
   "route r from east over B"     => "3: there's already a route r"
   "route s from east over Z"     => "3: no earlier line has a section Z"
