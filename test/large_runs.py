@@ -3,6 +3,7 @@
 import os
 import random
 import re
+import resource
 import subprocess
 import time
 
@@ -31,11 +32,17 @@ def write_layout(entrances, sections, trains, last_arrival):
     return expected
 
 
-def run(*options):
+def run(*options, open_files=None):
     """Returns the report, and the most threads that were seen, if this system shows them."""
+
+    def limit_files():
+        if open_files:
+            resource.setrlimit(resource.RLIMIT_NOFILE, (open_files, open_files))
+
+    command = [os.environ["PROGRAM"], "layout", *options]
     most_threads = None
     with open("report", "w") as file:
-        process = subprocess.Popen([os.environ["PROGRAM"], "layout", *options], stdout=file)
+        process = subprocess.Popen(command, stdout=file, preexec_fn=limit_files)
         tasks = f"/proc/{process.pid}/task"
         while process.poll() is None:
             if os.path.isdir(tasks):
@@ -83,3 +90,7 @@ for entrances, sections, trains, last_arrival in [(8, 16, 100_000, 2_000_000), (
     check(report, expected)
     assert most_threads is None or most_threads >= min(entrances, 256), most_threads
     assert run("--threads", "1")[0] == report, "the report depends on the threads"
+
+# A thread takes two open files, so this system can't give each entrance its own.
+expected = write_layout(150, 300, 1_000, 1_000)
+check(run(open_files=256)[0], expected)
