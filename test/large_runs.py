@@ -93,4 +93,9 @@ for entrances, sections, trains, last_arrival in [(8, 16, 100_000, 2_000_000), (
 
 # A thread takes two open files, so this system can't give each entrance its own.
 expected = write_layout(150, 300, 1_000, 1_000)
-check(run(open_files=256)[0], expected)
+report = run(open_files=256)[0]
+check(report, expected)
+
+# Wherever the threads run out, and whether or not a file is left over, the report is the same.
+for open_files in [*range(8, 24), *range(296, 316)]:
+    assert run(open_files=open_files)[0] == report, open_files
