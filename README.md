@@ -47,7 +47,7 @@ That gives this report:
 
 The threads share only the wires and a simulated clock, which can't look inside a message. A layout always gives the same report.
 
-There can be 256 threads at most, and any more entrances share them. `--threads N` lowers that, which helps if the system allows few open files (a thread takes two), and `--threads 1` is usually the fastest. With 8 entrances, 100,000 trains take about 4 s and 240 MB, or under 1 s on one thread. Finding the rivals compares every pair of entrances, so 10,000 of them take over half a minute.
+There can be 256 threads at most, or as many as the system allows, and any more entrances share them. `--threads N` lowers that, and `--threads 1` is usually the fastest. With 8 entrances, 100,000 trains take about 4 s and 240 MB, or under 1 s on one thread. Finding the rivals compares every pair of entrances, so 10,000 of them take over half a minute.
 
 ## What's proved
 **The entrances,** in any layout, in whatever order they act, and however late their messages are (src/entrance.stet and src/network.stet):

@@ -2,8 +2,9 @@
 import cores
 import tasks
 import ./entrance { Id }
-import ./layout { Layout }
+import ./layout { Layout, TrainId }
 import ./link { Message }
+import ./sections { Sections }
 import ./signal_box { Event, SignalBox }
 import ./wires
 
@@ -12,6 +13,7 @@ pub const most_threads = 256
 pub type ThreadCount = Int where 1 <= it <= most_threads
 
 locked port Wires = wires.Wires<Message>
+locked port Threads = cores.Crew<List<Id>>
 locked port Logs = LogShelf { hand_in, collect }
 
 type LogShelf { logs: List<List<Event>> }
@@ -29,23 +31,48 @@ fn LogShelf.collect(edit self) -> List<Event> {
 // than threads, each thread runs several as tasks.
 pub fn run(layout: Layout, max_threads: ThreadCount) -> List<Event> {
   entrance_count = layout.entrances.size
-  if entrance_count == 0 { return [] }
   thread_count = min(entrance_count, max_threads)
   reaches = layout.reaches()
   trains = layout.trains_by_entrance()
   bells = List.filled_by(entrance_count, _ => tasks.Notify.new())
 
   with Wires = wires.Wires<Message>.new(bells, layout.delay),
-      Logs = LogShelf { logs: List.filled(entrance_count, []) } {
-    cores.each(thread_count, thread => {
-      tasks.each_index((entrance_count - thread).ceil_div(thread_count), index => {
-        id = thread + index * thread_count
-        work(SignalBox(id, reaches, trains[id]), id, layout, bells[id])
-      })
-    })
+      Logs = LogShelf { logs: List.filled(entrance_count, []) },
+      Threads = cores.Crew<List<Id>>.new() {
+    cores.with_threads(
+      Threads,
+      () => work_all(start_others(entrance_count, thread_count), layout, reaches, trains, bells),
+      ids => work_all(ids, layout, reaches, trains, bells),
+    )
 
     Logs.collect()
   }
+}
+
+// Deals the entrances out to the threads, and returns those that this one has to run: its own
+// share, and the share of any thread that the system won't start.
+fn start_others(entrance_count: Size, thread_count: Size) -> List<Id> {
+  var shares = List<List<Id>>.filled(thread_count, [])
+  for id in 0..entrance_count { shares[id % thread_count].push(id) }
+  var ours = List<Id>()
+  for thread, share in shares {
+    if thread == 0 or not Threads.start(share) { ours.extend(share) }
+  }
+
+  ours
+}
+
+fn work_all(
+  ids: [Id],
+  layout: Layout,
+  reaches: [Sections],
+  trains: [List<TrainId>],
+  bells: [tasks.Notify],
+) {
+  tasks.each_index(ids.size, index => {
+    id = ids[index]
+    work(SignalBox(id, reaches, trains[id]), id, layout, bells[id])
+  })
 }
 
 fn work(take box: SignalBox, id: Id, layout: Layout, bell: tasks.Notify) {
