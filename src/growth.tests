@@ -1,5 +1,6 @@
 // What a run costs when a layout is large. In a test, the runtime counts steps and allocated bytes,
 // so these limits are the same on every machine.
+import random
 import tasks
 import ./layout { parse }
 import ./report
@@ -23,4 +24,20 @@ test "a dispute over the last of many sections takes little memory" {
   file.add("route r0 from west over S19999\nroute r1 from east over S19999\n")
   for train in 0..2000 { file.add("train t{train} on r{train % 2} at 0 for 5\n") }
   expect run_within(tasks.Limits { memory: 8 << 20 }, file) succeeds
+}
+
+test "no kind of message or wait takes memory for sections that it doesn't name" (seed: u32) {
+  var rng = random.new(seed)
+  var file = "delay {rng.between(1, 4)}\n" + declare_sections(20_000)
+  used = List.filled_by(4, index => "S{19_999 - 100 * index}")
+  for route in 0..6 {
+    crossed = rng.sample(used, rng.between(1, 3)).join(" ")
+    file.add("route r{route} from e{route % 3} over {crossed}\n")
+  }
+
+  for train in 0..1000 {
+    file.add("train t{train} on r{rng.below(6)} at {rng.below(6000)} for {rng.between(1, 9)}\n")
+  }
+
+  expect run_within(tasks.Limits { memory: 4 << 20 }, file) succeeds
 }
