@@ -79,12 +79,12 @@ fn tokens_in(from: Int, to: Int, sections: [Size], has_precedence_token: Bool) -
 }
 
 fn Inspector.deliver(edit self, from: Int, to: Int, message: Message) {
-  for given in tokens_in(from, to, message.tokens.list(), message.passes_precedence) {
+  for given in tokens_in(from, to, message.tokens, message.passes_precedence) {
     expect @places[given].owner == to and @places[given].is_on_wire
     @places[given].is_on_wire = false
   }
 
-  for wanted in tokens_in(from, to, message.requests.list(), message.requests_precedence) {
+  for wanted in tokens_in(from, to, message.requests, message.requests_precedence) {
     expect @has(to, wanted) and @places[wanted].request == :on_wire
     @places[wanted].request = :heard
   }
@@ -109,7 +109,7 @@ fn Inspector.watch_tokens(edit self, layout: Layout, events: [Event]) {
   var given = Set<Token>()
   for event in events {
     :sent(rival, message) = event.deed else continue
-    for sent in tokens_in(event.entrance, rival, message.tokens.list(), message.passes_precedence) {
+    for sent in tokens_in(event.entrance, rival, message.tokens, message.passes_precedence) {
       expect @has(event.entrance, sent)
       was_yielded = crosses(layout, @waiting.get(event.entrance), sent)
       @places[sent] = Place { owner: rival, is_on_wire: true, is_fresh: true, was_yielded }
@@ -132,7 +132,7 @@ fn Inspector.watch_requests(edit self, layout: Layout, events: [Event]) {
   var asked = Set<Token>()
   for Event { entrance, deed, .. } in events {
     :sent(rival, message) = deed else continue
-    for wanted in tokens_in(entrance, rival, message.requests.list(), message.requests_precedence) {
+    for wanted in tokens_in(entrance, rival, message.requests, message.requests_precedence) {
       expect @places[wanted].owner == rival
       @places[wanted].request = :on_wire
       asked.add(wanted)
@@ -150,7 +150,7 @@ fn expect_no_spare_message(events: [Event]) {
     expect used_wires.add((event.entrance, rival))
     expect message.passes_precedence
       or message.requests_precedence
-      or message.tokens.count() + message.requests.count() > 0
+      or message.tokens.size + message.requests.size > 0
   }
 }
 

@@ -58,8 +58,8 @@ pub spec fn Layout.comes_from(self, train: Int, entrance: Id) -> Bool {
   @trains.get(train) is some(found) and @routes.get(found.route)?.entrance == entrance
 }
 
-pub fn Layout.section_names(self, these: Sections) -> Text {
-  these.list().map(section => @sections[section][..]).join(" ")
+pub fn Layout.section_names(self, these: [Size]) -> Text {
+  these.map(section => @sections[section][..]).join(" ")
 }
 
 // Each Map gives a name's position.

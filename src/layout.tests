@@ -11,7 +11,7 @@ test "a file with every kind of line" {
   )
   expect layout.sections == ["A", "B", "C"] and layout.entrances == ["west", "Köln"]
   expect layout.delay == 3
-  expect layout.reaches().map(reach => layout.section_names(reach)) == ["A B C", "C"]
+  expect layout.reaches().map(reach => layout.section_names(reach.list())) == ["A B C", "C"]
   expect layout.trains.map(train => train.name) == ["z", "a", "late"]
   expect layout.trains[0] == Train { name: "z", route: 1, arrives: 0, run_time: 5 }
 }

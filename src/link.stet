@@ -4,7 +4,7 @@
 // Two rivals have one token for each section that they share (the paper's bottles), and one
 // precedence token (its fork). Each token has one request slip. To ask for a token is to send its
 // slip, so nobody can ask twice, and an end that holds both knows that the rival is waiting.
-import ./sections { Sections, in_both, without }
+import ./sections { SectionList, Sections, in_both, without }
 
 // The precedence token, as one end sees it. It gives precedence only while it's fresh (the paper's
 // "clean"). A spent one ("dirty") goes to the rival on request, and is fresh when it gets there.
@@ -15,14 +15,26 @@ pub type Phase = idle | waiting | running
 
 // All that an entrance has to say to one rival at one moment.
 pub data Message {
-  tokens: Sections,
-  requests: Sections,
+  tokens: SectionList,
+  requests: SectionList,
   passes_precedence: Bool,
   requests_precedence: Bool,
 }
 
 // The tokens that the sender gives up although it needs them, and so asks to have back.
-pub fn Message.yielded(self) -> Sections { in_both(@tokens, @requests) }
+pub fn Message.yielded(self) -> SectionList {
+  in_both(sections.of(@tokens), sections.of(@requests)).list()
+}
+
+// The tokens that the sender has no use for.
+pub fn Message.given(self) -> SectionList {
+  without(sections.of(@tokens), sections.of(@requests)).list()
+}
+
+// The requests for tokens that the sender didn't have.
+pub fn Message.asked(self) -> SectionList {
+  without(sections.of(@requests), sections.of(@tokens)).list()
+}
 
 pub type Link {
   pub readonly shared: Sections,
@@ -37,8 +49,8 @@ pub type Item = token(Int) | slip(Int) | precedence_token | precedence_slip
 
 pub spec fn Message.carries(self, item: Item) -> Bool {
   match item {
-    :token(section) => @tokens.has(section)
-    :slip(section) => @requests.has(section)
+    :token(section) => any each in @tokens { each == section }
+    :slip(section) => any each in @requests { each == section }
     :precedence_token => @passes_precedence
     :precedence_slip => @requests_precedence
   }
@@ -89,8 +101,8 @@ pub fn Link.receive(edit self, message: Message) {
     @holds(item) == ((old self).holds(item) or message.carries(item))
   }
 
-  @tokens.add_all(message.tokens)
-  @slips.add_all(message.requests)
+  @tokens.add_all(sections.of(message.tokens))
+  @slips.add_all(sections.of(message.requests))
   if message.passes_precedence { @precedence = :fresh }
   if message.requests_precedence { @has_precedence_slip = true }
 }
@@ -214,12 +226,21 @@ pub fn Link.next_message(
   requests_precedence = wants_precedence and @precedence == :absent and @has_precedence_slip
   if requests_precedence { @has_precedence_slip = false }
 
-  if tokens.is_empty()
-      and requests.is_empty()
+  due = Message {
+    tokens: tokens.list(),
+    requests: requests.list(),
+    passes_precedence,
+    requests_precedence,
+  }
+
+  if due.tokens.is_empty()
+      and due.requests.is_empty()
       and not passes_precedence
       and not requests_precedence {
     return none
   }
 
-  Message { tokens, requests, passes_precedence, requests_precedence }
+  prove if due.tokens.size > 0 { due.carries(:token(due.tokens[0])) }
+  prove if due.requests.size > 0 { due.carries(:slip(due.requests[0])) }
+  due
 }

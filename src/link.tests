@@ -8,7 +8,7 @@ fn pair() -> (Link, Link) {
 fn pass(edit from: Link, edit to: Link, phase: Phase, needed: [Size]) -> (List<Size>, List<Size>) {
   message = from.next_message(phase, sections.of(needed), phase == :waiting) else return ([], [])
   to.receive(message)
-  (message.tokens.list(), message.requests.list())
+  (message.tokens, message.requests)
 }
 
 test "an end asks once, and only for the shared sections that it needs" {

@@ -4,7 +4,7 @@ import unicode
 import ./entrance { Id }
 import ./layout { Layout }
 import ./link { Message }
-import ./sections { in_both, without }
+import ./sections { in_both }
 import ./signal_box { Deed, Event, Hold }
 import ./tally { Tally }
 import ./trips { Cause, Trip }
@@ -16,7 +16,7 @@ pub fn write_rivals(layout: Layout, write: fn([u8]) fails io.Error) {
   for first, name in layout.entrances {
     for second in first + 1..reaches.size {
       if not reaches[first].has_any(reaches[second]) { continue }
-      shared = layout.section_names(in_both(reaches[first], reaches[second]))
+      shared = layout.section_names(in_both(reaches[first], reaches[second]).list())
       write("{name} and {layout.entrances[second]} share {shared}\n")
       has_rivals = true
     }
@@ -45,8 +45,7 @@ pub fn write_timeline(layout: Layout, events: [Event], write: fn([u8]) fails io.
 fn describe(layout: Layout, deed: Deed) -> Text? {
   match deed {
     :reached_signal(train) => "{layout.trains[train].name} is at the signal"
-    :entered(train) =>
-      "{layout.trains[train].name} enters {layout.section_names(layout.route_of(train).sections)}"
+    :entered(train) => "{layout.trains[train].name} enters {layout.section_names(layout.route_of(train).sections.list())}"
     :cleared(train) => "{layout.trains[train].name} clears"
     :marked(:refreshed) => "has all its precedence tokens, and makes them fresh"
     :marked(:spent) => "spends its precedence tokens"
@@ -60,11 +59,10 @@ fn describe(layout: Layout, deed: Deed) -> Text? {
 }
 
 fn contents(layout: Layout, message: Message) -> Text {
-  yielded = message.yielded()
   var parts = List<Text>()
   for (verb, sections) in [
-    ("gives", without(message.tokens, yielded)),
-    ("yields", yielded),
+    ("gives", message.given()),
+    ("yields", message.yielded()),
     ("asks for", message.requests),
   ] {
     if not sections.is_empty() { parts.push("{verb} {layout.section_names(sections)}") }
@@ -87,7 +85,7 @@ pub fn write_trips(layout: Layout, trips: [Trip], write: fn([u8]) fails io.Error
       "waits {trip.enters - train.arrives} s"
     }
 
-    crossed = layout.section_names(route.sections)
+    crossed = layout.section_names(route.sections.list())
     write("{train.name} from {layout.entrances[route.entrance]} over {crossed}: ")
     write("arrives {train.arrives}, enters {trip.enters}, clears {trip.clears} ({waited})\n")
 

@@ -3,6 +3,10 @@ import bitset { BitSet }
 
 pub type Sections = BitSet
 
+// Sections in ascending order. A set takes a bit for each earlier section too, so whatever is kept
+// for each message or wait has a list instead.
+pub type SectionList = List<Size>
+
 pub fn empty() -> Sections { BitSet.new() }
 
 pub fn of(numbers: [Size]) -> Sections { BitSet.of(numbers) }

@@ -2,7 +2,7 @@
 import ./entrance { Entrance, Id, Marking }
 import ./layout { Layout, Seconds, TrainId }
 import ./link { Item, Message }
-import ./sections { Sections }
+import ./sections { SectionList, Sections }
 import ./wires { Letter }
 
 pub data Event { time: Seconds, entrance: Id, deed: Deed }
@@ -17,13 +17,7 @@ pub type Deed =
 
 // Tokens that a rival has asked for, and that are kept for one of our trains. If that isn't using
 // them yet, we have precedence.
-pub data Hold { sections: Sections, train: TrainId, is_in_use: Bool }
-
-fn Hold.equals(self, other: Hold) -> Bool {
-  @sections.key() == other.sections.key()
-    and @train == other.train
-    and @is_in_use == other.is_in_use
-}
+pub data Hold { sections: SectionList, train: TrainId, is_in_use: Bool }
 
 pub type SignalBox {
   id: Id,
@@ -179,12 +173,12 @@ fn SignalBox.note_hold(edit self, now: Seconds, rival: Id) {
   }
 
   hold = Hold {
-    sections: link.requested(),
+    sections: link.requested().list(),
     train: @trains[@cleared_count],
     is_in_use: @entrance.phase == :running,
   }
 
-  if @holds.get(rival) is some(logged) and logged.equals(hold) { return }
+  if @holds.get(rival) == hold { return }
   @holds[rival] = hold
   @note(now, :keeps(rival, hold))
 }

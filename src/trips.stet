@@ -2,15 +2,16 @@
 import ./entrance { Id }
 import ./layout { Layout, Seconds, TrainId }
 import ./link { Message }
-import ./sections { Sections, without }
+import ./sections { SectionList }
 import ./signal_box { Event, Hold }
 
 pub type Cause =
-  | behind(TrainId)                // An earlier train at the same entrance hasn't cleared.
-  | asking(rival: Id, Sections)    // Our request is on the wire.
-  | yielding(rival: Id, Sections)  // So are tokens that we need, with a request to have them back.
+  | behind(TrainId)                 // An earlier train at the same entrance hasn't cleared.
+  | asking(rival: Id, SectionList)  // Our request is on the wire.
+  // So are tokens that we need, with a request to have them back.
+  | yielding(rival: Id, SectionList)
   | kept(rival: Id, Hold)
-  | coming(rival: Id, Sections)  // The tokens are on the wire.
+  | coming(rival: Id, SectionList)  // The tokens are on the wire.
 
 pub data Wait { from: Seconds, until: Seconds, cause: Cause }
 
@@ -61,7 +62,7 @@ fn Reader.reach_signal(edit self, now: Seconds, entrance: Id, train: TrainId, ar
 
 fn Reader.send(edit self, from: Seconds, until: Seconds, sender: Id, rival: Id, message: Message) {
   yielded = message.yielded()
-  asked = without(message.requests, yielded)
+  asked = message.asked()
   if not yielded.is_empty() {
     @waits_at(sender).push(Wait { from, until, cause: :yielding(rival, yielded) })
   }

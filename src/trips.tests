@@ -1,4 +1,5 @@
 import ./samples { busy_layout }
+import ./sections
 import ./threads
 
 test "every second of every wait has a cause, and no other second does" (seed: u32) {
@@ -25,16 +26,17 @@ test "a train that's blamed for a wait is where the cause says it is" (seed: u32
         :kept(rival, hold) => {
           blamed = trips[hold.train]
           expect junction.route_of(hold.train).entrance == rival
-          expect junction.route_of(hold.train).sections.has_all(hold.sections)
-          expect route.sections.has_all(hold.sections)
+          expect junction.route_of(hold.train).sections.has_all(sections.of(hold.sections))
+          expect route.sections.has_all(sections.of(hold.sections))
           if hold.is_in_use {
             expect blamed.enters <= wait.from and wait.until <= blamed.clears
           } else {
             expect junction.trains[hold.train].arrives <= wait.from and wait.until <= blamed.enters
           }
         }
-        :asking(_, sections) | :yielding(_, sections) | :coming(_, sections) =>
-          expect route.sections.has_all(sections) and wait.until == wait.from + junction.delay
+        :asking(_, named) | :yielding(_, named) | :coming(_, named) =>
+          expect route.sections.has_all(sections.of(named))
+            and wait.until == wait.from + junction.delay
       }
     }
   }
