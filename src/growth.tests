@@ -41,3 +41,19 @@ test "no kind of message or wait takes memory for sections that it doesn't name"
 
   expect run_within(tasks.Limits { memory: 4 << 20 }, file) succeeds
 }
+
+// Each entrance has one train, over its own section and the one that `other_section` gives.
+fn many_entrances(count: Int, other_section: fn(Int) -> Int) -> Text {
+  var file = declare_sections(count + 1)
+  for id in 1..=count {
+    file.add("route r{id} from e{id} over S{id} S{other_section(id)}\n")
+    file.add("train t{id} on r{id} at 0 for 5\n")
+  }
+
+  file
+}
+
+test "a long line of entrances takes little time" {
+  file = many_entrances(4000, id => id - 1)
+  expect run_within(tasks.Limits { cpu: :total(1s) }, file) succeeds
+}
