@@ -57,3 +57,9 @@ test "a long line of entrances takes little time" {
   file = many_entrances(4000, id => id - 1)
   expect run_within(tasks.Limits { cpu: :total(1s) }, file) succeeds
 }
+
+test "so does any layout whose entrances have few rivals" (seed: u32) {
+  var rng = random.new(seed)
+  file = many_entrances(4000, id => rng.between(id / 2, id - 1))
+  expect run_within(tasks.Limits { cpu: :total(1s) }, file) succeeds
+}
