@@ -6,6 +6,7 @@
 // of its rivals, and with all of them it wins every dispute. Once it has them all and its train is
 // in, it spends them all at once. That puts it behind every rival, which can't make a cycle.
 import ./link { Item, Link, Message, Phase, Precedence }
+import ./plan { Plan }
 import ./sections { Sections }
 
 // An entrance's position in the layout.
@@ -73,10 +74,10 @@ pub spec fn Entrance.has_same_rivals(self, before: Entrance) -> Bool {
   }
 }
 
-// `reaches` has, for each entrance, all the sections that its routes cross. Of two rivals, the
-// earlier starts with their tokens.
-pub fn Entrance.new(id: Id, reaches: [Sections]) -> Entrance {
-  require id < reaches.size
+// Of two rivals, the earlier starts with their tokens.
+pub fn Entrance.new(id: Id, plan: Plan) -> Entrance {
+  require id < plan.reaches.size
+  spec reaches = plan.reaches
   claim result.phase == :idle and result.needed.is_empty() and not result.is_gathering
   claim every other: Id {
     result.links.has(other)
@@ -86,10 +87,8 @@ pub fn Entrance.new(id: Id, reaches: [Sections]) -> Entrance {
   claim every other, link in result.links { link.is_new(reaches[id], reaches[other], id < other) }
 
   var links = Map<Id, Link>()
-  for other, reach in reaches {
-    if other != id and reach.has_any(reaches[id]) {
-      links[other] = Link(reaches[id], reach, has_tokens: id < other)
-    }
+  for rival in plan.rivals_of(id) {
+    links[rival] = Link(plan.reaches[id], plan.reaches[rival], has_tokens: id < rival)
   }
 
   Entrance { links }

@@ -1,6 +1,6 @@
 fn entrances_reaching(reaches: [List<Size>]) -> List<Entrance> {
-  sets = reaches.map(reach => sections.of(reach))
-  List.filled_by(sets.size, id => Entrance(id, sets))
+  plan = Plan(reaches.map(reach => sections.of(reach)))
+  List.filled_by(reaches.size, id => Entrance(id, plan))
 }
 
 // Lets the entrances act in turn until all are quiet, and returns the number of messages.

@@ -5,6 +5,7 @@
 // claims hold however the threads are scheduled, and however late a message is.
 import ./entrance { Entrance, Id, Marking }
 import ./link { Item, Link, Message }
+import ./plan { Plan }
 import ./sections { Sections }
 
 pub data Letter { from: Id, to: Id, message: Message }
@@ -119,9 +120,10 @@ spec fn copies(entrances: [Entrance], letters: [Letter], a: Id, b: Id, item: Ite
 }
 
 pub fn Network.new(reaches: [Sections]) -> Network {
+  plan = Plan(reaches)
   Network {
     reaches,
-    entrances: List.filled_by(reaches.size, id => Entrance(id, reaches)),
+    entrances: List.filled_by(reaches.size, id => Entrance(id, plan)),
     letters: [],
     ranks: List.filled_by(reaches.size, id => id),
     rank_limit: reaches.size + 1,

@@ -6,6 +6,7 @@ part proofs/message_limit, proofs/order
 
 import ./entrance { Entrance, Id }
 import ./link { Item, Message, Precedence }
+import ./plan { Plan }
 import ./sections { Sections }
 
 // Credit is only there to prove the limit on messages (proofs/message_limit.stet).
@@ -82,9 +83,10 @@ spec fn Side.is_issued(self, item: Item) -> Bool {
 pub fn Pair.new(reaches: [Sections], near: Id, far: Id) -> Pair {
   require near < reaches.size, far < reaches.size, near != far, reaches[near].has_any(reaches[far])
 
+  plan = Plan(reaches)
   Pair {
-    near: Side { entrance: Entrance(near, reaches), rival: far },
-    far: Side { entrance: Entrance(far, reaches), rival: near },
+    near: Side { entrance: Entrance(near, plan), rival: far },
+    far: Side { entrance: Entrance(far, plan), rival: near },
   }
 }
 

@@ -4,6 +4,7 @@ import unicode
 import ./entrance { Id }
 import ./layout { Layout }
 import ./link { Message }
+import ./plan { Plan }
 import ./sections { in_both }
 import ./signal_box { Deed, Event, Hold }
 import ./tally { Tally }
@@ -12,10 +13,10 @@ import ./trips { Cause, Trip }
 pub fn write_rivals(layout: Layout, write: fn([u8]) fails io.Error) {
   write("RIVALS\n")
   reaches = layout.reaches()
+  plan = Plan(reaches)
   var has_rivals = false
   for first, name in layout.entrances {
-    for second in first + 1..reaches.size {
-      if not reaches[first].has_any(reaches[second]) { continue }
+    for second in plan.rivals_of(first).filter(rival => rival > first) {
       shared = layout.section_names(in_both(reaches[first], reaches[second]).list())
       write("{name} and {layout.entrances[second]} share {shared}\n")
       has_rivals = true

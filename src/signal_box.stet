@@ -2,7 +2,8 @@
 import ./entrance { Entrance, Id, Marking }
 import ./layout { Layout, Seconds, TrainId }
 import ./link { Item, Message }
-import ./sections { SectionList, Sections }
+import ./plan { Plan }
+import ./sections { SectionList }
 import ./wires { Letter }
 
 pub data Event { time: Seconds, entrance: Id, deed: Deed }
@@ -38,8 +39,8 @@ spec fn copies_in(letters: [Letter<Message>], rival: Id, item: Item) -> Int {
 
 spec fn messages_in(log: [Event]) -> Int { log.count(event => event.deed is :sent(_, _)) }
 
-pub fn SignalBox.new(id: Id, reaches: [Sections], trains: [TrainId]) -> SignalBox {
-  entrance = Entrance(id, reaches)
+pub fn SignalBox.new(id: Id, plan: Plan, trains: [TrainId]) -> SignalBox {
+  entrance = Entrance(id, plan)
   SignalBox { id, rivals: entrance.links.keys(), entrance, trains }
 }
 

@@ -4,7 +4,7 @@ import tasks
 import ./entrance { Id }
 import ./layout { Layout, TrainId }
 import ./link { Message }
-import ./sections { Sections }
+import ./plan { Plan }
 import ./signal_box { Event, SignalBox }
 import ./wires
 
@@ -32,7 +32,7 @@ fn LogShelf.collect(edit self) -> List<Event> {
 pub fn run(layout: Layout, max_threads: ThreadCount) -> List<Event> {
   entrance_count = layout.entrances.size
   thread_count = min(entrance_count, max_threads)
-  reaches = layout.reaches()
+  plan = Plan(layout.reaches())
   trains = layout.trains_by_entrance()
   bells = List.filled_by(entrance_count, _ => tasks.Notify.new())
 
@@ -41,8 +41,8 @@ pub fn run(layout: Layout, max_threads: ThreadCount) -> List<Event> {
       Threads = cores.Crew<List<Id>>.new() {
     cores.with_threads(
       Threads,
-      () => work_all(start_others(entrance_count, thread_count), layout, reaches, trains, bells),
-      ids => work_all(ids, layout, reaches, trains, bells),
+      () => work_all(start_others(entrance_count, thread_count), layout, plan, trains, bells),
+      ids => work_all(ids, layout, plan, trains, bells),
     )
 
     Logs.collect()
@@ -62,16 +62,10 @@ fn start_others(entrance_count: Size, thread_count: Size) -> List<Id> {
   ours
 }
 
-fn work_all(
-  ids: [Id],
-  layout: Layout,
-  reaches: [Sections],
-  trains: [List<TrainId>],
-  bells: [tasks.Notify],
-) {
+fn work_all(ids: [Id], layout: Layout, plan: Plan, trains: [List<TrainId>], bells: [tasks.Notify]) {
   tasks.each_index(ids.size, index => {
     id = ids[index]
-    work(SignalBox(id, reaches, trains[id]), id, layout, bells[id])
+    work(SignalBox(id, plan, trains[id]), id, layout, bells[id])
   })
 }
 
