@@ -58,6 +58,12 @@ pub spec fn Layout.comes_from(self, train: Int, entrance: Id) -> Bool {
   @trains.get(train) is some(found) and @routes.get(found.route)?.entrance == entrance
 }
 
+pub spec fn Layout.crosses(self, train: Int, section: Int) -> Bool {
+  @trains.get(train) is some(found)
+    and @routes.get(found.route) is some(route)
+    and route.sections.has(section)
+}
+
 pub fn Layout.section_names(self, these: [Size]) -> Text {
   these.map(section => @sections[section][..]).join(" ")
 }

@@ -39,6 +39,31 @@ spec fn copies_in(letters: [Letter<Message>], rival: Id, item: Item) -> Int {
 
 spec fn messages_in(log: [Event]) -> Int { log.count(event => event.deed is :sent(_, _)) }
 
+spec fn movements_in(log: [Event]) -> [Event] {
+  log.filter(event => event.deed is :entered(_) | :cleared(_))
+}
+
+// How many more times the train has entered than it has cleared.
+spec fn times_inside(movements: [Event], train: TrainId) -> Int {
+  movements.count(event => event.deed is :entered(each) and each == train)
+    - movements.count(event => event.deed is :cleared(each) and each == train)
+}
+
+spec fn SignalBox.has_route_of_its_train(self, layout: Layout) -> Bool {
+  @trains.get(@cleared_count) is some(train) and every section: Int {
+    @entrance.needed.has(section) == layout.crosses(train, section)
+  }
+}
+
+// An entrance protects only the sections that it's told of, and only while it's running. So it has
+// to have its train's route, and the log may have no other train in the junction.
+pub spec fn SignalBox.protects_its_train(self, layout: Layout) -> Bool {
+  (@entrance.phase == :idle or @has_route_of_its_train(layout)) and every train: TrainId {
+    times_inside(movements_in(@log), train)
+      == Int(@entrance.phase == :running and @trains.get(@cleared_count) == train)
+  }
+}
+
 pub fn SignalBox.new(id: Id, plan: Plan, trains: [TrainId]) -> SignalBox {
   entrance = Entrance(id, plan)
   SignalBox { id, rivals: entrance.links.keys(), entrance, trains }
@@ -51,6 +76,9 @@ pub fn SignalBox.take_turn(
   now: Seconds,
   mail: [Letter<Message>],
 ) -> List<Letter<Message>> {
+  proved require @protects_its_train(layout)
+  claim @protects_its_train(layout)
+
   // Every rival is answered in full.
   claim @entrance.owes_nothing()
 
@@ -87,6 +115,8 @@ fn SignalBox.answer_rivals(edit self, now: Seconds) -> List<Letter<Message>> {
   proved require @entrance.is_ready_to_send()
   claim @entrance.owes_nothing()
   claim messages_in(@log) == messages_in(old @log) + result.size
+  claim identical(movements_in(@log), movements_in(old @log))
+  claim @entrance.phase == old @entrance.phase and identical(@entrance.needed, old @entrance.needed)
 
   // The letters carry exactly what was due.
   claim every rival: Id {
@@ -99,6 +129,7 @@ fn SignalBox.answer_rivals(edit self, now: Seconds) -> List<Letter<Message>> {
   var letters = List<Letter<Message>>()
   for index in 0..@rivals.size {
     invariant messages_in(@log) == messages_in(old @log) + letters.size
+    invariant identical(movements_in(@log), movements_in(old @log))
     invariant every rival: Id {
       every item: Item {
         if @rivals[..index].has(rival) {
@@ -144,6 +175,8 @@ pub fn SignalBox.close(take self) -> List<Event> {
 fn SignalBox.first_train(self) -> TrainId? { @trains.get(@cleared_count) }
 
 fn SignalBox.move_trains(edit self, layout: Layout, now: Seconds) {
+  proved require @protects_its_train(layout)
+  claim @protects_its_train(layout)
   claim messages_in(@log) == messages_in(old @log)
   claim identical(@entrance.links, old @entrance.links)
 
@@ -153,6 +186,7 @@ fn SignalBox.move_trains(edit self, layout: Layout, now: Seconds) {
     @cleared_count += 1
   }
 
+  prove @protects_its_train(layout)
   train = @first_train() else return
   if @entrance.phase == :idle and layout.trains[train].arrives <= now {
     @entrance.start(layout.route_of(train).sections)
@@ -167,6 +201,9 @@ fn SignalBox.move_trains(edit self, layout: Layout, now: Seconds) {
 
 // Logs any change in what we're keeping from this rival, once all that's due to it has been sent.
 fn SignalBox.note_hold(edit self, now: Seconds, rival: Id) {
+  claim messages_in(@log) == messages_in(old @log)
+  claim identical(movements_in(@log), movements_in(old @log))
+
   link = @entrance.links[rival]
   if not link.has_requests() {
     if @holds.swap_remove(rival) is not none { @note(now, :keeps(rival, none)) }
@@ -185,5 +222,12 @@ fn SignalBox.note_hold(edit self, now: Seconds, rival: Id) {
 }
 
 fn SignalBox.note(edit self, time: Seconds, take deed: Deed) {
+  claim every train: TrainId {
+    times_inside(movements_in(@log), train)
+      == times_inside(movements_in(old @log), train)
+        + Int(old deed == :entered(train))
+        - Int(old deed == :cleared(train))
+  }
+
   @log.push(Event { time, entrance: @id, deed })
 }

@@ -70,6 +70,8 @@ fn work_all(ids: [Id], layout: Layout, plan: Plan, trains: [List<TrainId>], bell
 }
 
 fn work(take box: SignalBox, id: Id, layout: Layout, bell: tasks.Notify) {
+  proved require box.protects_its_train(layout)
+
   // The box gets the mail that the wires last gave this station, and the wires get all its letters.
   claim before SignalBox.take_turn(_, _, now, mail) {
     last wait_for_turn(id, _) returned :at(time, given) and time == now and identical(given, mail)
@@ -87,6 +89,8 @@ fn work(take box: SignalBox, id: Id, layout: Layout, bell: tasks.Notify) {
   }
 
   loop {
+    invariant box.protects_its_train(layout)
+
     :at(now, mail) = wait_for_turn(id, bell) else break
     letters = box.take_turn(layout, now, mail)
     Wires.end_turn(id, letters, box.alarm(layout))
