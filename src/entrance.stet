@@ -75,19 +75,32 @@ pub spec fn Entrance.has_same_rivals(self, before: Entrance) -> Bool {
 }
 
 // Of two rivals, the earlier starts with their tokens.
+pub spec fn Entrance.is_new(self, id: Id, reaches: [Sections]) -> Bool {
+  id < reaches.size
+    and @phase == :idle
+    and @needed.is_empty()
+    and not @is_gathering
+    and (every other: Id {
+      @links.has(other)
+        == (other < reaches.size and other != id and reaches[other].has_any(reaches[id]))
+    })
+    and every other, link in @links {
+      other < reaches.size and link.is_new(reaches[id], reaches[other], id < other)
+    }
+}
+
 pub fn Entrance.new(id: Id, plan: Plan) -> Entrance {
   require id < plan.reaches.size
-  spec reaches = plan.reaches
-  claim result.phase == :idle and result.needed.is_empty() and not result.is_gathering
-  claim every other: Id {
-    result.links.has(other)
-      == (other < reaches.size and other != id and reaches[other].has_any(reaches[id]))
-  }
-
-  claim every other, link in result.links { link.is_new(reaches[id], reaches[other], id < other) }
+  claim result.is_new(id, plan.reaches)
 
   var links = Map<Id, Link>()
-  for rival in plan.rivals_of(id) {
+  rivals = plan.rivals_of(id)
+  for index, rival in rivals {
+    invariant every other: Id { links.has(other) == rivals[..index].has(other) }
+    invariant every other, link in links {
+      other < plan.reaches.size and link.is_new(plan.reaches[id], plan.reaches[other], id < other)
+    }
+
     links[rival] = Link(plan.reaches[id], plan.reaches[rival], has_tokens: id < rival)
   }
 

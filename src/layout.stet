@@ -31,27 +31,33 @@ pub fn Layout.route_of(self, train: TrainId) -> read Route { @routes[@trains[tra
 pub fn Layout.reaches(self) -> List<Sections> {
   // A section that was left out would have no token, and nothing to keep two trains off it.
   claim result.size == @entrances.size
-  claim every route in @routes {
-    route.entrance < result.size and every section: Int {
-      if route.sections.has(section) { result[route.entrance].has(section) }
-    }
-  }
+  claim @is_covered_by(result)
 
   var reaches = List.filled(@entrances.size, sections.empty())
   for route in @routes { reaches[route.entrance].add_all(route.sections) }
   reaches
 }
 
+pub spec fn Layout.is_covered_by(self, reaches: [Sections]) -> Bool {
+  every route in @routes {
+    route.entrance < reaches.size and every section: Int {
+      if route.sections.has(section) { reaches[route.entrance].has(section) }
+    }
+  }
+}
+
 pub fn Layout.trains_by_entrance(self) -> List<List<TrainId>> {
   // Each entrance gets all of its own trains, in order, and no others.
   claim result.size == @entrances.size
-  claim every id in 0..result.size {
-    result[id] == range_list(0, @trains.size).filter(train => @comes_from(train, id))
-  }
+  claim every id in 0..result.size { @are_trains_of(result[id], id) }
 
   var trains = List<List<TrainId>>.filled(@entrances.size, [])
   for train in 0..@trains.size { trains[@route_of(train).entrance].push(train) }
   trains
+}
+
+pub spec fn Layout.are_trains_of(self, trains: [TrainId], entrance: Id) -> Bool {
+  trains == range_list(0, @trains.size).filter(train => @comes_from(train, entrance))
 }
 
 pub spec fn Layout.comes_from(self, train: Int, entrance: Id) -> Bool {

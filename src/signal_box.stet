@@ -64,6 +64,14 @@ pub spec fn SignalBox.protects_its_train(self, layout: Layout) -> Bool {
   }
 }
 
+pub spec fn SignalBox.is_set_up_for(self, id: Id, layout: Layout, plan: Plan) -> Bool {
+  @id == id
+    and layout.is_covered_by(plan.reaches)
+    and @entrance.is_new(id, plan.reaches)
+    and layout.are_trains_of(@trains, id)
+    and @cleared_count == 0
+}
+
 pub fn SignalBox.new(id: Id, plan: Plan, trains: [TrainId]) -> SignalBox {
   entrance = Entrance(id, plan)
   SignalBox { id, rivals: entrance.links.keys(), entrance, trains }

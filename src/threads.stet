@@ -63,6 +63,10 @@ fn start_others(entrance_count: Size, thread_count: Size) -> List<Id> {
 }
 
 fn work_all(ids: [Id], layout: Layout, plan: Plan, trains: [List<TrainId>], bells: [tasks.Notify]) {
+  proved require layout.is_covered_by(plan.reaches)
+  proved require every id in 0..trains.size { layout.are_trains_of(trains[id], id) }
+  claim before work(box, id, _, _) { box.is_set_up_for(id, layout, plan) }
+
   tasks.each_index(ids.size, index => {
     id = ids[index]
     work(SignalBox(id, plan, trains[id]), id, layout, bells[id])

@@ -34,6 +34,7 @@ pub port type Wires<M: Owned> {
   is_over: Bool = false,
 }
   claim @delay >= 1
+  claim every method { @delay == old @delay }
   claim @busy == @stations.count(station => station.status != :asleep)
 
   // Mail is never left for a station that hasn't been called to fetch it.
@@ -78,6 +79,7 @@ spec fn posted<M: Owned>(letters: [Letter<M>], from: Size, to: Size, due: Int) -
 // There's a station for each bell, which is rung when it has a turn. All have one at second 0.
 pub fn Wires.new<M: Owned>(bells: [tasks.Notify], delay: Int) -> Wires<M> {
   require delay >= 1
+  claim result.delay == delay
 
   Wires { delay, stations: bells.map(bell => Station<M> { bell }), busy: bells.size }
 }
