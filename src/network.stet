@@ -223,6 +223,36 @@ pub fn Network.is_at_rest(self) -> Bool {
   true
 }
 
+// The same, whatever `is_at_rest` says, since it would meet its claim by always returning false.
+pub proof fn never_locks_up(network: Network, id: Id) {
+  require id < network.entrances.size, network.letters.is_empty()
+  require every entrance in network.entrances {
+    entrance.phase != :running and not entrance.may_enter() and entrance.owes_nothing()
+  }
+
+  claim network.entrances[id].phase == :idle
+
+  prove every entrance in network.entrances { is_resting(entrance) } by {
+    rests_if_nothing_is_due(entrance)
+  }
+
+  is_not_left_waiting(network, id)
+}
+
+proof fn rests_if_nothing_is_due(entrance: Entrance) {
+  require entrance.phase != :running, not entrance.may_enter(), entrance.owes_nothing()
+  claim is_resting(entrance)
+
+  prove every rival, link in entrance.links {
+    every section: Int {
+      not link.must_give(entrance.phase, entrance.needed, section)
+        and not link.must_ask(entrance.phase, entrance.needed, section)
+    }
+  } by {
+    prove not entrance.owes(rival, :token(section)) and not entrance.owes(rival, :slip(section))
+  }
+}
+
 fn can_act(entrance: Entrance) -> Bool {
   claim if not result { is_resting(entrance) }
 
