@@ -111,5 +111,7 @@ test "the timeline has every movement and message, and is shown only on request"
     expect run_command("--timeline", input: triangle).stdout.contains(
       " 1  north: to east: yields C, asks for C, passes precedence, asks for precedence\n"
     )
+    expect run_command("--timeline", input: triangle).stdout
+      .contains(" 2  east: keeps C from north: needed for E1, which has precedence\n")
   })
 }

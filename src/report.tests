@@ -49,3 +49,57 @@ test "in each second, a wait's lines say where every missing token is, and no mo
   expect untrue == []
   expect untold.keys() == []
 }
+
+fn is_reached(junction: Layout, entrance: Int, section: Int) -> Bool {
+  junction.routes.any(route => route.entrance == entrance and route.sections.has(section))
+}
+
+test "each pair of rivals is listed once, with all that it shares" (seed: u32) {
+  junction = busy_layout(seed)
+  var pairs = ""
+  for first, first_name in junction.entrances {
+    for second in first + 1..junction.entrances.size {
+      var shared = ""
+      for section, name in junction.sections {
+        if is_reached(junction, first, section) and is_reached(junction, second, section) {
+          shared.add(" {name}")
+        }
+      }
+
+      if shared != "" {
+        pairs.add("{first_name} and {junction.entrances[second]} share{shared}\n")
+      }
+    }
+  }
+
+  last_line = if pairs == "" {
+    "No two entrances share a section."
+  } else {
+    "The first of each pair starts with their tokens. A message takes {junction.delay} s."
+  }
+
+  var printed = List<u8>()
+  write_rivals(junction, bytes => printed.extend(bytes))
+  expect printed.utf8_lossy() == "RIVALS\n{pairs}{last_line}\n"
+}
+
+test "each row of totals counts its trips, those that waited and the longest wait" (seed: u32) {
+  junction = busy_layout(seed)
+  events = threads.run(junction, 1)
+  var waits = Map.of(junction.entrances + ["(all)"], name => (name, List<Int>()))
+  for event in events {
+    :entered(train) = event.deed else continue
+    wait = event.time - junction.trains[train].arrives
+    waits[junction.entrances[event.entrance]].push(wait)
+    waits["(all)"].push(wait)
+  }
+
+  var printed = List<u8>()
+  tallies = tally.by_entrance(junction, events, trips.of(junction, events))
+  write_totals(junction, tallies, bytes => printed.extend(bytes))
+  text = printed.utf8_lossy()
+  rows = text.lines()[3..3 + waits.size].map(line => line.words().list()[..4].join(" "))
+  expect rows == waits.map((name, own) => {
+    "{name} {own.size} {own.count(wait => wait != 0)} {own.max() else 0}"
+  })
+}
