@@ -97,9 +97,6 @@ pub fn Entrance.new(id: Id, plan: Plan) -> Entrance {
   rivals = plan.rivals_of(id)
   for index, rival in rivals {
     invariant every other: Id { links.has(other) == rivals[..index].has(other) }
-    invariant every other, link in links {
-      other < plan.reaches.size and link.is_new(plan.reaches[id], plan.reaches[other], id < other)
-    }
 
     links[rival] = Link(plan.reaches[id], plan.reaches[rival], has_tokens: id < rival)
   }

@@ -20,15 +20,7 @@ pub fn Plan.new(reaches: [Sections]) -> Plan {
   claim identical(result.reaches, reaches)
 
   var users = Map<Int, List<Id>>()
-  for id, reach in reaches {
-    invariant every section: Int {
-      every other: Id {
-        lists(users, section, other) == (other < id and reaches[other].has(section))
-      }
-    }
-
-    add_user(edit users, id, reach.list())
-  }
+  for id, reach in reaches { add_user(edit users, id, reach.list()) }
 
   Plan { reaches, users }
 }

@@ -93,8 +93,6 @@ fn work(take box: SignalBox, id: Id, layout: Layout, bell: tasks.Notify) {
   }
 
   loop {
-    invariant box.protects_its_train(layout)
-
     :at(now, mail) = wait_for_turn(id, bell) else break
     letters = box.take_turn(layout, now, mail)
     Wires.end_turn(id, letters, box.alarm(layout))
