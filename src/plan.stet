@@ -21,7 +21,6 @@ pub fn Plan.new(reaches: [Sections]) -> Plan {
 
   var users = Map<Int, List<Id>>()
   for id, reach in reaches { add_user(edit users, id, reach.list()) }
-
   Plan { reaches, users }
 }
 

@@ -46,7 +46,10 @@ pub fn write_timeline(layout: Layout, events: [Event], write: fn([u8]) fails io.
 fn describe(layout: Layout, deed: Deed) -> Text? {
   match deed {
     :reached_signal(train) => "{layout.trains[train].name} is at the signal"
-    :entered(train) => "{layout.trains[train].name} enters {layout.section_names(layout.route_of(train).sections.list())}"
+    :entered(train) => {
+      crossed = layout.section_names(layout.route_of(train).sections.list())
+      "{layout.trains[train].name} enters {crossed}"
+    }
     :cleared(train) => "{layout.trains[train].name} clears"
     :marked(:refreshed) => "has all its precedence tokens, and makes them fresh"
     :marked(:spent) => "spends its precedence tokens"

@@ -194,7 +194,7 @@ fn SignalBox.move_trains(edit self, layout: Layout, now: Seconds) {
     @cleared_count += 1
   }
 
-  // The proof takes the train that leaves and the one that comes up separately.
+  // The proof deals with the train that leaves before the one that arrives.
   prove @protects_its_train(layout)
   train = @first_train() else return
   if @entrance.phase == :idle and layout.trains[train].arrives <= now {
