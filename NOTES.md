@@ -4,7 +4,9 @@
 - **May one rival pass a waiting train hundreds of times?** Here it may, as in the algorithm that the spec names, which limits the wait (rule 5) but not the number of passes. An entrance spends its precedence only once it has all its precedence tokens, and until then every train of its own wins. One slow train can hold that up through a chain of rivals. In `chain_layout` (src/fairness.tests), X waits 2,001 s and is passed 399 times because of a train that runs for 2,000 s on other track. A fixed limit would need a change to the algorithm, such as holding back an entrance's next train until it has spent its precedence, and then those trains would wait for the slow one instead.
 - **Who has precedence while the precedence token is spent?** The spec names the drinking philosophers algorithm, in which that token is either clean or dirty. Here those are called fresh and spent, and an entrance has precedence over a rival only while it holds their token fresh. While it's spent, neither has precedence, and the token goes to the one that asks.
 - **What counts as yielding?** Here an entrance yields when it sends a rival tokens that its own waiting train needs. One message is one yield. Handing over a token that it has no use for isn't one.
-- **How few is "few" messages?** Here it's at most five for each trip and rival, over a whole run, and none for a trip whose entrance already holds its tokens.
+- **How few is "few" messages?** Here it's at most five for each trip and rival, over a whole run, and none for a trip whose entrance already holds its tokens. That counts every rival, since a train that waits asks them all for precedence, as in the named algorithm. So 20 entrances that take turns in pairs send 2 messages a trip, but 38 if each also has an unused route over one common section. Asking only the rivals whose sections the trip crosses would need another way to keep precedence free of cycles.
+- **Should entrances be declared, as sections are?** Here a route's line brings its entrance into being. So a misspelled name, or one with a look-alike letter from another alphabet, makes a new entrance with no warning.
+- **May a name contain `#`?** Here it starts a comment even inside a word, so routes over `A#1` and `A#2` both cross a section `A`. It could start one only after a space, but then `for 10#slow` would be a mistake.
 
 ## Rules that must always hold
 1. No section is ever held by two trains.
@@ -27,5 +29,5 @@
 - An entrance asks all its rivals for precedence, even those whose sections this trip doesn't cross. That never delays a train that has its section tokens.
 - Times are whole seconds up to 1,000,000,000. A run time and the delay are at least 1.
 - A name is one word, and case matters. No two sections, routes or trains share a name.
-- Any kind of space ends a word. Invisible characters are dropped, and it doesn't matter whether an accent is typed with its letter or after it. Control characters are refused, except in a comment.
+- Any kind of space ends a word. Invisible characters are dropped, and it doesn't matter whether an accent is typed with its letter or after it. Outside a comment, control characters are refused, apart from tabs and form feeds.
 - A line ends with LF, CR LF or CR, or with Unicode's next-line, line separator or paragraph separator.

@@ -6,7 +6,7 @@ A simulator for signaling trainees, in which train routes share a junction with 
     tmp/junction examples/triangle.txt
     tmp/junction examples/triangle.txt --timeline
 
-`--timeline` adds every movement and message, in order of time. With no file, it reads standard input. It exits with 1 for a mistake in the layout, and with 2 for a wrong option or a file that it can't read.
+`--timeline` adds every movement and message, in order of time. With no file, it reads standard input. It exits with 1 for a mistake in the layout, with 2 for a wrong option or a file that it can't read, and with 3 if it can't write the report, or quietly with 141 if that's because a pipe has closed.
 
 ## A layout
 Name each section and route before you use it. A route's line also names its entrance. Times are simulated seconds, and `#` starts a comment.
@@ -47,7 +47,9 @@ That gives this report:
 
 The threads share only the wires and a simulated clock, which can't look inside a message. A layout always gives the same report.
 
-There can be 256 threads at most, or as many as the system allows, and any more entrances share them. `--threads N` lowers that, and `--threads 1` is usually the fastest. With 8 entrances, 100,000 trains take about 4 s and 240 MB, or under 1 s on one thread. Finding the rivals compares every pair of entrances, so 10,000 of them take over half a minute.
+There can be 256 threads at most, or as many as the system allows, and any more entrances share them. `--threads N` lowers that, and `--threads 1` is usually the fastest. With 8 entrances, 100,000 trains take about 9 s and 230 MB, or 2 s on one thread.
+
+Two costs grow faster than the layout. Each route and each pair of rivals keeps a few bits for every section, so on one thread a ring of 20,000 entrances and sections takes 330 MB and 1.5 s. And an entrance looks at all its rivals in every turn, so one that has 4,000 rivals, with a train each, takes 2 s.
 
 ## What's proved
 **The entrances,** in any layout, in whatever order they act, and however late their messages are (src/entrance.stet and src/network.stet):
@@ -66,17 +68,20 @@ There can be 256 threads at most, or as many as the system allows, and any more 
 - One that's keeping a requested section owes the other precedence as soon as it has spent its own.
 
 **The code around them:**
-- Each entrance is given exactly its own trains, in order, and no section of their routes is left out when its rivals are found (src/layout.stet).
+- Each signal box that a run starts is given exactly its entrance's trains, in order, and shares a token for every section of its routes with each entrance whose routes cross it too (src/threads.stet).
+- A box's log shows a train in the junction exactly while its entrance is running with that train's own route (src/signal_box.stet). The times in the log are only tested.
 - In each turn, a signal box sends every rival all that's due. Each token that it had or received is then either still there or in exactly one letter, and it logs as many messages as it sends (src/signal_box.stet).
-- The wires hand each letter to its receiver once, unchanged, in order and after exactly the delay. A run doesn't end with a letter unread (src/wires.stet).
+- The wires hand each letter to its receiver once, unchanged, in order and after exactly the delay that they were made with. A run doesn't end with a letter unread (src/wires.stet).
 - A thread gives its box the mail of each turn that it gets, and gives the wires exactly the letters that the box wrote (src/threads.stet).
 
 **Where the proofs stop.** Each part is proved by itself. The claims about a junction and a pair use the real entrances, joined by plain lists of letters. The last group shows that the boxes and wires behave as those lists do, but no one proof covers the running program. Nor do the proofs say that a call ends, or that it doesn't panic.
 
 ## What's only tested
-- Reading the layout, starting and waking the threads, and setting their alarms. An inspector replays random runs a second at a time, and requires exactly the movements and messages that the rules call for, so a train may not stand at a signal that it could pass. A script checks the built program's reports.
+- Reading the layout. Random layouts are read back from files with every kind of line ending, space and invisible character.
+- Starting and waking the threads, setting their alarms, and giving the wires the layout's delay. An inspector replays random runs a second at a time, and requires exactly the movements and messages that the rules call for, so a train may not stand at a signal that it could pass. A script checks the built program's reports, also where the system refuses some of the threads.
 - No train starves. The proofs give the steps of that argument, but not its conclusion. The limits in NOTES.md on waiting and passing are tested on random layouts of up to six entrances, under floods that outlast the longest wait allowed.
-- The report. On random runs, each second of a printed wait has to account for exactly the tokens that the train lacks, with the right rival, train and reason. The counts of yields and messages are tested on random runs too, and the rest on examples.
+- The report. On random runs, each second of a printed wait has to account for exactly the tokens that the train lacks, with the right rival, train and reason. The list of rivals and each entrance's counts are tested on random runs too, and the rest on examples.
+- The time and memory that large layouts take.
 
 ## What's checked as it runs
 A run stops with a panic if it ends before every train has cleared, if a message comes from an entrance that isn't a rival, or if a thread ends a turn that it hasn't begun.
