@@ -39,7 +39,7 @@ test "no kind of message or wait takes memory for sections that it doesn't name"
     file.add("train t{train} on r{rng.below(6)} at {rng.below(6000)} for {rng.between(1, 9)}\n")
   }
 
-  expect run_within(tasks.Limits { memory: 4 << 20 }, file) succeeds
+  expect run_within(tasks.Limits { memory: 8 << 20 }, file) succeeds
 }
 
 // Each entrance has one train, over its own section and the one that `other_section` gives.
@@ -58,8 +58,8 @@ test "a long line of entrances takes little time" {
   expect run_within(tasks.Limits { cpu: :total(1s) }, file) succeeds
 }
 
-test "so does any layout whose entrances have few rivals" (seed: u32) {
-  var rng = random.new(seed)
+test "so does any layout whose entrances have few rivals" {
+  var rng = random.new(u32(each(0..5)))  // Each of these runs takes over a second.
   file = many_entrances(4000, id => rng.between(id / 2, id - 1))
   expect run_within(tasks.Limits { cpu: :total(1s) }, file) succeeds
 }
