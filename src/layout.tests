@@ -37,23 +37,24 @@ fn complaint(line: Str) -> Text {
 }
 
 test complaint {
-  "signal 4"                     => "3: expected a line that begins with sections, route, train or delay"
-  "sections"                     => "3: expected `sections NAME...`"
-  "sections B"                   => "3: there's already a section B"
-  "sections \u{1b}[2J"           => "3: there's a control character here"
-  "sections C\u{202e}D"          => "3: there's a control character here"
-  "route s from east over"       => "3: expected `route NAME from ENTRANCE over SECTION...`"
-  "route r from east over B"     => "3: there's already a route r"
-  "route s from east over Z"     => "3: no earlier line has a section Z"
-  "route s from east over A B A" => "3: this route has section A twice"
-  "train t on r at 0"            => "3: expected `train NAME on ROUTE at SECOND for SECONDS`"
-  "train t on s at 0 for 1"      => "3: no earlier line has a route s"
+  "signal 4"                      => "3: expected a line that begins with sections, route, train or delay"
+  "sections"                      => "3: expected `sections NAME...`"
+  "sections B"                    => "3: there's already a section B"
+  "sections \u{1b}[2J"            => "3: there's a control character here"
+  "sections C\u{202e}D"           => "3: there's a control character here"
+  "route s from east over"        => "3: expected `route NAME from ENTRANCE over SECTION...`"
+  "route r from east over B"      => "3: there's already a route r"
+  "route s from east over Z"      => "3: no earlier line has a section Z"
+  "route s from east over A B A"  => "3: this route has section A twice"
+  "train t on r at 0"             => "3: expected `train NAME on ROUTE at SECOND for SECONDS`"
+  "train t on s at 0 for 1"       => "3: no earlier line has a route s"
   "train t on r at 0 for 1\ntrain t on r at 0 for 1" => "4: there's already a train t"
-  "train t on r at -1 for 1"     => "3: -1 isn't a whole number of seconds from 0 to 1000000000"
-  "train t on r at 0 for 0"      => "3: 0 isn't a whole number of seconds from 1 to 1000000000"
-  "delay 1000000001"             => "3: 1000000001 isn't a whole number of seconds from 1 to 1000000000"
-  "delay 0"                      => "3: 0 isn't a whole number of seconds from 1 to 1000000000"
-  "delay 1\ndelay 1"             => "4: the delay is already set"
+  "train t on r at -1 for 1"      => "3: -1 isn't a whole number of seconds from 0 to 1000000000"
+  "train t on r at 0 for 0"       => "3: 0 isn't a whole number of seconds from 1 to 1000000000"
+  "train t on r at 0 for 10#slow" => "3: 10#slow isn't a whole number of seconds from 1 to 1000000000"
+  "delay 1000000001"              => "3: 1000000001 isn't a whole number of seconds from 1 to 1000000000"
+  "delay 0"                       => "3: 0 isn't a whole number of seconds from 1 to 1000000000"
+  "delay 1\ndelay 1"              => "4: the delay is already set"
 }
 
 const some_names: List<Text> = ["A", "a", "over", "7", "Köln", "Orléans", "서울"]

@@ -115,3 +115,65 @@ test "the timeline has every movement and message, and is shown only on request"
       .contains(" 2  east: keeps C from north: needed for E1, which has precedence\n")
   })
 }
+
+test "a route crosses the sections after one with # in its name" with scenarios {
+  with_tool(() => {
+    input = """
+      sections X P#1
+      route up from west over P#1 X
+      route down from east over X
+      train U on up at 0 for 60
+      train D on down at 0 for 60
+      """
+    stdout = """
+      RIVALS
+      west and east share X
+      The first of each pair starts with their tokens. A message takes 1 s.
+
+      TRIPS
+      U from west over X P#1: arrives 0, enters 0, clears 60 (no wait)
+      D from east over X: arrives 0, enters 61, clears 121 (waits 61 s)
+           0 to  1  east asks west for X
+           1 to 60  west keeps X: in use by U
+          60 to 61  west sends X
+
+      TOTALS
+      entrance  trips  delayed  longest wait  yields  messages sent
+      west          1        0           0 s       0              2
+      east          1        1          61 s       0              1
+      (all)         2        1          61 s       0              3
+      Messages per trip: 1.5
+
+      """
+    expect run_command("", input: input) == CommandResult { exit_code: 0, stdout }
+  })
+}
+
+test "sections whose names differ only after a # are different track" with scenarios {
+  with_tool(() => {
+    input = """
+      sections Track#1 Track#2
+      route up from west over Track#1
+      route down from east over Track#2
+      train U on up at 0 for 60
+      train D on down at 0 for 60
+      """
+    stdout = """
+      RIVALS
+      No two entrances share a section.
+
+      TRIPS
+      U from west over Track#1: arrives 0, enters 0, clears 60 (no wait)
+      D from east over Track#2: arrives 0, enters 0, clears 60 (no wait)
+
+      TOTALS
+      entrance  trips  delayed  longest wait  yields  messages sent
+      west          1        0           0 s       0              0
+      east          1        0           0 s       0              0
+      (all)         2        0           0 s       0              0
+      Messages per trip: 0.0
+
+      """
+    expect run_command("", input: input) == CommandResult { exit_code: 0, stdout }
+  })
+}
