@@ -60,15 +60,15 @@ test complaint {
 const some_names: List<Text> = ["A", "a", "over", "7", "Köln", "Orléans", "서울"]
 
 // Returns a layout, and the lines of a file that describes it.
-fn draw_layout(edit rng: random.Rng) -> (Layout, List<Text>) {
-  section_names = rng.sample(some_names, rng.between(1, 4))
-  entrances = rng.sample(some_names, rng.between(1, 3))
+fn draw_layout(edit rng: random.Rng, names: [Text] = some_names) -> (Layout, List<Text>) {
+  section_names = rng.sample(names, rng.between(1, 4))
+  entrances = rng.sample(names, rng.between(1, 3))
   delay = rng.between(1, 9)
   var lines = section_names.map(name => "sections {name}")
   lines.push("delay {delay}")
 
   var routes = List<Route>()
-  for index, name in rng.sample(some_names, rng.between(entrances.size, 6)) {
+  for index, name in rng.sample(names, rng.between(entrances.size, 6)) {
     entrance = index % entrances.size
     crossed = rng.sample(List<Size>.filled_by(section_names.size, id => id), rng.between(1, 3))
     crossed_names = crossed.map(id => section_names[id]).join(" ")
@@ -77,7 +77,7 @@ fn draw_layout(edit rng: random.Rng) -> (Layout, List<Text>) {
   }
 
   var trains = List<Train>()
-  for name in rng.sample(some_names, rng.below(6)) {
+  for name in rng.sample(names, rng.below(6)) {
     (route, arrives, run_time) = (rng.below(routes.size), rng.below(4), rng.between(1, 99))
     lines.push("train {name} on {routes[route].name} at {arrives} for {run_time}")
     trains.push(Train { name, route, arrives, run_time })
@@ -119,6 +119,7 @@ fn characters_where(is_wanted: fn(Char) -> Bool) -> List<Char> {
 
 const spaces = characters_where(char => char.is_space())
 const invisibles = characters_where(char => unicode.is_default_ignorable(char))
+const punctuation = characters_where(char => char <= '~' and unicode.is_punctuation_or_symbol(char))
 
 // Returns other text that looks the same.
 fn retyped(edit rng: random.Rng, text: Str) -> Text {
@@ -141,4 +142,55 @@ test "files that look the same are the same layout" (seed: u32) {
   var rng = random.new(seed)
   (layout, lines) = draw_layout(edit rng)
   expect parse(retyped(edit rng, lines.join("\n"))) == layout
+}
+
+test "a name is read whole, whatever punctuation is in it" (seed: u32) {
+  var rng = random.new(seed)
+  for mark in punctuation {
+    names =
+      ["A", "A?", "A?1", "A?2", "A??1", "é?1", "서울?"].map(name => name.replace("?", "{mark}"))
+    (layout, lines) = draw_layout(edit rng, names)
+    expect parse(retyped(edit rng, lines.join("\n"))) == layout
+  }
+}
+
+test "a stray character in a word either changes the layout or is a mistake" (seed: u32) {
+  var rng = random.new(seed)
+  (layout, lines) = draw_layout(edit rng)
+  for stray in punctuation + ['x', '1', 'é', '＃'] {
+    var changed = copy lines
+    edit line = changed[rng.below(lines.size)]
+    places = unicode.char_indices(line).filter(((_, char)) => char != ' ')
+    (at, before) = places[rng.below(places.size)]
+    line.insert(at + before.utf8_size(), "{stray}")
+    read_back = parse(retyped(edit rng, changed.join("\n"))) catch _ { continue }
+    expect read_back != layout
+  }
+}
+
+test "a comment is the first word that looks as if it begins with #, and all that follows" {
+  pieces = ["", "#", "x", " ", "\u{a0}", "\u{200b}", "\u{301}"]
+  line = "sections S" + List.filled_by(4, _ => each(pieces)).join("") + "1 T"
+  words = unicode.words(line.replace("\u{200b}", "")).map(word => Text(word))
+  comment_at = words.find_where(word => word.starts_with("#")) else words.size
+  expect parse(line).sections == words[1..comment_at]
+}
+
+test "a comment may start a line or follow any space, and may hold any bytes" (seed: u32) {
+  var rng = random.new(seed)
+  (layout, lines) = draw_layout(edit rng)
+  var file = List<u8>()
+  for line in lines {
+    for before in ["", line + one_of(edit rng, [" ", "\t", "\u{c}"])] {
+      file.extend(retyped(edit rng, before + "#"))
+
+      // This leaves out the last byte of each line ending.
+      file.extend(
+        rng.bytes(rng.below(9)).filter(byte => byte is not '\n' | '\r' | 0x85 | 0xa8 | 0xa9)
+      )
+      file.push('\n')
+    }
+  }
+
+  expect parse(file) == layout
 }
