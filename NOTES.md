@@ -6,7 +6,6 @@
 - **What counts as yielding?** Here an entrance yields when it sends a rival tokens that its own waiting train needs. One message is one yield. Handing over a token that it has no use for isn't one.
 - **How few is "few" messages?** Here it's at most five for each trip and rival, over a whole run, and none for a trip whose entrance already holds its tokens. That counts every rival, since a train that waits asks them all for precedence, as in the named algorithm. So 20 entrances that take turns in pairs send 2 messages a trip, but 38 if each also has an unused route over one common section. Asking only the rivals whose sections the trip crosses would need another way to keep precedence free of cycles.
 - **Should entrances be declared, as sections are?** Here a route's line brings its entrance into being. So a misspelled name, or one with a look-alike letter from another alphabet, makes a new entrance with no warning.
-- **May a name contain `#`?** Here it starts a comment even inside a word, so routes over `A#1` and `A#2` both cross a section `A`. It could start one only after a space, but then `for 10#slow` would be a mistake.
 
 ## Rules that must always hold
 1. No section is ever held by two trains.
@@ -18,6 +17,7 @@
    - However many trains there are, none stands at its signal for longer than entrances × (2 × the longest run + 7 × the delay).
 6. A trip costs few messages. None is empty, and none carries anything that isn't due.
 7. The report is true: every second of every wait has its reason, and every yield is counted.
+8. No part of a line is ignored, apart from spaces, invisible characters and a comment that begins a word.
 
 ## Other rules that a user would notice
 - An entrance handles one train at a time, in order of arrival, and in the file's order where they tie. The next one asks for its tokens only once the last has cleared.
@@ -30,4 +30,5 @@
 - Times are whole seconds up to 1,000,000,000. A run time and the delay are at least 1.
 - A name is one word, and case matters. No two sections, routes or trains share a name.
 - Any kind of space ends a word. Invisible characters are dropped, and it doesn't matter whether an accent is typed with its letter or after it. Outside a comment, control characters are refused, apart from tabs and form feeds.
+- Invisible characters don't count in whether a `#` begins a word. So one after a byte order mark starts a comment, and one after a letter and a zero-width space doesn't. A comment may hold any bytes.
 - A line ends with LF, CR LF or CR, or with Unicode's next-line, line separator or paragraph separator.

@@ -9,7 +9,9 @@ A simulator for signaling trainees, in which train routes share a junction with 
 `--timeline` adds every movement and message, in order of time. With no file, it reads standard input. It exits with 1 for a mistake in the layout, with 2 for a wrong option or a file that it can't read, and with 3 if it can't write the report, or quietly with 141 if that's because a pipe has closed.
 
 ## A layout
-Name each section and route before you use it. A route's line also names its entrance. Times are simulated seconds, and `#` starts a comment.
+Name each section and route before you use it. A route's line also names its entrance. Times are simulated seconds.
+
+`#` starts a comment where it begins a word: at the start of a line, or after any kind of space. Anywhere else it's an ordinary character, so `Track#1` is a name and `for 10#slow` is a mistake. A name can't have a space or begin with `#`: `Track #1` is read as `Track` and a comment, with no warning.
 
     sections A B C
     route eastbound from west over A B
@@ -77,7 +79,7 @@ Two costs grow faster than the layout. Each route and each pair of rivals keeps 
 **Where the proofs stop.** Each part is proved by itself. The claims about a junction and a pair use the real entrances, joined by plain lists of letters. The last group shows that the boxes and wires behave as those lists do, but no one proof covers the running program. Nor do the proofs say that a call ends, or that it doesn't panic.
 
 ## What's only tested
-- Reading the layout. Random layouts are read back from files with every kind of line ending, space and invisible character.
+- Reading the layout. Random layouts are read back from files with every kind of line ending, space and invisible character, with punctuation in their names and any bytes in their comments. A stray character in a word has to change the layout or be a mistake.
 - Starting and waking the threads, setting their alarms, and giving the wires the layout's delay. An inspector replays random runs a second at a time, and requires exactly the movements and messages that the rules call for, so a train may not stand at a signal that it could pass. A script checks the built program's reports, also where the system refuses some of the threads.
 - No train starves. The proofs give the steps of that argument, but not its conclusion. The limits in NOTES.md on waiting and passing are tested on random layouts of up to six entrances, under floods that outlast the longest wait allowed.
 - The report. On random runs, each second of a printed wait has to account for exactly the tokens that the train lacks, with the right rival, train and reason. The list of rivals and each entrance's counts are tested on random runs too, and the rest on examples.

@@ -106,6 +106,19 @@ fn with_line_feeds(file: [u8]) -> List<u8> {
   text
 }
 
+// A comment starts at a `#` that begins a word, not counting invisible characters. It may hold any
+// bytes, so it has to be cut off before the line is checked as text.
+fn without_comment(line: [u8]) -> [u8] {
+  var at = 0, is_in_word = false
+  while line.decode_char(at) is some((char, size)) {
+    if char == '#' and not is_in_word { return line[..at] }
+    if not unicode.is_default_ignorable(char) { is_in_word = not char.is_space() }
+    at += size
+  }
+
+  line
+}
+
 // Drops invisible characters, such as a byte order mark, and joins accents to their letters, so
 // that neither can make two names out of one.
 fn as_it_looks(text: Str) -> Text {
@@ -116,7 +129,7 @@ fn Parser.mistake(self, take message: Text) -> Mistake { Mistake { line: @line, 
 
 fn Parser.read_line(edit self, line: [u8]) {
   @line += 1
-  text = line.cut('#').0.utf8() else fail @mistake("this isn't UTF-8 text")
+  text = without_comment(line).utf8() else fail @mistake("this isn't UTF-8 text")
   if text.words().any(word => word.char_list().any(char => char.is_unsafe_to_print())) {
     fail @mistake("there's a control character here")
   }

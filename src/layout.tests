@@ -30,6 +30,14 @@ test "an entrance doesn't become its own rival by a difference that can't be see
 expect parse("").delay == 1
 expect parse([0xff]) fails Mistake { line: 1, message: "this isn't UTF-8 text" }
 
+expect parse(concat(["sections A#", [0xff], " #"])) fails Mistake {
+  line: 1,
+  message: "this isn't UTF-8 text",
+}
+
+expect parse(start + "train t on r at 0 for 10 #slow").trains[0].run_time == 10
+expect parse("sections Track #1").sections == ["Track"]
+
 // What's said of this line, when it comes after `start`.
 fn complaint(line: Str) -> Text {
   _ = parse(start + line) catch mistake { return "{mistake.line}: {mistake.message}" }
@@ -42,6 +50,7 @@ test complaint {
   "sections B"                    => "3: there's already a section B"
   "sections \u{1b}[2J"            => "3: there's a control character here"
   "sections C\u{202e}D"           => "3: there's a control character here"
+  "sections C#\u{1b}"             => "3: there's a control character here"
   "route s from east over"        => "3: expected `route NAME from ENTRANCE over SECTION...`"
   "route r from east over B"      => "3: there's already a route r"
   "route s from east over Z"      => "3: no earlier line has a section Z"
@@ -171,7 +180,7 @@ test "a stray character in a word either changes the layout or is a mistake" (se
 test "a comment is the first word that looks as if it begins with #, and all that follows" {
   pieces = ["", "#", "x", " ", "\u{a0}", "\u{200b}", "\u{301}"]
   line = "sections S" + List.filled_by(4, _ => each(pieces)).join("") + "1 T"
-  words = unicode.words(line.replace("\u{200b}", "")).map(word => Text(word))
+  words = unicode.words(line.replace("\u{200b}", "")).map(word => unicode.nfc(word))
   comment_at = words.find_where(word => word.starts_with("#")) else words.size
   expect parse(line).sections == words[1..comment_at]
 }
