@@ -80,6 +80,7 @@ type Parser {
   section_ids: Map<Text, Size> = Map(),
   entrance_ids: Map<Text, Size> = Map(),
   route_ids: Map<Text, Size> = Map(),
+  declared_entrances: Set<Text> = Set(),  // only a check, since positions come from first routes
   train_names: Set<Text> = Set(),
   routes: List<Route> = [],
   trains: List<Train> = [],
@@ -139,6 +140,7 @@ fn Parser.read_line(edit self, line: [u8]) {
   match words {
     [] => {}
     ["sections", _, ..] => for name in words[1..] { @add_section(name) }
+    ["entrances", _, ..] => for name in words[1..] { @declare_entrance(name) }
     ["route", name, "from", entrance, "over", _, ..] => @add_route(name, entrance, words[5..])
     ["train", name, "on", route, "at", arrives, "for", run_time] =>
       @add_train(name, route, @seconds(arrives, 0), @seconds(run_time, 1))
@@ -151,11 +153,12 @@ fn Parser.read_line(edit self, line: [u8]) {
 }
 
 table form_of(keyword: Str) -> Str {
-  "sections" => "`sections NAME...`"
-  "route"    => "`route NAME from ENTRANCE over SECTION...`"
-  "train"    => "`train NAME on ROUTE at SECOND for SECONDS`"
-  "delay"    => "`delay SECONDS`"
-  else       => "a line that begins with sections, route, train or delay"
+  "sections"  => "`sections NAME...`"
+  "entrances" => "`entrances NAME...`"
+  "route"     => "`route NAME from ENTRANCE over SECTION...`"
+  "train"     => "`train NAME on ROUTE at SECOND for SECONDS`"
+  "delay"     => "`delay SECONDS`"
+  else        => "a line that begins with sections, entrances, route, train or delay"
 }
 
 fn Parser.seconds(self, word: Str, least: Seconds) -> Seconds {
@@ -171,8 +174,17 @@ fn Parser.add_section(edit self, name: Str) {
   @section_ids.put(name, @section_ids.size)
 }
 
+fn Parser.declare_entrance(edit self, name: Str) {
+  if not @routes.is_empty() { fail @mistake("entrances must come before the first route") }
+  if not @declared_entrances.add(name) { fail @mistake("there's already an entrance {name}") }
+}
+
 fn Parser.add_route(edit self, name: Str, entrance_name: Str, section_names: [Str]) {
   if @route_ids.has(name) { fail @mistake("there's already a route {name}") }
+  if not @declared_entrances.is_empty() and not @declared_entrances.has(entrance_name) {
+    fail @mistake("no earlier line has an entrance {entrance_name}")
+  }
+
   var crossed = sections.empty()
   for section in section_names {
     id = @section_ids.get(section) else fail @mistake("no earlier line has a section {section}")

@@ -5,7 +5,7 @@ const start = "sections A B\nroute r from west over A\n"
 
 test "a file with every kind of line" {
   layout = parse(
-    "\u{feff}# A comment\r\nsections A B\r\nsections\tC\n\ndelay 3\n"
+    "\u{feff}# A comment\r\nsections A B\r\nsections\tC\nentrances Köln west\n\ndelay 3\n"
       + "route r from west over B A  # another\nroute s from Köln over C\nroute t from west over C\n"
       + "train late on r at 9 for 1\ntrain z on s at 0 for 5\ntrain a on t at 0 for 1000000000"
   )
@@ -45,12 +45,14 @@ fn complaint(line: Str) -> Text {
 }
 
 test complaint {
-  "signal 4"                      => "3: expected a line that begins with sections, route, train or delay"
+  "signal 4"                      => "3: expected a line that begins with sections, entrances, route, train or delay"
   "sections"                      => "3: expected `sections NAME...`"
   "sections B"                    => "3: there's already a section B"
   "sections \u{1b}[2J"            => "3: there's a control character here"
   "sections C\u{202e}D"           => "3: there's a control character here"
   "sections C#\u{1b}"             => "3: there's a control character here"
+  "entrances"                     => "3: expected `entrances NAME...`"
+  "entrances west"                => "3: entrances must come before the first route"
   "route s from east over"        => "3: expected `route NAME from ENTRANCE over SECTION...`"
   "route r from east over B"      => "3: there's already a route r"
   "route s from east over Z"      => "3: no earlier line has a section Z"
@@ -202,4 +204,56 @@ test "a comment may start a line or follow any space, and may hold any bytes" (s
   }
 
   expect parse(file) == layout
+}
+
+// Declares the layout's entrances and up to two others, in any order and anywhere before the first
+// route. Returns their names.
+fn declare_entrances(edit rng: random.Rng, layout: Layout, edit lines: List<Text>) -> List<Text> {
+  unused = some_names.filter(name => not layout.entrances.has(name))
+  var names = layout.entrances + rng.sample(unused, rng.below(3))
+  rng.shuffle(edit names)
+  for group in names.chunks(rng.between(1, 4)) {
+    lines.insert(rng.between(0, first_route(lines)), "entrances {group.join(" ")}")
+  }
+
+  names
+}
+
+fn first_route(lines: [Text]) -> Size {
+  lines.find_where(line => line.starts_with("route")) else panic("a drawn layout has a route")
+}
+
+// The report and the timeline are made from the Layout alone.
+test "declaring entrances leaves the layout as it was" (seed: u32) {
+  var rng = random.new(seed)
+  var (layout, lines) = draw_layout(edit rng)
+  _ = declare_entrances(edit rng, layout, edit lines)
+  expect parse(retyped(edit rng, lines.join("\n"))) == layout
+}
+
+test "an entrance that's undeclared, declared twice or declared late is a mistake" (seed: u32) {
+  var rng = random.new(seed)
+  var (layout, lines) = draw_layout(edit rng)
+  declared = declare_entrances(edit rng, layout, edit lines)
+  known = declared[rng.below(declared.size)]
+  unknown = rng.sample(some_names.filter(name => not declared.has(name)), 1)[0]
+  first = first_route(lines)
+  for (at, line, message) in [
+    (
+      rng.between(first, lines.size),
+      "route new from {unknown} over {layout.sections[0]}",
+      "no earlier line has an entrance {unknown}",
+    ),
+    (first, "entrances {unknown} {known}", "there's already an entrance {known}"),
+    (first, "entrances {unknown} {unknown}", "there's already an entrance {unknown}"),
+    (
+      rng.between(first + 1, lines.size),
+      "entrances {unknown}",
+      "entrances must come before the first route",
+    ),
+  ] {
+    var changed = copy lines
+    changed.insert(at, line)
+    expect parse(retyped(edit rng, changed.join("\n"))) fails Mistake { line: at + 1, message }
+  }
 }

@@ -177,3 +177,121 @@ test "sections whose names differ only after a # are different track" with scena
     expect run_command("", input: input) == CommandResult { exit_code: 0, stdout }
   })
 }
+
+test "every kind of name may have a #, with comments around it" with scenarios {
+  with_tool(() => {
+    input = """
+      \u{feff}# A yard
+      sections A#1 B# #2 C
+      entrances gate#1 gate#2\t#gate#1
+      route r#1 from gate#1 over A\u{200b}#1 B#\u{a0}#main
+      route r#2 from gate#2 over B# \u{200b}#A#1
+      #train T#0 on r#1 at 0 for 99
+      train T#1 on r#1 at 0 for 10 #slow
+      train T#2 on r#2 at 1 for 5
+      """
+    stdout = """
+      RIVALS
+      gate#1 and gate#2 share B#
+      The first of each pair starts with their tokens. A message takes 1 s.
+
+      TRIPS
+      T#1 from gate#1 over A#1 B#: arrives 0, enters 0, clears 10 (no wait)
+      T#2 from gate#2 over B#: arrives 1, enters 11, clears 16 (waits 10 s)
+           1 to  2  gate#2 asks gate#1 for B#
+           2 to 10  gate#1 keeps B#: in use by T#1
+          10 to 11  gate#1 sends B#
+
+      TOTALS
+      entrance  trips  delayed  longest wait  yields  messages sent
+      gate#1        1        0           0 s       0              2
+      gate#2        1        1          10 s       0              1
+      (all)         2        1          10 s       0              3
+      Messages per trip: 1.5
+
+      """
+    expect run_command("", input: input) == CommandResult { exit_code: 0, stdout }
+  })
+}
+
+test "the order of declared entrances, and one with no route, leave no trace" with scenarios {
+  with_tool(() => {
+    input = """
+      entrances south north
+      entrances west
+      sections A B C
+      route eastbound from west over A B
+      route southbound from north over B C
+      train T1 on eastbound at 0 for 10
+      train T2 on southbound at 1 for 5
+      """
+    stdout = """
+      RIVALS
+      west and north share B
+      The first of each pair starts with their tokens. A message takes 1 s.
+
+      TIMELINE
+       0  west: T1 is at the signal
+       0  west: T1 enters A B
+       1  north: T2 is at the signal
+       1  north: to west: asks for B, asks for precedence
+       2  west: to north: passes precedence
+       2  west: keeps B from north: in use by T1
+      10  west: T1 clears
+      10  west: to north: gives B
+      11  north: T2 enters B C
+      11  north: spends its precedence tokens
+      16  north: T2 clears
+
+      TRIPS
+      T1 from west over A B: arrives 0, enters 0, clears 10 (no wait)
+      T2 from north over B C: arrives 1, enters 11, clears 16 (waits 10 s)
+           1 to  2  north asks west for B
+           2 to 10  west keeps B: in use by T1
+          10 to 11  west sends B
+
+      TOTALS
+      entrance  trips  delayed  longest wait  yields  messages sent
+      west          1        0           0 s       0              2
+      north         1        1          10 s       0              1
+      (all)         2        1          10 s       0              3
+      Messages per trip: 1.5
+
+      """
+    expect run_command("--timeline", input: input) == CommandResult { exit_code: 0, stdout }
+  })
+}
+
+test "a mistake about an entrance gives its line, and no report" with scenarios {
+  with_tool(() => {
+    misspelled = """
+      entrances west north
+      sections A B
+      route main from west over A
+      route bay from wset over A B
+      train T on bay at 0 for 5
+      """
+    twice = "entrances west north\nentrances west\n" + crossing
+    late = """
+      entrances west
+      sections A
+      route up from west over A
+      entrances east
+      route down from east over A
+      """
+    expect run_command("", input: misspelled) == CommandResult {
+      exit_code: 1,
+      stderr: "junction: line 4: no earlier line has an entrance wset\n",
+    }
+
+    expect run_command("", input: twice) == CommandResult {
+      exit_code: 1,
+      stderr: "junction: line 2: there's already an entrance west\n",
+    }
+
+    expect run_command("", input: late) == CommandResult {
+      exit_code: 1,
+      stderr: "junction: line 4: entrances must come before the first route\n",
+    }
+  })
+}
