@@ -9,11 +9,14 @@ A simulator for signaling trainees, in which train routes share a junction with 
 `--timeline` adds every movement and message, in order of time. With no file, it reads standard input. It exits with 1 for a mistake in the layout, with 2 for a wrong option or a file that it can't read, and with 3 if it can't write the report, or quietly with 141 if that's because a pipe has closed.
 
 ## A layout
-Name each section and route before you use it. A route's line also names its entrance. Times are simulated seconds.
+Name each section and route before you use it. Times are simulated seconds.
+
+Declare your entrances before the first route, on one `entrances` line or several, and a route from any other is a mistake. That's optional, but without it a misspelled entrance becomes a new one. The line only checks: the order of entrances, and so who starts with the tokens, comes from their first routes, and one with no route appears nowhere in the report.
 
 `#` starts a comment where it begins a word: at the start of a line, or after any kind of space. Anywhere else it's an ordinary character, so `Track#1` is a name and `for 10#slow` is a mistake. A name can't have a space or begin with `#`: `Track #1` is read as `Track` and a comment, with no warning.
 
     sections A B C
+    entrances west north
     route eastbound from west over A B
     route southbound from north over B C
     train T1 on eastbound at 0 for 10     # It arrives at 0, and holds its route for 10 s.
@@ -44,7 +47,7 @@ That gives this report:
 - Two entrances are *rivals* if their routes share a section. They have one token for each section that they share, and a train enters when its entrance has every token for its route.
 - A token stays where it is until it's asked for. It's then given up, unless it's in use, or its holder needs it and has precedence. To give up a token that you need is to *yield*.
 - Each pair of rivals also has a *precedence token*, which gives precedence to its holder while it's fresh. An entrance whose train has to wait asks all its rivals for theirs. Once it has them all and its train is in, it spends them, which puts it behind every rival. A spent token goes to the rival on request, and is fresh when it gets there.
-- Until an entrance spends its precedence, its trains go on winning. So if a slow train holds up its gathering, even from far away, many of them can pass a rival's waiting train. NOTES.md has the limits.
+- Until an entrance spends its precedence, its trains go on winning. So if a slow train holds up its gathering, even from far away, many of them can pass a rival's waiting train. Their number has no fixed limit, but the wait is limited in time, as NOTES.md says.
 - All that an entrance has to tell a rival in one second goes in one message.
 
 The threads share only the wires and a simulated clock, which can't look inside a message. A layout always gives the same report.
@@ -79,7 +82,7 @@ Two costs grow faster than the layout. Each route and each pair of rivals keeps 
 **Where the proofs stop.** Each part is proved by itself. The claims about a junction and a pair use the real entrances, joined by plain lists of letters. The last group shows that the boxes and wires behave as those lists do, but no one proof covers the running program. Nor do the proofs say that a call ends, or that it doesn't panic.
 
 ## What's only tested
-- Reading the layout. Random layouts are read back from files with every kind of line ending, space and invisible character, with punctuation in their names and any bytes in their comments. A stray character in a word has to change the layout or be a mistake.
+- Reading the layout. Random layouts are read back from files with every kind of line ending, space and invisible character, with punctuation in their names and any bytes in their comments. A stray character in a word has to change the layout or be a mistake. Declaring the entrances, in any order, has to leave the layout as it was, and an undeclared, repeated or late one has to be refused.
 - Starting and waking the threads, setting their alarms, and giving the wires the layout's delay. An inspector replays random runs a second at a time, and requires exactly the movements and messages that the rules call for, so a train may not stand at a signal that it could pass. A script checks the built program's reports, also where the system refuses some of the threads.
 - No train starves. The proofs give the steps of that argument, but not its conclusion. The limits in NOTES.md on waiting and passing are tested on random layouts of up to six entrances, under floods that outlast the longest wait allowed.
 - The report. On random runs, each second of a printed wait has to account for exactly the tokens that the train lacks, with the right rival, train and reason. The list of rivals and each entrance's counts are tested on random runs too, and the rest on examples.

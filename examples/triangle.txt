@@ -1,6 +1,7 @@
 # Three entrances, whose main routes each cross both of the others. If each held on to one section
 # while it waited for its second, no train would ever move.
 sections A B C
+entrances west north east
 
 route west-main  from west  over A B
 route north-main from north over B C
