@@ -35,7 +35,7 @@ fn passers(junction: Layout, stops: [Stop], train: TrainId) -> List<TrainId> {
 // It may first wait for a rival that already had all its precedence tokens, and then for its own
 // sections. Each of those takes a run at most, and the two take seven messages between them.
 fn wait_limit(junction: Layout) -> Seconds {
-  longest_run = junction.trains.map(train => train.run_time).max() else 0
+  longest_run = junction.trains.map(train => train.run_time()).max() else 0
   junction.entrances.size * (2 * longest_run + 7 * junction.delay)
 }
 

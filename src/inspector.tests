@@ -241,7 +241,7 @@ fn Inspector.watch_train(edit self, layout: Layout, event: Event) {
     }
     :cleared(train) => {
       expect @running.swap_remove(event.entrance) == train
-      expect event.time == @entered[train] + layout.trains[train].run_time
+      expect event.time == @entered[train] + layout.trains[train].run_time()
     }
     :marked(_) | :sent(_, _) | :keeps(_, _) => {}
   }

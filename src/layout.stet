@@ -6,14 +6,27 @@ import ./sections { Sections }
 // A time or a length of time, in simulated seconds.
 pub type Seconds = Int
 
-// The largest number in a file, which is 31 years. It keeps the clock far from overflow.
+// The largest number in a file, and the longest run: 31 years. It keeps the clock from overflow.
 const max_seconds = 1_000_000_000
 
 // A train's position in `Layout.trains`.
 pub type TrainId = Size
 
-pub data Route { name: Text, entrance: Id, sections: Sections }
-pub data Train { name: Text, route: Size, arrives: Seconds, run_time: Seconds }
+pub data Route {
+  name: Text,
+  entrance: Id,
+  sections: Sections,
+  path: List<Size>,  // the same sections, in the order of travel
+}
+
+pub data Train {
+  name: Text,
+  route: Size,
+  arrives: Seconds,
+  times: List<Seconds>,  // one for the whole route, or one for each section of its path
+}
+
+pub fn Train.run_time(self) -> Seconds { @times.sum() }
 
 pub data Layout {
   sections: List<Text>,
@@ -142,8 +155,8 @@ fn Parser.read_line(edit self, line: [u8]) {
     ["sections", _, ..] => for name in words[1..] { @add_section(name) }
     ["entrances", _, ..] => for name in words[1..] { @declare_entrance(name) }
     ["route", name, "from", entrance, "over", _, ..] => @add_route(name, entrance, words[5..])
-    ["train", name, "on", route, "at", arrives, "for", run_time] =>
-      @add_train(name, route, @seconds(arrives, 0), @seconds(run_time, 1))
+    ["train", name, "on", route, "at", arrives, "for", _, ..] =>
+      @add_train(name, route, @seconds(arrives, 0), words[7..].map(word => @seconds(word, 1)))
     ["delay", seconds] => {
       if @delay is not none { fail @mistake("the delay is already set") }
       @delay = @seconds(seconds, 1)
@@ -156,7 +169,7 @@ table form_of(keyword: Str) -> Str {
   "sections"  => "`sections NAME...`"
   "entrances" => "`entrances NAME...`"
   "route"     => "`route NAME from ENTRANCE over SECTION...`"
-  "train"     => "`train NAME on ROUTE at SECOND for SECONDS`"
+  "train"     => "`train NAME on ROUTE at SECOND for SECONDS...`"
   "delay"     => "`delay SECONDS`"
   else        => "a line that begins with sections, entrances, route, train or delay"
 }
@@ -185,19 +198,28 @@ fn Parser.add_route(edit self, name: Str, entrance_name: Str, section_names: [St
     fail @mistake("no earlier line has an entrance {entrance_name}")
   }
 
-  var crossed = sections.empty()
+  var crossed = sections.empty(), path = List<Size>()
   for section in section_names {
     id = @section_ids.get(section) else fail @mistake("no earlier line has a section {section}")
     if not crossed.add(id) { fail @mistake("this route has section {section} twice") }
+    path.push(id)
   }
 
   entrance = @entrance_ids.get_or_insert(entrance_name, @entrance_ids.size)
   @route_ids.put(name, @routes.size)
-  @routes.push(Route { name, entrance, sections: crossed })
+  @routes.push(Route { name, entrance, sections: crossed, path })
 }
 
-fn Parser.add_train(edit self, name: Str, route_name: Str, arrives: Seconds, run_time: Seconds) {
+fn Parser.add_train(edit self, name: Str, route_name: Str, arrives: Seconds, times: [Seconds]) {
   route = @route_ids.get(route_name) else fail @mistake("no earlier line has a route {route_name}")
   if not @train_names.add(name) { fail @mistake("there's already a train {name}") }
-  @trains.push(Train { name, route, arrives, run_time })
+  if times.size != 1 and times.size != @routes[route].path.size {
+    fail @mistake("give one time, or one for each section of {route_name}")
+  }
+
+  if times.sum() > max_seconds {
+    fail @mistake("these times add up to more than {max_seconds}")
+  }
+
+  @trains.push(Train { name, route, arrives, times })
 }

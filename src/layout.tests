@@ -13,7 +13,7 @@ test "a file with every kind of line" {
   expect layout.delay == 3
   expect layout.reaches().map(reach => layout.section_names(reach.list())) == ["A B C", "C"]
   expect layout.trains.map(train => train.name) == ["z", "a", "late"]
-  expect layout.trains[0] == Train { name: "z", route: 1, arrives: 0, run_time: 5 }
+  expect layout.trains[0] == Train { name: "z", route: 1, arrives: 0, times: [5] }
 }
 
 test "a carriage return ends a line, and its comment" {
@@ -35,7 +35,7 @@ expect parse(concat(["sections A#", [0xff], " #"])) fails Mistake {
   message: "this isn't UTF-8 text",
 }
 
-expect parse(start + "train t on r at 0 for 10 #slow").trains[0].run_time == 10
+expect parse(start + "train t on r at 0 for 10 #slow").trains[0].times == [10]
 expect parse("sections Track #1").sections == ["Track"]
 
 // What's said of this line, when it comes after `start`.
@@ -57,7 +57,7 @@ test complaint {
   "route r from east over B"      => "3: there's already a route r"
   "route s from east over Z"      => "3: no earlier line has a section Z"
   "route s from east over A B A"  => "3: this route has section A twice"
-  "train t on r at 0"             => "3: expected `train NAME on ROUTE at SECOND for SECONDS`"
+  "train t on r at 0"             => "3: expected `train NAME on ROUTE at SECOND for SECONDS...`"
   "train t on s at 0 for 1"       => "3: no earlier line has a route s"
   "train t on r at 0 for 1\ntrain t on r at 0 for 1" => "4: there's already a train t"
   "train t on r at -1 for 1"      => "3: -1 isn't a whole number of seconds from 0 to 1000000000"
@@ -66,6 +66,27 @@ test complaint {
   "delay 1000000001"              => "3: 1000000001 isn't a whole number of seconds from 1 to 1000000000"
   "delay 0"                       => "3: 0 isn't a whole number of seconds from 1 to 1000000000"
   "delay 1\ndelay 1"              => "4: the delay is already set"
+}
+
+// What's said of a train with these times, on a route of three sections.
+fn complaint_about_times(times: Str) -> Text {
+  complaint(
+    "sections C\nroute westbound from east over C B A\ntrain t on westbound at 0 for {times}"
+  )
+}
+
+test complaint_about_times {
+  "30"             => "none"
+  "10 5 15"        => "none"
+  "999999998 1 1"  => "none"
+  ""               => "5: expected `train NAME on ROUTE at SECOND for SECONDS...`"
+  "10 5"           => "5: give one time, or one for each section of westbound"
+  "10 5 #15"       => "5: give one time, or one for each section of westbound"
+  "10 5 15 1"      => "5: give one time, or one for each section of westbound"
+  "1000000000 1"   => "5: give one time, or one for each section of westbound"
+  "999999999 1 1"  => "5: these times add up to more than 1000000000"
+  "10 0 15"        => "5: 0 isn't a whole number of seconds from 1 to 1000000000"
+  "1 1 1000000001" => "5: 1000000001 isn't a whole number of seconds from 1 to 1000000000"
 }
 
 const some_names: List<Text> = ["A", "a", "over", "7", "Köln", "Orléans", "서울"]
@@ -84,14 +105,17 @@ fn draw_layout(edit rng: random.Rng, names: [Text] = some_names) -> (Layout, Lis
     crossed = rng.sample(List<Size>.filled_by(section_names.size, id => id), rng.between(1, 3))
     crossed_names = crossed.map(id => section_names[id]).join(" ")
     lines.push("route {name} from {entrances[entrance]} over {crossed_names}")
-    routes.push(Route { name, entrance, sections: sections.of(crossed) })
+    routes.push(Route { name, entrance, sections: sections.of(crossed), path: crossed })
   }
 
   var trains = List<Train>()
   for name in rng.sample(names, rng.below(6)) {
-    (route, arrives, run_time) = (rng.below(routes.size), rng.below(4), rng.between(1, 99))
-    lines.push("train {name} on {routes[route].name} at {arrives} for {run_time}")
-    trains.push(Train { name, route, arrives, run_time })
+    (route, arrives) = (rng.below(routes.size), rng.below(4))
+    time_count = if rng.below(2) == 0 { 1 } else { routes[route].path.size }
+    times = List.filled_by(time_count, _ => rng.between(1, 99))
+    written = times.map(time => "{time}").join(" ")
+    lines.push("train {name} on {routes[route].name} at {arrives} for {written}")
+    trains.push(Train { name, route, arrives, times })
   }
 
   trains.sort_by(train => train.arrives)

@@ -203,7 +203,7 @@ fn SignalBox.move_trains(edit self, layout: Layout, now: Seconds) {
   }
 
   if @entrance.try_to_enter() {
-    @clears_at = now + layout.trains[train].run_time
+    @clears_at = now + layout.trains[train].run_time()
     @note(now, :entered(train))
   }
 }
