@@ -1,11 +1,11 @@
 // An entrance, which is one of the drinking philosophers. It knows only its own links, and decides
-// by itself when its train may enter. It has no clock and does no input or output.
+// by itself when a train may enter. It has no clock and does no input or output.
 //
 // To enter, a train needs the section tokens for its route, and nothing else. The precedence tokens
 // make sure that it gets them in the end: an entrance whose train has to wait gathers them from all
-// of its rivals, and with all of them it wins every dispute. Once it has them all and its train is
-// in, it spends them all at once. That puts it behind every rival, which can't make a cycle.
-import ./link { Item, Link, Message, Phase, Precedence }
+// of its rivals, and with all of them it wins every dispute. Once it has them all and no train
+// waiting, it spends them all at once. That puts it behind every rival, which can't make a cycle.
+import ./link { Item, Link, Message, Precedence }
 import ./plan { Plan }
 import ./sections { Sections }
 
@@ -13,18 +13,22 @@ import ./sections { Sections }
 pub type Id = Size
 
 pub type Entrance {
-  pub readonly links: Map<Id, Link>,  // by rival
-  pub readonly phase: Phase = :idle,
-  pub readonly needed: Sections = sections.empty(),  // the route of the current train
+  pub readonly links: Map<Id, Link>,                 // by rival
+  pub readonly is_waiting: Bool = false,             // whether a train is at the signal
+  pub readonly needed: Sections = sections.empty(),  // that train's route
+  pub readonly in_use: Sections = sections.empty(),  // what the trains inside haven't released
   pub readonly is_gathering: Bool = false,           // the paper's "hungry" and "eating"
 }
-  // A train runs only while its entrance has every token for its route.
-  claim if @phase == :running {
-    every _, link in @links {
-      every section: Int {
-        if link.shared.has(section) and @needed.has(section) { link.tokens.has(section) }
-      }
+  // A section is in use only while the entrance has every token for it.
+  claim every _, link in @links {
+    every section: Int {
+      if link.shared.has(section) and @in_use.has(section) { link.tokens.has(section) }
     }
+  }
+
+  // Only a train at the signal needs anything, and none of the trains ahead holds it.
+  claim every section: Int {
+    if @needed.has(section) { @is_waiting and not @in_use.has(section) }
   }
 
 pub spec fn Entrance.holds(self, rival: Id, item: Item) -> Bool {
@@ -40,7 +44,7 @@ pub spec fn Entrance.precedence_with(self, rival: Id) -> Precedence {
 }
 
 pub spec fn Entrance.owes(self, rival: Id, item: Item) -> Bool {
-  @links.get(rival) is some(link) and link.owes(item, @phase, @needed, @is_gathering)
+  @links.get(rival) is some(link) and link.owes(item, @in_use, @needed, @is_gathering)
 }
 
 pub spec fn Entrance.owes_nothing(self) -> Bool {
@@ -60,12 +64,12 @@ pub spec fn Entrance.has_gathered(self) -> Bool {
 
 // Whether a train is waiting, and its entrance can keep every token for its route.
 pub spec fn Entrance.may_enter(self) -> Bool {
-  @phase == :waiting and every _, link in @links { link.keeps_all(@needed) }
+  @is_waiting and every _, link in @links { link.keeps_all(@in_use, @needed) }
 }
 
 // Whether a waiting train has set off a gathering, and there's no precedence left to spend.
 pub spec fn Entrance.is_ready_to_send(self) -> Bool {
-  if @phase == :waiting { @is_gathering } else { not (@is_gathering and @has_gathered()) }
+  if @is_waiting { @is_gathering } else { not (@is_gathering and @has_gathered()) }
 }
 
 pub spec fn Entrance.has_same_rivals(self, before: Entrance) -> Bool {
@@ -74,11 +78,18 @@ pub spec fn Entrance.has_same_rivals(self, before: Entrance) -> Bool {
   }
 }
 
+pub spec fn Entrance.has_same_trains(self, before: Entrance) -> Bool {
+  @is_waiting == before.is_waiting
+    and identical(@needed, before.needed)
+    and identical(@in_use, before.in_use)
+}
+
 // Of two rivals, the earlier starts with their tokens.
 pub spec fn Entrance.is_new(self, id: Id, reaches: [Sections]) -> Bool {
   id < reaches.size
-    and @phase == :idle
+    and not @is_waiting
     and @needed.is_empty()
+    and @in_use.is_empty()
     and not @is_gathering
     and (every other: Id {
       @links.has(other)
@@ -106,23 +117,25 @@ pub fn Entrance.new(id: Id, plan: Plan) -> Entrance {
 
 // A train has come up to the signal.
 pub fn Entrance.start(edit self, route: Sections) {
-  require @phase == :idle
-  claim @phase == :waiting and every section: Int { @needed.has(section) == route.has(section) }
+  require not @is_waiting, not @in_use.has_any(route)
+  claim @is_waiting and every section: Int { @needed.has(section) == route.has(section) }
 
-  @phase = :waiting
+  @is_waiting = true
   @needed = route
 }
 
-// The train has left the junction.
-pub fn Entrance.clear(edit self) {
-  require @phase == :running
+// A train has left these sections.
+pub fn Entrance.release(edit self, released: [Size]) {
+  claim every section: Int {
+    @in_use.has(section)
+      == ((old @in_use).has(section) and not any each in released { each == section })
+  }
 
-  @phase = :idle
-  @needed = sections.empty()
+  @in_use.remove_all(sections.of(released))
 }
 
 pub fn Entrance.receive(edit self, rival: Id, message: Message) {
-  claim @has_same_rivals(old self) and @phase == old @phase and @needed == old @needed
+  claim @has_same_rivals(old self) and @has_same_trains(old self)
   claim every other: Id {
     every item: Item {
       @holds(other, item)
@@ -146,11 +159,20 @@ pub fn Entrance.receive(edit self, rival: Id, message: Message) {
 // Lets the waiting train in if it has its tokens, and returns whether it did.
 pub fn Entrance.try_to_enter(edit self) -> Bool {
   claim result == (old self).may_enter()
-  claim identical(@needed, old @needed)
-  claim if result { old @phase == :waiting and @phase == :running } else { @phase == old @phase }
 
-  if @phase != :waiting or not @links.all((_, link) => link.admits(@needed)) { return false }
-  @phase = :running
+  // It takes its whole route, none of which was in use.
+  claim if result {
+    not @is_waiting and every section: Int {
+      Int(@in_use.has(section)) == Int((old @in_use).has(section)) + Int((old @needed).has(section))
+    }
+  } else {
+    @has_same_trains(old self)
+  }
+
+  if not @is_waiting or not @links.all((_, link) => link.admits(@needed)) { return false }
+  @in_use.add_all(@needed)
+  @needed = sections.empty()
+  @is_waiting = false
   true
 }
 
@@ -161,17 +183,16 @@ pub type Marking = refreshed | spent
 // A train that can enter at once costs no gathering, so call this after `try_to_enter`.
 pub fn Entrance.gather(edit self) -> Marking? {
   // It gathers from when a train has to wait, until that's in and it has all its precedence tokens.
-  claim (result == :spent)
-    == (old @is_gathering and @phase != :waiting and (old self).has_gathered())
-  claim @is_gathering == (@phase == :waiting or (old @is_gathering and result != :spent))
+  claim (result == :spent) == (old @is_gathering and not @is_waiting and (old self).has_gathered())
+  claim @is_gathering == (@is_waiting or (old @is_gathering and result != :spent))
 
   // If it has them all sooner, the train has precedence over every rival.
   claim (result == :refreshed)
-    == (@phase == :waiting
+    == (@is_waiting
       and (old self).has_gathered()
       and any _, link in old @links { link.precedence == :spent })
 
-  claim @has_same_rivals(old self) and @phase == old @phase and @needed == old @needed
+  claim @has_same_rivals(old self) and @has_same_trains(old self)
   claim every rival: Id {
     every item: Item { @holds(rival, item) == (old self).holds(rival, item) }
   }
@@ -185,12 +206,12 @@ pub fn Entrance.gather(edit self) -> Marking? {
     }
   }
 
-  if @phase == :waiting { @is_gathering = true }
+  if @is_waiting { @is_gathering = true }
   if not @is_gathering or not @links.all((_, link) => link.retains_precedence_token()) {
     return none
   }
 
-  @is_gathering = @phase == :waiting
+  @is_gathering = @is_waiting
   if @is_gathering and @links.all((_, link) => link.precedence == :fresh) { return none }
   for _, edit link in @links { link.mark_precedence(is_fresh: @is_gathering) }
   if @is_gathering { :refreshed } else { :spent }
@@ -198,7 +219,7 @@ pub fn Entrance.gather(edit self) -> Marking? {
 
 // Returns what's due to this rival, if anything is. The caller has to deliver it.
 pub fn Entrance.next_message(edit self, rival: Id) -> Message? {
-  claim @has_same_rivals(old self) and @phase == old @phase and @needed == old @needed
+  claim @has_same_rivals(old self) and @has_same_trains(old self)
   claim every other: Id {
     every item: Item {
       Int(@holds(other, item))
@@ -212,7 +233,7 @@ pub fn Entrance.next_message(edit self, rival: Id) -> Message? {
   }
 
   claim if result is some(message) { not message.is_empty() }
-  claim if result is none { (old @links)[rival].is_quiet(@phase, @needed) }
+  claim if result is none { (old @links)[rival].is_quiet(@in_use, @needed) }
 
   // One message settles all that's due to this rival.
   claim every other: Id {
@@ -231,5 +252,5 @@ pub fn Entrance.next_message(edit self, rival: Id) -> Message? {
   }
 
   edit link = @links.get(rival) else panic("only rivals get messages")
-  link.next_message(@phase, @needed, @is_gathering)
+  link.next_message(@in_use, @needed, @is_gathering)
 }

@@ -22,7 +22,14 @@ fn settle(edit entrances: [Entrance]) -> Int {
   }
 }
 
-fn phases(entrances: [Entrance]) -> List<Phase> { entrances.map(entrance => entrance.phase) }
+type Phase = idle | waiting | running
+
+// Where each entrance's latest train is.
+fn phases(entrances: [Entrance]) -> List<Phase> {
+  entrances.map(each => {
+    if each.is_waiting { Phase.waiting } else if each.in_use.is_empty() { :idle } else { :running }
+  })
+}
 
 test "entrances are rivals only if they share a section" {
   entrances = entrances_reaching([[0, 1], [1, 2], [2], [3]])
@@ -49,8 +56,8 @@ test "two busy rivals take turns" {
   for round in 0..6 {
     _ = settle(edit entrances)
     runner = round % 2
-    expect entrances[runner].phase == :running and entrances[1 - runner].phase == :waiting
-    entrances[runner].clear()
+    expect phases(entrances)[runner] == :running and phases(entrances)[1 - runner] == :waiting
+    entrances[runner].release([0])
     entrances[runner].start(route)
   }
 }
@@ -62,10 +69,31 @@ test "a ring of three, each needing both neighbors' sections, doesn't lock up" {
   for _ in routes {
     _ = settle(edit entrances)
     expect phases(entrances).count(phase => phase == :running) == 1
-    for edit entrance in entrances {
-      if entrance.phase == :running { entrance.clear() }
-    }
+    for edit entrance in entrances { entrance.release(entrance.in_use.list()) }
   }
 
   expect phases(entrances) == [:idle, :idle, :idle]
+}
+
+test "a rival gets a released section, while the rest of the route is still in use" {
+  var entrances = entrances_reaching([[0, 1], [0], [1]])
+  for id, route in [sections.of([0, 1]), sections.of([0]), sections.of([1])] {
+    entrances[id].start(route)
+  }
+
+  _ = settle(edit entrances)
+  expect phases(entrances) == [:running, :waiting, :waiting]
+  entrances[0].release([0])
+  expect settle(edit entrances) == 1 and phases(entrances) == [:running, :running, :waiting]
+}
+
+test "an entrance can yield for one train while it keeps tokens for another" {
+  var entrances = entrances_reaching([[0, 1], [0, 1]])
+  for edit entrance in entrances { entrance.start(sections.of([0, 1])) }
+  _ = settle(edit entrances)
+  entrances[0].release([0])
+  entrances[0].start(sections.of([0]))
+  expect entrances[0].next_message(1) is some(message)
+    and message.tokens == [0]
+    and message.yielded() == [0]
 }

@@ -10,9 +10,6 @@ import ./sections { SectionList, Sections, in_both, without }
 // "clean"). A spent one ("dirty") goes to the rival on request, and is fresh when it gets there.
 pub type Precedence = absent | spent | fresh
 
-// Where an entrance's current train is.
-pub type Phase = idle | waiting | running
-
 // All that an entrance has to say to one rival at one moment.
 pub data Message {
   tokens: SectionList,
@@ -112,22 +109,16 @@ pub fn Link.requested(self) -> Sections { in_both(@tokens, @slips) }
 
 pub fn Link.has_requests(self) -> Bool { @tokens.has_any(@slips) }
 
-// The rule that settles a dispute: whether the tokens that our train needs stay here.
-fn Link.may_keep(self, phase: Phase) -> Bool {
-  match phase {
-    :idle => false
-    :waiting => @precedence == :fresh
-    :running => true
-  }
-}
+// The rule that settles a dispute: whether the tokens that our waiting train needs stay here.
+fn Link.wins_disputes(self) -> Bool { @precedence == :fresh }
 
 fn Link.owes_precedence(self) -> Bool { @precedence == :spent and @has_precedence_slip }
 
 // Whether a waiting train has every token that it needs from this link, and can keep them.
-pub spec fn Link.keeps_all(self, needed: Sections) -> Bool {
+pub spec fn Link.keeps_all(self, in_use: Sections, needed: Sections) -> Bool {
   every section: Int {
     if @shared.has(section) and needed.has(section) {
-      @tokens.has(section) and not @must_give(:waiting, needed, section)
+      @tokens.has(section) and not @must_give(in_use, needed, section)
     }
   }
 }
@@ -135,10 +126,12 @@ pub spec fn Link.keeps_all(self, needed: Sections) -> Bool {
 // Whether this link lets a waiting train enter. A token that we have to give up doesn't count, or
 // a stream of trains could hold on to it for ever.
 pub fn Link.admits(self, needed: Sections) -> Bool {
-  claim result == @keeps_all(needed)
+  claim every in_use: Sections {
+    in_use.has_any(needed) or result == @keeps_all(in_use, needed)
+  }
 
   ours = in_both(@shared, needed)
-  @tokens.has_all(ours) and (@may_keep(:waiting) or not @slips.has_any(ours))
+  @tokens.has_all(ours) and (@wins_disputes() or not @slips.has_any(ours))
 }
 
 // Whether the precedence token is here, and doesn't have to be given up.
@@ -153,59 +146,59 @@ pub fn Link.mark_precedence(edit self, is_fresh: Bool) {
 }
 
 // A requested token is given up unless it's in use, or is needed and we have precedence.
-pub spec fn Link.must_give(self, phase: Phase, needed: Sections, section: Int) -> Bool {
+pub spec fn Link.must_give(self, in_use: Sections, needed: Sections, section: Int) -> Bool {
   @tokens.has(section)
     and @slips.has(section)
-    and not (phase == :running and needed.has(section))
-    and not (phase == :waiting and needed.has(section) and @precedence == :fresh)
+    and not in_use.has(section)
+    and not (needed.has(section) and @precedence == :fresh)
 }
 
 // A token is asked for if it's needed, has gone or is about to, and hasn't been asked for yet.
-pub spec fn Link.must_ask(self, phase: Phase, needed: Sections, section: Int) -> Bool {
+pub spec fn Link.must_ask(self, in_use: Sections, needed: Sections, section: Int) -> Bool {
   needed.has(section)
     and @slips.has(section)
-    and (not @tokens.has(section) or @must_give(phase, needed, section))
+    and (not @tokens.has(section) or @must_give(in_use, needed, section))
 }
 
 // Whether this item has to go in the next message. Nothing else may.
 pub spec fn Link.owes(
   self,
   item: Item,
-  phase: Phase,
+  in_use: Sections,
   needed: Sections,
   wants_precedence: Bool,
 ) -> Bool {
   match item {
-    :token(section) => @must_give(phase, needed, section)
-    :slip(section) => @must_ask(phase, needed, section)
+    :token(section) => @must_give(in_use, needed, section)
+    :slip(section) => @must_ask(in_use, needed, section)
     :precedence_token => @has_precedence_slip and @precedence == :spent
     :precedence_slip => @has_precedence_slip and wants_precedence and @precedence != :fresh
   }
 }
 
 // No section token has to be given up, and none is left to ask for.
-pub spec fn Link.is_quiet(self, phase: Phase, needed: Sections) -> Bool {
+pub spec fn Link.is_quiet(self, in_use: Sections, needed: Sections) -> Bool {
   every section: Int {
-    not @must_give(phase, needed, section)
+    not @must_give(in_use, needed, section)
       and not (needed.has(section) and @slips.has(section) and not @tokens.has(section))
   }
 }
 
 // Returns what's due to the rival, if anything is, and gives up all that the message carries.
-// `needed` is the route of the entrance's train.
+// The entrance's trains hold `in_use`, and `needed` is the route of any train at its signal.
 pub fn Link.next_message(
   edit self,
-  phase: Phase,
+  in_use: Sections,
   needed: Sections,
   wants_precedence: Bool,
 ) -> Message? {
   claim every item: Item {
     (result is some(message) and message.carries(item))
-      == (old self).owes(item, phase, needed, wants_precedence)
+      == (old self).owes(item, in_use, needed, wants_precedence)
   }
 
   claim if result is some(message) { not message.is_empty() }
-  claim if result is none { (old self).is_quiet(phase, needed) }
+  claim if result is none { (old self).is_quiet(in_use, needed) }
 
   // What's sent is what has left this end.
   claim every item: Item {
@@ -213,8 +206,8 @@ pub fn Link.next_message(
       == Int((old self).holds(item))
   }
 
-  var tokens = @requested()
-  if @may_keep(phase) { tokens.remove_all(needed) }
+  var tokens = without(@requested(), in_use)
+  if @wins_disputes() { tokens.remove_all(needed) }
   @tokens.remove_all(tokens)
 
   // This also asks to have back whatever we've just yielded.

@@ -5,37 +5,43 @@ fn pair() -> (Link, Link) {
 }
 
 // Carries a message from one end to the other, and returns the tokens and the requests in it.
-fn pass(edit from: Link, edit to: Link, phase: Phase, needed: [Size]) -> (List<Size>, List<Size>) {
-  message = from.next_message(phase, sections.of(needed), phase == :waiting) else return ([], [])
+fn pass(
+  edit from: Link,
+  edit to: Link,
+  in_use: [Size] = [],
+  needed: [Size] = [],
+) -> (List<Size>, List<Size>) {
+  message = from.next_message(sections.of(in_use), sections.of(needed), not needed.is_empty())
+    else return ([], [])
   to.receive(message)
   (message.tokens, message.requests)
 }
 
 test "an end asks once, and only for the shared sections that it needs" {
   var (holder, asker) = pair()
-  expect pass(edit asker, edit holder, :waiting, [1, 7]) == ([], [1])
-  expect asker.next_message(:waiting, sections.of([1, 7]), true) is none
+  expect pass(edit asker, edit holder, needed: [1, 7]) == ([], [1])
+  expect asker.next_message(sections.empty(), sections.of([1, 7]), true) is none
   expect holder.requested().list() == [1]
 }
 
 test "an idle end hands over what's asked for, and no more" {
   var (holder, asker) = pair()
-  _ = pass(edit asker, edit holder, :waiting, [1])
-  expect pass(edit holder, edit asker, :idle, []) == ([1], [])
+  _ = pass(edit asker, edit holder, needed: [1])
+  expect pass(edit holder, edit asker) == ([1], [])
   expect holder.tokens.list() == [0] and asker.tokens.list() == [1]
   expect holder.precedence == :absent and asker.precedence == :fresh
 }
 
-test "a token that's in use stays until the train has cleared" {
+test "a token that's in use stays until it's released" {
   var (holder, asker) = pair()
-  _ = pass(edit asker, edit holder, :waiting, [0, 1])
-  expect pass(edit holder, edit asker, :running, [0]) == ([1], [])
-  expect pass(edit holder, edit asker, :idle, []) == ([0], [])
+  _ = pass(edit asker, edit holder, needed: [0, 1])
+  expect pass(edit holder, edit asker, in_use: [0]) == ([1], [])
+  expect pass(edit holder, edit asker) == ([0], [])
 }
 
 test "in a dispute, the end without precedence yields and asks again, and the other keeps" {
   var (holder, asker) = pair()
-  _ = pass(edit asker, edit holder, :waiting, [0])
-  expect pass(edit holder, edit asker, :waiting, [0]) == ([0], [0])
-  expect asker.next_message(:waiting, sections.of([0]), true) is none
+  _ = pass(edit asker, edit holder, needed: [0])
+  expect pass(edit holder, edit asker, needed: [0]) == ([0], [0])
+  expect asker.next_message(sections.empty(), sections.of([0]), true) is none
 }

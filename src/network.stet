@@ -65,7 +65,7 @@ pub type Network {
   claim every method {
     every a in 0..@entrances.size {
       every b in 0..@entrances.size {
-        if (old self).is_ahead(a, b) and @entrances[a].phase == :waiting { @is_ahead(a, b) }
+        if (old self).is_ahead(a, b) and @entrances[a].is_waiting { @is_ahead(a, b) }
       }
     }
   }
@@ -82,11 +82,13 @@ spec fn is_shared(reaches: [Sections], a: Id, b: Id, section: Int) -> Bool {
     and reaches[b].has(section)
 }
 
-// Each entrance knows its rivals and what it shares with them, and its train keeps to its reach.
+// Each entrance knows its rivals and what it shares with them, and its trains keep to its reach.
 spec fn is_wired(reaches: [Sections], entrances: [Entrance]) -> Bool {
   entrances.size == reaches.size and every a in 0..entrances.size {
     (every section: Int {
-      if entrances[a].needed.has(section) { reaches[a].has(section) }
+      if entrances[a].needed.has(section) or entrances[a].in_use.has(section) {
+        reaches[a].has(section)
+      }
     })
       and (every b: Id { entrances[a].links.has(b) == are_rivals(reaches, a, b) })
       and every b: Id {
@@ -136,7 +138,7 @@ pub fn Network.start(edit self, id: Id, route: Sections) {
   @entrances[id].start(route)
 }
 
-pub fn Network.clear(edit self, id: Id) { @entrances[id].clear() }
+pub fn Network.release(edit self, id: Id, released: [Size]) { @entrances[id].release(released) }
 
 pub fn Network.try_to_enter(edit self, id: Id) -> Bool {
   claim result == (old @entrances)[id].may_enter()
@@ -212,11 +214,11 @@ pub fn Network.deliver(edit self, index: Size) {
 pub fn Network.is_at_rest(self) -> Bool {
   // The junction never locks up with a train waiting.
   claim if result {
-    every entrance in @entrances { entrance.phase == :idle }
+    every entrance in @entrances { not entrance.is_waiting and entrance.in_use.is_empty() }
   }
 
   if not @letters.is_empty() or @entrances.any(entrance => can_act(entrance)) { return false }
-  prove every id in 0..@entrances.size { @entrances[id].phase == :idle } by {
+  prove every id in 0..@entrances.size { not @entrances[id].is_waiting } by {
     is_not_left_waiting(self, id)
   }
 
@@ -227,10 +229,10 @@ pub fn Network.is_at_rest(self) -> Bool {
 pub proof fn never_locks_up(network: Network, id: Id) {
   require id < network.entrances.size, network.letters.is_empty()
   require every entrance in network.entrances {
-    entrance.phase != :running and not entrance.may_enter() and entrance.owes_nothing()
+    entrance.in_use.is_empty() and not entrance.may_enter() and entrance.owes_nothing()
   }
 
-  claim network.entrances[id].phase == :idle
+  claim not network.entrances[id].is_waiting
 
   prove every entrance in network.entrances { is_resting(entrance) } by {
     rests_if_nothing_is_due(entrance)
@@ -240,13 +242,13 @@ pub proof fn never_locks_up(network: Network, id: Id) {
 }
 
 proof fn rests_if_nothing_is_due(entrance: Entrance) {
-  require entrance.phase != :running, not entrance.may_enter(), entrance.owes_nothing()
+  require entrance.in_use.is_empty(), not entrance.may_enter(), entrance.owes_nothing()
   claim is_resting(entrance)
 
   prove every rival, link in entrance.links {
     every section: Int {
-      not link.must_give(entrance.phase, entrance.needed, section)
-        and not link.must_ask(entrance.phase, entrance.needed, section)
+      not link.must_give(entrance.in_use, entrance.needed, section)
+        and not link.must_ask(entrance.in_use, entrance.needed, section)
     }
   } by {
     prove not entrance.owes(rival, :token(section)) and not entrance.owes(rival, :slip(section))
@@ -257,10 +259,10 @@ fn can_act(entrance: Entrance) -> Bool {
   claim if not result { is_resting(entrance) }
 
   var entering = copy entrance
-  if entrance.phase == :running or entering.try_to_enter() { return true }
+  if not entrance.in_use.is_empty() or entering.try_to_enter() { return true }
   for rival, _ in entrance.links {
     invariant every other, link in entrance.links {
-      _rest.has(other) or link.is_quiet(entrance.phase, entrance.needed)
+      _rest.has(other) or link.is_quiet(entrance.in_use, entrance.needed)
     }
 
     var sending = copy entrance
@@ -272,9 +274,9 @@ fn can_act(entrance: Entrance) -> Bool {
 
 // It has nothing to send, and if it has a train, that's waiting for a token.
 spec fn is_resting(entrance: Entrance) -> Bool {
-  entrance.phase != :running
-    and (every _, link in entrance.links { link.is_quiet(entrance.phase, entrance.needed) })
-    and (entrance.phase == :idle
+  entrance.in_use.is_empty()
+    and (every _, link in entrance.links { link.is_quiet(entrance.in_use, entrance.needed) })
+    and (not entrance.is_waiting
       or not every _, link in entrance.links { has_tokens_for(link, entrance.needed) })
 }
 
@@ -288,7 +290,7 @@ spec fn has_tokens_for(link: Link, needed: Sections) -> Bool {
 proof fn is_not_left_waiting(network: Network, id: Id) {
   require id < network.entrances.size, network.letters.is_empty()
   require every entrance in network.entrances { is_resting(entrance) }
-  claim network.entrances[id].phase == :idle
+  claim not network.entrances[id].is_waiting
   decreases network.rank_limit - network.ranks[id]
 
   entrance = network.entrances[id]
@@ -306,18 +308,17 @@ proof fn is_not_kept(network: Network, id: Id, rival: Id, section: Int) {
   require id < network.entrances.size, rival < network.entrances.size, network.letters.is_empty()
   require is_resting(network.entrances[id]), is_resting(network.entrances[rival])
   require network.entrances[id].shares(rival, section), network.entrances[id].needed.has(section)
-  require if network.ranks[rival] > network.ranks[id] { network.entrances[rival].phase == :idle }
+  require if network.ranks[rival] > network.ranks[id] { not network.entrances[rival].is_waiting }
   claim network.entrances[id].holds(rival, :token(section))
 
   prove copies(network.entrances, network.letters, id, rival, :token(section)) == 1
   prove copies(network.entrances, network.letters, id, rival, :slip(section)) == 1
 }
 
-// No section is ever held by two trains.
+// No section is ever held by trains from two entrances.
 pub proof fn trains_never_meet(network: Network, a: Id, b: Id, section: Int) {
   require a < network.entrances.size, b < network.entrances.size, a != b
-  require network.entrances[a].phase == :running, network.entrances[b].phase == :running
-  claim not (network.entrances[a].needed.has(section) and network.entrances[b].needed.has(section))
+  claim not (network.entrances[a].in_use.has(section) and network.entrances[b].in_use.has(section))
 
   prove copies(network.entrances, network.letters, a, b, :token(section)) <= 1
 }

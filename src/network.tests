@@ -6,21 +6,36 @@ fn some_of(edit rng: random.Rng, numbers: [Size]) -> Sections {
   sections.of(rng.sample(numbers, 1 + rng.below(numbers.size)))
 }
 
+// A train that's in the junction.
+data Runner { entrance: Id, held: List<Size> }
+
 // Makes one call, chosen at random. Messages may overtake each other. Returns true if a train has
 // cleared.
-fn Network.act_at_random(edit self, edit rng: random.Rng, edit trains_left: [Int]) -> Bool {
+fn Network.act_at_random(
+  edit self,
+  edit rng: random.Rng,
+  edit trains_left: [Int],
+  edit runners: List<Runner>,
+) -> Bool {
   id = rng.below(@entrances.size)
   match rng.below(8) {
-    0 => if @entrances[id].phase == :idle and trains_left[id] > 0 {
-      trains_left[id] -= 1
+    0 => if not @entrances[id].is_waiting and trains_left[id] > 0 {
       route = some_of(edit rng, @reaches[id].list())
+      if @entrances[id].in_use.has_any(route) { return false }
+      trains_left[id] -= 1
       @start(id, route)
     }
-    1 => if @entrances[id].phase == :running {
-      @clear(id)
-      return true
+    1 => if not runners.is_empty() {
+      var runner = runners.swap_remove(rng.below(runners.size))
+      released = runner.held.split_off(rng.below(runner.held.size))
+      @release(runner.entrance, released)
+      if runner.held.is_empty() { return true }
+      runners.push(runner)
     }
-    2 => _ = @try_to_enter(id)
+    2 => {
+      held = @entrances[id].needed.list()
+      if @try_to_enter(id) { runners.push(Runner { entrance: id, held }) }
+    }
     3 => @gather(id)
     4 | 5 => if rng.choice(@entrances[id].links.keys()) is some(rival) { @send(id, rival) }
     else => if not @letters.is_empty() { @deliver(rng.below(@letters.size)) }
@@ -37,12 +52,10 @@ test "in any order of calls, trains never meet and all get through" (
   var rng = random.new(seed)
   all = List<Size>.filled_by(section_count, section => section)
   var network = Network(List.filled_by(entrance_count, _ => some_of(edit rng, all)))
-  var trains_left = List.filled(entrance_count, 4), cleared = 0
+  var trains_left = List.filled(entrance_count, 4), runners = List<Runner>(), cleared = 0
   for _ in 0..100_000 {
-    if network.act_at_random(edit rng, edit trains_left) { cleared += 1 }
-    running =
-      network.entrances.filter_map(each => if each.phase == :running { each.needed } else { none })
-    expect all.all(section => running.count(route => route.has(section)) <= 1)
+    if network.act_at_random(edit rng, edit trains_left, edit runners) { cleared += 1 }
+    expect all.all(section => runners.count(runner => runner.held.has(section)) <= 1)
     if cleared == 4 * entrance_count { break }
   }
 
@@ -63,6 +76,6 @@ test "a junction isn't at rest from a train's arrival until it has cleared" {
 
   expect not network.is_at_rest()
   expect network.try_to_enter(1) and not network.is_at_rest()
-  network.clear(1)
+  network.release(1, [0])
   expect network.is_at_rest()
 }

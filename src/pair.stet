@@ -19,6 +19,8 @@ data Side {
   rival: Id,
   inbox: List<Letter> = [],  // on their way here, oldest first
   trips: Int = 0,
+  trains_inside: Size = 0,
+  early_releases: Int = 0,  // sections that were released before their trains cleared
   messages_sent: Int = 0,
   credit: Credit = 0,
 }
@@ -33,10 +35,12 @@ pub type Pair { near: Side, far: Side }
   claim @near.asks_for_both(@far) and @far.asks_for_both(@near)
   claim @near.can_pay(@far) and @far.can_pay(@near)
   claim @near.has_paid_letters(@far) and @far.has_paid_letters(@near)
-  claim @near.most_messages() + @far.most_messages() <= 5 * (@near.trips + @far.trips)
+  claim @near.most_messages() + @far.most_messages()
+    <= 5 * (@near.trips + @far.trips) + @near.early_releases + @far.early_releases
 
-pub proof fn trips_cost_five_messages_at_most(pair: Pair) {
-  claim pair.near.messages_sent + pair.far.messages_sent <= 5 * (pair.near.trips + pair.far.trips)
+pub proof fn trips_cost_few_messages(pair: Pair) {
+  claim pair.near.messages_sent + pair.far.messages_sent
+    <= 5 * (pair.near.trips + pair.far.trips) + pair.near.early_releases + pair.far.early_releases
 }
 
 // An entrance that has heard a request for a section has to pass on its precedence once it's spent.
@@ -58,9 +62,7 @@ spec fn Side.owned(self, item: Item) -> Int { Int(@holds(item)) + @incoming(item
 
 spec fn Side.precedence(self) -> Precedence { @entrance.precedence_with(@rival) }
 
-spec fn Side.waits_for(self, section: Int) -> Bool {
-  @entrance.phase == :waiting and @entrance.needed.has(section)
-}
+spec fn Side.waits_for(self, section: Int) -> Bool { @entrance.needed.has(section) }
 
 spec fn Side.is_asked_for(self, section: Int) -> Bool {
   @holds(:token(section)) and @holds(:slip(section))
@@ -69,7 +71,6 @@ spec fn Side.is_asked_for(self, section: Int) -> Bool {
 spec fn Side.faces(self, other: Side) -> Bool {
   @entrance.links.has(@rival) and every section: Int {
     @entrance.shares(@rival, section) == other.entrance.shares(other.rival, section)
-      and not (@entrance.phase == :idle and @entrance.needed.has(section))
   }
 }
 
@@ -98,10 +99,25 @@ pub fn Pair.start(edit self, route: Sections) {
   @near.credit = 3
 }
 
-pub fn Pair.try_to_enter(edit self) -> Bool { @near.entrance.try_to_enter() }
+pub fn Pair.try_to_enter(edit self) -> Bool {
+  has_entered = @near.entrance.try_to_enter()
+  if has_entered { @near.trains_inside += 1 }
+  has_entered
+}
 
-pub fn Pair.clear(edit self) {
-  @near.entrance.clear()
+// A train releases a section, and stays inside.
+pub fn Pair.release(edit self, section: Size) {
+  @near.entrance.release([section])
+  @near.early_releases += 1
+  @near.credit = max(@near.credit, 1)
+}
+
+// A train leaves, and releases all that it still held.
+pub fn Pair.clear(edit self, released: [Size]) {
+  require @near.trains_inside > 0
+
+  @near.entrance.release(released)
+  @near.trains_inside -= 1
   @near.credit = max(@near.credit, 1)
 }
 
@@ -113,7 +129,7 @@ pub fn Pair.gather(edit self) {
 
 pub fn Pair.send(edit self) {
   // `SignalBox.answer_rivals` is proved to meet this.
-  require @near.entrance.phase != :waiting or @near.entrance.is_gathering
+  require not @near.entrance.is_waiting or @near.entrance.is_gathering
 
   spec before = self
   credit = replace(edit @near.credit, 0)

@@ -51,17 +51,19 @@ spec fn times_inside(movements: [Event], train: TrainId) -> Int {
 
 spec fn SignalBox.has_route_of_its_train(self, layout: Layout) -> Bool {
   @trains.get(@cleared_count) is some(train) and every section: Int {
-    @entrance.needed.has(section) == layout.crosses(train, section)
+    (if @entrance.is_waiting { @entrance.needed } else { @entrance.in_use }).has(section)
+      == layout.crosses(train, section)
   }
 }
 
 // An entrance protects only the sections that it's told of, and only while it's running. So it has
 // to have its train's route, and the log may have no other train in the junction.
 pub spec fn SignalBox.protects_its_train(self, layout: Layout) -> Bool {
-  (@entrance.phase == :idle or @has_route_of_its_train(layout)) and every train: TrainId {
-    times_inside(movements_in(@log), train)
-      == Int(@entrance.phase == :running and @trains.get(@cleared_count) == train)
-  }
+  (not (@entrance.is_waiting or @is_running()) or @has_route_of_its_train(layout))
+    and every train: TrainId {
+      times_inside(movements_in(@log), train)
+        == Int(@is_running() and @trains.get(@cleared_count) == train)
+    }
 }
 
 pub spec fn SignalBox.is_set_up_for(self, id: Id, layout: Layout, plan: Plan) -> Bool {
@@ -124,7 +126,7 @@ fn SignalBox.answer_rivals(edit self, now: Seconds) -> List<Letter<Message>> {
   claim @entrance.owes_nothing()
   claim messages_in(@log) == messages_in(old @log) + result.size
   claim identical(movements_in(@log), movements_in(old @log))
-  claim @entrance.phase == old @entrance.phase and identical(@entrance.needed, old @entrance.needed)
+  claim @entrance.has_same_trains(old @entrance)
 
   // The letters carry exactly what was due.
   claim every rival: Id {
@@ -166,12 +168,11 @@ fn SignalBox.answer_rivals(edit self, now: Seconds) -> List<Letter<Message>> {
 
 // When it next needs a turn, if no mail comes first.
 pub fn SignalBox.alarm(self, layout: Layout) -> Seconds? {
-  match @entrance.phase {
-    :idle => layout.trains[try @first_train()].arrives
-    :waiting => none
-    :running => @clears_at
-  }
+  if @entrance.is_waiting { return none }
+  if @is_running() { @clears_at } else { layout.trains[try @first_train()].arrives }
 }
+
+fn SignalBox.is_running(self) -> Bool { not @entrance.in_use.is_empty() }
 
 // Returns the log of a run that has ended.
 pub fn SignalBox.close(take self) -> List<Event> {
@@ -188,8 +189,8 @@ fn SignalBox.move_trains(edit self, layout: Layout, now: Seconds) {
   claim messages_in(@log) == messages_in(old @log)
   claim identical(@entrance.links, old @entrance.links)
 
-  if @entrance.phase == :running and @clears_at == now {
-    @entrance.clear()
+  if @is_running() and @clears_at == now {
+    @entrance.release(layout.route_of(@trains[@cleared_count]).path)
     @note(now, :cleared(@trains[@cleared_count]))
     @cleared_count += 1
   }
@@ -197,7 +198,7 @@ fn SignalBox.move_trains(edit self, layout: Layout, now: Seconds) {
   // The proof deals with the train that leaves before the one that arrives.
   prove @protects_its_train(layout)
   train = @first_train() else return
-  if @entrance.phase == :idle and layout.trains[train].arrives <= now {
+  if not @entrance.is_waiting and not @is_running() and layout.trains[train].arrives <= now {
     @entrance.start(layout.route_of(train).sections)
     @note(now, :reached_signal(train))
   }
@@ -222,7 +223,7 @@ fn SignalBox.note_hold(edit self, now: Seconds, rival: Id) {
   hold = Hold {
     sections: link.requested().list(),
     train: @trains[@cleared_count],
-    is_in_use: @entrance.phase == :running,
+    is_in_use: @is_running(),
   }
 
   if @holds.get(rival) == hold { return }

@@ -1,19 +1,19 @@
-// Why a trip costs five messages with each rival at most.
+// Why a trip costs five messages with each rival at most, and one more for each early release.
 //
 // A train's arrival can set off three: its requests, the rival's reply, and a reply to that. Each
 // reply may yield and ask again, but after the second, precedence has settled the dispute. Clearing
-// can cost one more, and so can spending precedence.
+// can cost one more, and so can spending precedence, or releasing a section before clearing.
 //
-// So those events give their side a *credit* of three, one and one. It takes some credit to send a
-// message, and the rest goes with the letter, to pay for the replies. The rules here say that
-// there's always enough.
+// So an arrival gives its side a *credit* of three, and each of the others gives one. It takes some
+// credit to send a message, and the rest goes with the letter, to pay for the replies. The rules
+// here say that there's always enough.
 part of pair
 
-// Those that it has sent, and all that could follow if no more trains came.
+// Those that it has sent, and all that could follow with no new train or early release.
 spec fn Side.most_messages(self) -> Int {
-  will_clear = @entrance.phase != :idle
-  may_spend = @entrance.phase == :waiting or @entrance.is_gathering
-  @messages_sent + @credit + @inbox.sum(letter => letter.credit) + Int(will_clear) + Int(may_spend)
+  yet_to_clear = @trains_inside + Int(@entrance.is_waiting)
+  may_spend = @entrance.is_waiting or @entrance.is_gathering
+  @messages_sent + @credit + @inbox.sum(letter => letter.credit) + yet_to_clear + Int(may_spend)
 }
 
 // The less credit it has, the less it has left to say.
@@ -26,7 +26,7 @@ spec fn Side.can_pay(self, other: Side) -> Bool {
 }
 
 spec fn Side.has_asked_for_all(self) -> Bool {
-  (@entrance.phase != :waiting or @entrance.is_gathering)
+  (not @entrance.is_waiting or @entrance.is_gathering)
     and not (@entrance.is_gathering and @has_yet_to_ask_precedence())
     and every section: Int {
       if @waits_for(section) and @holds(:slip(section)) { @holds(:token(section)) }
@@ -39,7 +39,9 @@ spec fn Side.must_yield(self, section: Int) -> Bool {
 
 spec fn Side.has_nothing_to_give(self) -> Bool {
   not (@precedence() == :spent and @holds(:precedence_slip)) and every section: Int {
-    if @is_asked_for(section) { @entrance.needed.has(section) and not @must_yield(section) }
+    if @is_asked_for(section) {
+      @entrance.in_use.has(section) or (@waits_for(section) and not @must_yield(section))
+    }
   }
 }
 

@@ -66,10 +66,9 @@ spec fn Pair.leads_to(self, sent: Letter, near: Side, far: Side) -> Bool {
     and identical(far.entrance, @far.entrance)
     and far.rival == @far.rival
     and identical(near.inbox, @near.inbox)
-    and near.entrance.phase == @near.entrance.phase
-    and identical(near.entrance.needed, @near.entrance.needed)
+    and near.entrance.has_same_trains(@near.entrance)
     and near.entrance.is_gathering == @near.entrance.is_gathering
-    and (near.entrance.phase != :waiting or near.entrance.is_gathering)
+    and (not near.entrance.is_waiting or near.entrance.is_gathering)
     and (sent.carries(:precedence_token) or near.precedence() == @near.precedence())
     and every item: Item {
       sent.carries(item) == @near.entrance.owes(@near.rival, item)
@@ -101,7 +100,7 @@ proof fn sending_keeps_order(before: Pair, sent: Letter, near: Side, far: Side) 
   }
 
   prove near.is_orderly(far)
-  prove if near.entrance.phase == :waiting { not near.has_yet_to_ask_precedence() }
+  prove if near.entrance.is_waiting { not near.has_yet_to_ask_precedence() }
 
   mail_is_for_waiting_trains(far, near)
 }
