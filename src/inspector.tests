@@ -33,9 +33,9 @@ pub data Reason { train: Text, second: Int, words: Text }
 type Inspector {
   places: Map<Token, Place> = Map(),
   waiting: Map<Int, Size> = Map(),  // trains, by entrance
-  running: Map<Int, Size> = Map(),
+  running: Map<Size, List<Size>> = Map(),  // the sections that each train inside still holds
   entered: Map<Size, Int> = Map(),  // times, by train
-  gathering: Set<Int> = Set(),      // entrances that have had a train wait since they last spent
+  gathering: Set<Int> = Set(),  // entrances that have had a train wait since they last spent
   reasons: List<Reason> = [],
 }
 
@@ -96,6 +96,7 @@ fn Inspector.has(self, entrance: Int, wanted: Token) -> Bool {
 
 fn Inspector.watch_second(edit self, layout: Layout, now: Int, events: [Event]) {
   for event in events { @watch_train(layout, event) }
+  @expect_punctual_releases(layout, now)
   @expect_no_dawdling(layout, now)
   for entrance in 0..layout.entrances.size { @watch_marking(layout, entrance, events) }
   @watch_tokens(layout, events)
@@ -179,12 +180,36 @@ fn Inspector.watch_marking(edit self, layout: Layout, entrance: Int, events: [Ev
   expect logged == due
 }
 
+// A train holds each section from entering until exactly its release.
+fn Inspector.expect_punctual_releases(self, layout: Layout, now: Int) {
+  for train, entered in @entered {
+    times = layout.trains[train].times
+    var due = List<Size>()
+    for index, section in layout.route_of(train).path {
+      if now < entered + times.first_items(index + 1).sum() { due.push(section) }
+    }
+
+    if due.is_empty() { expect not @running.has(train) } else { expect @running[train] == due }
+  }
+}
+
+// The train from this entrance that holds the token's section.
+fn Inspector.user_of(self, layout: Layout, entrance: Int, wanted: Token) -> Size? {
+  section = try wanted.section
+  for train, held in @running {
+    if layout.route_of(train).entrance == entrance and held.has(section) { return train }
+  }
+
+  none
+}
+
 // No train is left short of a free signal, or at a signal that it could pass.
 fn Inspector.expect_no_dawdling(self, layout: Layout, now: Int) {
   for id, train in layout.trains {
     if train.arrives > now or @entered.has(id) { continue }
     entrance = layout.route_of(id).entrance
-    expect @waiting.has(entrance) or @running.has(entrance)
+    expect @waiting.has(entrance)
+      or @running.any((other, _) => layout.route_of(other).entrance == entrance)
   }
 
   for _, train in @waiting { expect not @may_enter(layout, train) }
@@ -211,12 +236,12 @@ fn Inspector.tokens_for(self, layout: Layout, train: Size) -> List<Token> {
 // Each section has one train at most, whose entrance has every token for it.
 fn Inspector.expect_safe_running(self, layout: Layout) {
   for section in 0..layout.sections.size {
-    expect @running.count((_, train) => layout.route_of(train).sections.has(section)) <= 1
+    expect @running.count((_, held) => held.has(section)) <= 1
   }
 
   for each, _ in @places {
     for entrance in [each.low, each.high] {
-      if crosses(layout, @running.get(entrance), each) { expect @has(entrance, each) }
+      if @user_of(layout, entrance, each) is not none { expect @has(entrance, each) }
     }
   }
 }
@@ -225,7 +250,8 @@ fn Inspector.watch_train(edit self, layout: Layout, event: Event) {
   match event.deed {
     :reached_signal(train) => {
       expect layout.route_of(train).entrance == event.entrance
-      expect not @waiting.has(event.entrance) and not @running.has(event.entrance)
+      expect not @waiting.has(event.entrance)
+      expect @running.all((other, _) => layout.route_of(other).entrance != event.entrance)
       expect event.time >= layout.trains[train].arrives
       for earlier in 0..train {
         if layout.route_of(earlier).entrance == event.entrance { expect @entered.has(earlier) }
@@ -236,11 +262,17 @@ fn Inspector.watch_train(edit self, layout: Layout, event: Event) {
     :entered(train) => {
       expect @may_enter(layout, train)
       expect @waiting.swap_remove(event.entrance) == train and not @entered.has(train)
-      @running[event.entrance] = train
+      @running[train] = layout.route_of(train).path
       @entered[train] = event.time
     }
+    :released(train, section) => {
+      expect layout.route_of(train).entrance == event.entrance
+        and layout.trains[train].times.size > 1
+      expect @running[train].remove(0) == section and not @running[train].is_empty()
+    }
     :cleared(train) => {
-      expect @running.swap_remove(event.entrance) == train
+      expect layout.route_of(train).entrance == event.entrance
+      expect @running.swap_remove(train) is not none
       expect event.time == @entered[train] + layout.trains[train].run_time()
     }
     :marked(_) | :sent(_, _) | :keeps(_, _) => {}
@@ -257,7 +289,7 @@ fn Inspector.must_be_given(self, layout: Layout, wanted: Token) -> Bool {
   place = @places[wanted]
   precedence = token(wanted.low, wanted.high, none)
   has_precedence = @has(place.owner, precedence) and @places[precedence].is_fresh
-  is_using = crosses(layout, @running.get(place.owner), wanted)
+  is_using = @user_of(layout, place.owner, wanted) is not none
   is_needed = wanted.section is none or crosses(layout, @waiting.get(place.owner), wanted)
   place.request == :heard and not (is_using or (is_needed and has_precedence))
 }
@@ -311,7 +343,7 @@ fn Inspector.why_lacking(self, layout: Layout, entrance: Int, wanted: Token) -> 
     "{ours} lacks precedence, so it yields {section} to {theirs} and asks again"
   } else if place.request == :on_wire {
     "{ours} asks {theirs} for {section}"
-  } else if @running.get(rival) is some(train) {
+  } else if @user_of(layout, rival, wanted) is some(train) {
     "{theirs} keeps {section}: in use by {layout.trains[train].name}"
   } else {
     name = layout.trains[@waiting[rival]].name

@@ -295,3 +295,80 @@ test "a mistake about an entrance gives its line, and no report" with scenarios 
     }
   })
 }
+
+test "a train releases each section behind it, and a rival gets its token at once" with scenarios {
+  with_tool(() => {
+    input = """
+      sections A B C
+      route westbound from east over C B A
+      route crossing from north over B C
+      train T1 on westbound at 0 for 10 5 15
+      train T2 on crossing at 1 for 8
+      """
+    stdout = """
+      RIVALS
+      east and north share B C
+      The first of each pair starts with their tokens. A message takes 1 s.
+
+      TIMELINE
+       0  east: T1 is at the signal
+       0  east: T1 enters A B C
+       1  north: T2 is at the signal
+       1  north: to east: asks for B C, asks for precedence
+       2  east: to north: passes precedence
+       2  east: keeps B C from north: in use by T1
+      10  east: T1 releases C
+      10  east: to north: gives C
+      10  east: keeps B from north: in use by T1
+      15  east: T1 releases B
+      15  east: to north: gives B
+      16  north: T2 enters B C
+      16  north: spends its precedence tokens
+      24  north: T2 clears
+      30  east: T1 clears
+
+      TRIPS
+      T1 from east over A B C: arrives 0, enters 0, clears 30 (no wait)
+          releases C at 10, B at 15, A at 30
+      T2 from north over B C: arrives 1, enters 16, clears 24 (waits 15 s)
+           1 to  2  north asks east for B C
+           2 to 10  east keeps B C: in use by T1
+          10 to 11  east sends C
+          10 to 15  east keeps B: in use by T1
+          15 to 16  east sends B
+
+      TOTALS
+      entrance  trips  delayed  longest wait  yields  messages sent
+      east          1        0           0 s       0              3
+      north         1        1          15 s       0              1
+      (all)         2        1          15 s       0              4
+      Messages per trip: 2.0
+
+      """
+    expect run_command("--timeline", input: input) == CommandResult { exit_code: 0, stdout }
+  })
+}
+
+test "a mistake in a train's times gives its line, and no report" with scenarios {
+  with_tool(() => {
+    too_few = """
+      sections A B C
+      route eastbound from west over A B C
+      train T1 on eastbound at 0 for 10 5
+      """
+    too_long = """
+      sections A B
+      route eastbound from west over A B
+      train T1 on eastbound at 0 for 1000000000 1
+      """
+    expect run_command("", input: too_few) == CommandResult {
+      exit_code: 1,
+      stderr: "junction: line 3: give one time, or one for each section of eastbound\n",
+    }
+
+    expect run_command("", input: too_long) == CommandResult {
+      exit_code: 1,
+      stderr: "junction: line 3: these times add up to more than 1000000000\n",
+    }
+  })
+}

@@ -50,6 +50,7 @@ fn describe(layout: Layout, deed: Deed) -> Text? {
       crossed = layout.section_names(layout.route_of(train).sections.list())
       "{layout.trains[train].name} enters {crossed}"
     }
+    :released(train, section) => "{layout.trains[train].name} releases {layout.sections[section]}"
     :cleared(train) => "{layout.trains[train].name} clears"
     :marked(:refreshed) => "has all its precedence tokens, and makes them fresh"
     :marked(:spent) => "spends its precedence tokens"
@@ -98,6 +99,12 @@ pub fn write_trips(layout: Layout, trips: [Trip], write: fn([u8]) fails io.Error
     for wait in trip.waits {
       span = "{"{wait.from}".pad_start(width)} to {"{wait.until}".pad_start(width)}"
       write("    {span}  {explain(layout, route.entrance, wait.cause)}\n")
+    }
+
+    if not trip.releases.is_empty() {
+      write("    releases ")
+      for (section, time) in trip.releases { write("{layout.sections[section]} at {time}, ") }
+      write("{layout.sections[route.path[route.path.size - 1]]} at {trip.clears}\n")
     }
   }
 }

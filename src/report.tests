@@ -21,6 +21,7 @@ fn read_reasons(junction: Layout, printed: Str) -> List<Reason> {
           reasons.push(Reason { train, second, words: sentence })
         }
       }
+      ["releases", ..] => {}  // These have their own test.
       else => expect line == "" or line == "TRIPS"
     }
   }
@@ -48,6 +49,27 @@ test "in each second, a wait's lines say where every missing token is, and no mo
     .filter(reason => not untold.swap_remove(reason))
   expect untrue == []
   expect untold.keys() == []
+}
+
+test "a trip ends with its releases if it has several times, and has none otherwise" (seed: u32) {
+  junction = busy_layout(seed)
+  printed = printed_trips(junction, threads.run(junction, 1))
+
+  // Only a trip's first line begins with its train's name.
+  paragraphs = printed.split_text("\nt").list()
+  for id, train in junction.trains {
+    lines = paragraphs[id + 1].lines()
+    expect lines.count(line => line.contains("releases")) == Int(train.times.size > 1)
+    if train.times.size == 1 { continue }
+    var time = seconds(lines[0].split_text(", ").list()[1].trim_prefix("enters "))
+    var parts = List<Text>()
+    for step, section in junction.route_of(id).path {
+      time += train.times[step]
+      parts.push("{junction.sections[section]} at {time}")
+    }
+
+    expect lines[lines.size - 1] == "    releases {parts.join(", ")}"
+  }
 }
 
 fn is_reached(junction: Layout, entrance: Int, section: Int) -> Bool {

@@ -2,6 +2,24 @@
 import random
 import ./layout { Layout, parse }
 
+// Returns one time, or else one for each section, which add up to the run if it's long enough.
+// `sectional_halves` is the chance of the second, from 0 for never to 2 for always.
+fn draw_times(
+  edit rng: random.Rng,
+  run_time: Int,
+  section_count: Size,
+  sectional_halves: Int,
+) -> Text {
+  if rng.below(2) >= sectional_halves { return "{run_time}" }
+  var times = List.filled(section_count, 1)
+  while times.sum() < run_time {
+    extra = rng.between(1, run_time - times.sum())
+    times[rng.below(section_count)] += extra
+  }
+
+  times.map(time => "{time}").join(" ")
+}
+
 pub fn busy_layout(seed: u32) -> Layout {
   var rng = random.new(seed)
 
@@ -11,16 +29,18 @@ pub fn busy_layout(seed: u32) -> Layout {
   var file = "delay {rng.between(1, 4)}\nsections {all.join(" ")}\n"
   entrance_count = rng.between(2, 6)
   route_count = rng.between(2, 10)
-  for route in 0..route_count {
-    crossed = rng.sample(used, rng.between(1, 3)).join(" ")
-    file.add("route r{route} from e{route % entrance_count} over {crossed}\n")
+  routes = List.filled_by(route_count, _ => rng.sample(used, rng.between(1, 3)))
+  for route, crossed in routes {
+    file.add("route r{route} from e{route % entrance_count} over {crossed.join(" ")}\n")
   }
 
   last_arrival = rng.below(150)
   longest_run = rng.between(1, 12)
+  sectional_halves = rng.between(0, 2)
   for train in 0..rng.between(1, 30) {
-    file.add("train t{train} on r{rng.below(route_count)} at {rng.between(0, last_arrival)} ")
-    file.add("for {rng.between(1, longest_run)}\n")
+    (route, run_time) = (rng.below(route_count), rng.between(1, longest_run))
+    times = draw_times(edit rng, run_time, routes[route].size, sectional_halves)
+    file.add("train t{train} on r{route} at {rng.between(0, last_arrival)} for {times}\n")
   }
 
   parse(file)
@@ -35,17 +55,20 @@ pub fn flooded_layout(seed: u32, flood_time: Int) -> Layout {
   var file = "delay {rng.between(1, 2)}\nsections {all.join(" ")}\n"
   entrance_count = rng.between(2, 6)
   route_count = 2 * entrance_count
-  for route in 0..route_count {
-    crossed = rng.sample(all, rng.between(1, 2)).join(" ")
-    file.add("route r{route} from e{route % entrance_count} over {crossed}\n")
+  routes = List.filled_by(route_count, _ => rng.sample(all, rng.between(1, 2)))
+  sectional_halves = rng.between(0, 2)
+  for route, crossed in routes {
+    file.add("route r{route} from e{route % entrance_count} over {crossed.join(" ")}\n")
     run_time = if rng.below(3) == 0 { 30 } else { rng.between(1, 5) }
-    file.add("train t{route} on r{route} at {rng.between(0, 30)} for {run_time}\n")
+    times = draw_times(edit rng, run_time, crossed.size, sectional_halves)
+    file.add("train t{route} on r{route} at {rng.between(0, 30)} for {times}\n")
   }
 
   for flood in 0..rng.between(1, 3) {
     (route, start, run_time) = (rng.below(route_count), rng.between(0, 30), rng.between(3, 8))
     for train in 0..flood_time.ceil_div(run_time) {
-      file.add("train f{flood}-{train} on r{route} at {start} for {run_time}\n")
+      times = draw_times(edit rng, run_time, routes[route].size, sectional_halves)
+      file.add("train f{flood}-{train} on r{route} at {start} for {times}\n")
     }
   }
 

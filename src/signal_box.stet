@@ -11,6 +11,7 @@ pub data Event { time: Seconds, entrance: Id, deed: Deed }
 pub type Deed =
   | reached_signal(TrainId)
   | entered(TrainId)
+  | released(TrainId, section: Size)  // Its last section has only `cleared`.
   | cleared(TrainId)
   | marked(Marking)
   | sent(rival: Id, message: Message)
@@ -20,14 +21,21 @@ pub type Deed =
 // them yet, we have precedence.
 pub data Hold { sections: SectionList, train: TrainId, is_in_use: Bool }
 
+// The end of one of a train's times. `step` is that one's position among them.
+data Release { time: Seconds, train: TrainId, step: Size }
+
+// An entrance's trains enter in the order of their ids.
+fn is_sooner(a: Release, b: Release) -> Bool { (a.time, a.train) < (b.time, b.train) }
+
 pub type SignalBox {
   id: Id,
   entrance: Entrance,
   rivals: List<Id>,
   trains: List<TrainId>,  // in order of arrival
-  cleared_count: Size = 0,
-  clears_at: Seconds = 0,        // while a train is running
-  holds: Map<Id, Hold> = Map(),  // by rival, as they were last logged
+  entered_count: Size = 0,
+  holders: Map<Size, TrainId> = Map(),  // by section
+  releases: Heap<Release> = Heap(),     // the next for each train that's inside
+  holds: Map<Id, Hold> = Map(),         // by rival, as they were last logged
   log: List<Event> = [],
 }
   claim every rival: Id { @rivals.has(rival) == @entrance.links.has(rival) }
@@ -40,7 +48,7 @@ spec fn copies_in(letters: [Letter<Message>], rival: Id, item: Item) -> Int {
 spec fn messages_in(log: [Event]) -> Int { log.count(event => event.deed is :sent(_, _)) }
 
 spec fn movements_in(log: [Event]) -> [Event] {
-  log.filter(event => event.deed is :entered(_) | :cleared(_))
+  log.filter(event => event.deed is :entered(_) | :released(_, _) | :cleared(_))
 }
 
 // How many more times the train has entered than it has cleared.
@@ -49,20 +57,36 @@ spec fn times_inside(movements: [Event], train: TrainId) -> Int {
     - movements.count(event => event.deed is :cleared(each) and each == train)
 }
 
-spec fn SignalBox.has_route_of_its_train(self, layout: Layout) -> Bool {
-  @trains.get(@cleared_count) is some(train) and every section: Int {
-    (if @entrance.is_waiting { @entrance.needed } else { @entrance.in_use }).has(section)
-      == layout.crosses(train, section)
+// Whether the train has entered over this section, and has neither released it nor cleared since.
+spec fn shows_held(movements: [Event], layout: Layout, train: TrainId, section: Size) -> Bool {
+  latest = movements.last() else return false
+  match latest.deed {
+    :entered(each) if each == train => layout.crosses(train, section)
+    :released(each, freed) if each == train and freed == section => false
+    :cleared(each) if each == train => false
+    else => shows_held(movements[..movements.size - 1], layout, train, section)
   }
 }
 
-// An entrance protects only the sections that it's told of, and only while it's running. So it has
-// to have its train's route, and the log may have no other train in the junction.
-pub spec fn SignalBox.protects_its_train(self, layout: Layout) -> Bool {
-  (not (@entrance.is_waiting or @is_running()) or @has_route_of_its_train(layout))
-    and every train: TrainId {
+spec fn SignalBox.needs_next_route(self, layout: Layout) -> Bool {
+  @trains.get(@entered_count) is some(train) and every section: Int {
+    @entrance.needed.has(section) == layout.crosses(train, section)
+  }
+}
+
+// An entrance protects only the sections that it's told of. So it has to have in use all that the
+// log shows a train holding, each for that train alone, and to need the route of one that waits.
+pub spec fn SignalBox.protects_its_trains(self, layout: Layout) -> Bool {
+  (not @entrance.is_waiting or @needs_next_route(layout))
+    and (every section: Size { @entrance.in_use.has(section) == @holders.has(section) })
+    and (every train: TrainId {
       times_inside(movements_in(@log), train)
-        == Int(@is_running() and @trains.get(@cleared_count) == train)
+        == @releases.items().count(each => each.train == train)
+    })
+    and every train: TrainId {
+      every section: Size {
+        shows_held(movements_in(@log), layout, train, section) == (@holders.get(section) == train)
+      }
     }
 }
 
@@ -71,7 +95,7 @@ pub spec fn SignalBox.is_set_up_for(self, id: Id, layout: Layout, plan: Plan) ->
     and layout.is_covered_by(plan.reaches)
     and @entrance.is_new(id, plan.reaches)
     and layout.are_trains_of(@trains, id)
-    and @cleared_count == 0
+    and @entered_count == 0
 }
 
 pub fn SignalBox.new(id: Id, plan: Plan, trains: [TrainId]) -> SignalBox {
@@ -86,8 +110,8 @@ pub fn SignalBox.take_turn(
   now: Seconds,
   mail: [Letter<Message>],
 ) -> List<Letter<Message>> {
-  proved require @protects_its_train(layout)
-  claim @protects_its_train(layout)
+  proved require @protects_its_trains(layout)
+  claim @protects_its_trains(layout)
 
   // Every rival is answered in full.
   claim @entrance.owes_nothing()
@@ -169,44 +193,66 @@ fn SignalBox.answer_rivals(edit self, now: Seconds) -> List<Letter<Message>> {
 // When it next needs a turn, if no mail comes first.
 pub fn SignalBox.alarm(self, layout: Layout) -> Seconds? {
   if @entrance.is_waiting { return none }
-  if @is_running() { @clears_at } else { layout.trains[try @first_train()].arrives }
+  @releases.peek()?.time else layout.trains[try @next_train()].arrives
 }
-
-fn SignalBox.is_running(self) -> Bool { not @entrance.in_use.is_empty() }
 
 // Returns the log of a run that has ended.
 pub fn SignalBox.close(take self) -> List<Event> {
-  if @first_train() is not none { panic("a run ends only when every train has cleared") }
+  if @next_train() is not none or not @releases.is_empty() {
+    panic("a run ends only when every train has cleared")
+  }
+
   take @log
 }
 
-// The earliest train that hasn't cleared, which may not have arrived yet.
-fn SignalBox.first_train(self) -> TrainId? { @trains.get(@cleared_count) }
+// The earliest train that hasn't entered, which may not have arrived yet.
+fn SignalBox.next_train(self) -> TrainId? { @trains.get(@entered_count) }
 
 fn SignalBox.move_trains(edit self, layout: Layout, now: Seconds) {
-  proved require @protects_its_train(layout)
-  claim @protects_its_train(layout)
+  proved require @protects_its_trains(layout)
+  claim @protects_its_trains(layout)
   claim messages_in(@log) == messages_in(old @log)
   claim identical(@entrance.links, old @entrance.links)
 
-  if @is_running() and @clears_at == now {
-    @entrance.release(layout.route_of(@trains[@cleared_count]).path)
-    @note(now, :cleared(@trains[@cleared_count]))
-    @cleared_count += 1
-  }
+  while @releases.peek()?.time == now { @release_next(layout) }
 
-  // The proof deals with the train that leaves before the one that arrives.
-  prove @protects_its_train(layout)
-  train = @first_train() else return
-  if not @entrance.is_waiting and not @is_running() and layout.trains[train].arrives <= now {
+  train = @next_train() else return
+  if not @entrance.is_waiting and @holders.is_empty() and layout.trains[train].arrives <= now {
     @entrance.start(layout.route_of(train).sections)
     @note(now, :reached_signal(train))
   }
 
   if @entrance.try_to_enter() {
-    @clears_at = now + layout.trains[train].run_time()
+    for section in layout.route_of(train).sections.list() { @holders[section] = train }
+    @releases.push(Release { time: now + layout.trains[train].times[0], train, step: 0 }, is_sooner)
+    @entered_count += 1
     @note(now, :entered(train))
   }
+}
+
+fn SignalBox.release_next(edit self, layout: Layout) {
+  proved require @protects_its_trains(layout)
+  claim @protects_its_trains(layout)
+  claim messages_in(@log) == messages_in(old @log)
+  claim identical(@entrance.links, old @entrance.links)
+
+  Release { time, train, step } = @releases.pop(is_sooner) else panic("a release is due")
+  route = layout.route_of(train)
+  if layout.trains[train].times.get(step + 1) is some(next_time) {
+    @free(train, [route.path[step]])
+    @note(time, :released(train, route.path[step]))
+    @releases.push(Release { time: time + next_time, train, step: step + 1 }, is_sooner)
+  } else {
+    @free(train, route.sections.list())
+    @note(time, :cleared(train))
+  }
+}
+
+// Frees those of these sections that the train still holds.
+fn SignalBox.free(edit self, train: TrainId, take freed: SectionList) {
+  freed.retain(section => @holders.get(section) == train)
+  for section in freed { @holders.swap_remove(section) }
+  @entrance.release(freed)
 }
 
 // Logs any change in what we're keeping from this rival, once all that's due to it has been sent.
@@ -222,8 +268,8 @@ fn SignalBox.note_hold(edit self, now: Seconds, rival: Id) {
 
   hold = Hold {
     sections: link.requested().list(),
-    train: @trains[@cleared_count],
-    is_in_use: @is_running(),
+    train: @releases.peek()?.train else @trains[@entered_count],
+    is_in_use: not @entrance.is_waiting,
   }
 
   if @holds.get(rival) == hold { return }

@@ -27,7 +27,9 @@ test "a yield is counted each time a token leaves while a waiting train needs it
 }
 
 // This is proved of the entrances (pair.stet). Here it's tried on the whole program.
-test "two rivals exchange at most five messages for each of their trips" (seed: u32) {
+test "two rivals exchange at most five messages a trip, and one for each early release" (
+  seed: u32,
+) {
   junction = busy_layout(seed)
   trains = junction.trains_by_entrance()
   var counts = Map<(Size, Size), Int>()
@@ -37,7 +39,8 @@ test "two rivals exchange at most five messages for each of their trips" (seed: 
     }
   }
 
-  for (a, b), count in counts { expect count <= 5 * (trains[a].size + trains[b].size) }
+  allowed = trains.map(own => own.sum(train => 5 + (junction.trains[train].times.size - 1)))
+  for (a, b), count in counts { expect count <= allowed[a] + allowed[b] }
   expect total(tallies_for(junction)).messages == counts.values().sum()
 }
 

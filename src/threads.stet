@@ -74,7 +74,7 @@ fn work_all(ids: [Id], layout: Layout, plan: Plan, trains: [List<TrainId>], bell
 }
 
 fn work(take box: SignalBox, id: Id, layout: Layout, bell: tasks.Notify) {
-  proved require box.protects_its_train(layout)
+  proved require box.protects_its_trains(layout)
 
   // The box gets the mail that the wires last gave this station, and the wires get all its letters.
   claim before SignalBox.take_turn(_, _, now, mail) {

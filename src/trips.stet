@@ -18,6 +18,8 @@ pub data Wait { from: Seconds, until: Seconds, cause: Cause }
 pub data Trip {
   enters: Seconds = 0,
   clears: Seconds = 0,
+  // the sections that it released before it cleared, and when
+  releases: List<(Size, Seconds)> = [],
   waits: List<Wait> = [],  // in the order that they began. Waits for different tokens can overlap.
 }
 
@@ -37,6 +39,7 @@ pub fn of(layout: Layout, events: [Event]) -> List<Trip> {
       :reached_signal(train) =>
         reader.reach_signal(time, entrance, train, layout.trains[train].arrives)
       :entered(train) => reader.trips[train].enters = time
+      :released(train, section) => reader.trips[train].releases.push((section, time))
       :cleared(train) => reader.trips[train].clears = time
       :marked(_) => {}
       :sent(rival, message) => reader.send(time, time + layout.delay, entrance, rival, message)
