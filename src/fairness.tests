@@ -1,6 +1,6 @@
 // How often a train at its signal can be passed, and how long it can stand there.
 import ./layout { Layout, Seconds, TrainId, parse }
-import ./samples { busy_layout, flooded_layout }
+import ./samples { busy_layout, flooded_layout, station_layout }
 import ./signal_box { Event }
 import ./threads
 
@@ -58,7 +58,7 @@ fn expect_fair(junction: Layout) {
 }
 
 test "on a busy junction, waits and passes keep to their limits" (seed: u32) {
-  expect_fair(busy_layout(seed))
+  expect_fair(each(busy_layout(seed), station_layout(seed)))
 }
 
 test "so they do in floods that outlast the longest wait that's allowed" (seed: u32) {

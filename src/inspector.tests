@@ -2,7 +2,7 @@
 // It keeps its own account of where everything is, and calls none of the code that makes the
 // decisions. In each second, all that the rules call for has to happen, and nothing else may.
 import ./entrance { Marking }
-import ./layout { Layout, Train }
+import ./layout { Layout }
 import ./link { Message }
 import ./signal_box { Event }
 
@@ -36,6 +36,7 @@ type Inspector {
   running: Map<Size, List<Size>> = Map(),  // the sections that each train inside still holds
   entered: Map<Size, Int> = Map(),  // times, by train
   gathering: Set<Int> = Set(),  // entrances that have had a train wait since they last spent
+  held_at_first: Map<Size, List<(Size, Size)>> = Map(),  // by train, when it stopped queuing
   reasons: List<Reason> = [],
 }
 
@@ -95,6 +96,7 @@ fn Inspector.has(self, entrance: Int, wanted: Token) -> Bool {
 }
 
 fn Inspector.watch_second(edit self, layout: Layout, now: Int, events: [Event]) {
+  @expect_releases_first(events)
   for event in events { @watch_train(layout, event) }
   @expect_punctual_releases(layout, now)
   @expect_no_dawdling(layout, now)
@@ -180,6 +182,16 @@ fn Inspector.watch_marking(edit self, layout: Layout, entrance: Int, events: [Ev
   expect logged == due
 }
 
+// They come first in an entrance's second, in the order that their trains entered.
+fn Inspector.expect_releases_first(self, events: [Event]) {
+  order = events.map(event => match event.deed {
+    :released(train, _) | :cleared(train) => (event.entrance, @entered[train])
+    else => (event.entrance, event.time)
+  })
+
+  expect order.is_sorted()
+}
+
 // A train holds each section from entering until exactly its release.
 fn Inspector.expect_punctual_releases(self, layout: Layout, now: Int) {
   for train, entered in @entered {
@@ -208,11 +220,36 @@ fn Inspector.expect_no_dawdling(self, layout: Layout, now: Int) {
   for id, train in layout.trains {
     if train.arrives > now or @entered.has(id) { continue }
     entrance = layout.route_of(id).entrance
-    expect @waiting.has(entrance)
-      or @running.any((other, _) => layout.route_of(other).entrance == entrance)
+    expect @waiting.get(entrance) == id or not @may_come_to_signal(layout, id)
   }
 
   for _, train in @waiting { expect not @may_enter(layout, train) }
+}
+
+fn Inspector.may_come_to_signal(self, layout: Layout, train: Size) -> Bool {
+  @queues_behind(layout, train) is none and @held_by_own_trains(layout, train).is_empty()
+}
+
+// The train just ahead, if it hasn't released its first section.
+fn Inspector.queues_behind(self, layout: Layout, train: Size) -> Size? {
+  entrance = layout.route_of(train).entrance
+  ahead = try layout.trains[..train].find_last_where(
+    each => layout.routes[each.route].entrance == entrance
+  )
+  if not @entered.has(ahead) { return ahead }
+  if (try @running.get(ahead)) == layout.route_of(ahead).path { ahead } else { none }
+}
+
+// Each section of this train's route that one from its entrance holds, after that holder.
+fn Inspector.held_by_own_trains(self, layout: Layout, train: Size) -> List<(Size, Size)> {
+  route = layout.route_of(train)
+  var found = List<(Size, Size)>()
+  for other, held in @running {
+    if layout.route_of(other).entrance != route.entrance { continue }
+    for section in held.filter(each => route.sections.has(each)) { found.push((other, section)) }
+  }
+
+  found
 }
 
 fn Inspector.may_enter(self, layout: Layout, train: Size) -> Bool {
@@ -251,7 +288,7 @@ fn Inspector.watch_train(edit self, layout: Layout, event: Event) {
     :reached_signal(train) => {
       expect layout.route_of(train).entrance == event.entrance
       expect not @waiting.has(event.entrance)
-      expect @running.all((other, _) => layout.route_of(other).entrance != event.entrance)
+      expect @may_come_to_signal(layout, train)
       expect event.time >= layout.trains[train].arrives
       for earlier in 0..train {
         if layout.route_of(earlier).entrance == event.entrance { expect @entered.has(earlier) }
@@ -275,7 +312,7 @@ fn Inspector.watch_train(edit self, layout: Layout, event: Event) {
       expect @running.swap_remove(train) is not none
       expect event.time == @entered[train] + layout.trains[train].run_time()
     }
-    :marked(_) | :sent(_, _) | :keeps(_, _) => {}
+    :marked(_) | :sent(_, _) | :keeps(_, _) | :stops_keeping(_, _) => {}
   }
 }
 
@@ -316,18 +353,23 @@ fn Inspector.explain_waits(edit self, layout: Layout, second: Int) {
     entrance = layout.route_of(id).entrance
     sentences: List<Text> = if @waiting.get(entrance) == id {
       @tokens_for(layout, id).filter_map(each => @why_lacking(layout, entrance, each))
+    } else if @queues_behind(layout, id) is some(ahead) {
+      ["it queues behind {layout.trains[ahead].name}"]
     } else {
-      ["it queues behind {train_ahead(layout, id).name}"]
+      @why_following(layout, id)
     }
 
     for words in sentences { @reasons.push(Reason { train: train.name, second, words }) }
   }
 }
 
-fn train_ahead(layout: Layout, train: Size) -> Train {
-  entrance = layout.route_of(train).entrance
-  layout.trains[..train].last_where(each => layout.routes[each.route].entrance == entrance)
-    else panic("an entrance's first train never queues")
+// All that a train held at first is named, until it has released the last of it.
+fn Inspector.why_following(edit self, layout: Layout, train: Size) -> List<Text> {
+  held = @held_by_own_trains(layout, train)
+  @held_at_first.get_or_insert(train, held).filter_map(((holder, section)) => {
+    if held.all(((other, _)) => other != holder) { return none }
+    "it waits for {layout.trains[holder].name} to release {layout.sections[section]}"
+  })
 }
 
 // Returns none if the entrance has the token.

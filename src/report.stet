@@ -55,11 +55,11 @@ fn describe(layout: Layout, deed: Deed) -> Text? {
     :marked(:refreshed) => "has all its precedence tokens, and makes them fresh"
     :marked(:spent) => "spends its precedence tokens"
     :sent(rival, message) => "to {layout.entrances[rival]}: {contents(layout, message)}"
-    :keeps(rival, some(hold)) => {
+    :keeps(rival, hold) => {
       kept = layout.section_names(hold.sections)
       "keeps {kept} from {layout.entrances[rival]}: {reason_for(layout, hold)}"
     }
-    :keeps(_, none) => none
+    :stops_keeping(_, _) => none
   }
 }
 
@@ -113,6 +113,8 @@ fn explain(layout: Layout, entrance: Id, cause: Cause) -> Text {
   names = layout.entrances[..]
   match cause {
     :behind(train) => "it queues behind {layout.trains[train].name}"
+    :following(train, sections) =>
+      "it waits for {layout.trains[train].name} to release {layout.section_names(sections)}"
     :asking(rival, sections) =>
       "{names[entrance]} asks {names[rival]} for {layout.section_names(sections)}"
     :yielding(rival, sections) => {

@@ -1,5 +1,5 @@
 import ./inspector { Reason, inspect }
-import ./samples { busy_layout }
+import ./samples { busy_layout, station_layout }
 import ./threads
 
 fn printed_trips(junction: Layout, events: [Event]) -> Text {
@@ -42,7 +42,7 @@ expect one_for_each_section(["up", "keeps", "A", "B:", "in", "use"], Set<Text>.o
   == ["up keeps A: in use", "up keeps B: in use"]
 
 test "in each second, a wait's lines say where every missing token is, and no more" (seed: u32) {
-  junction = busy_layout(seed)
+  junction = each(busy_layout(seed), station_layout(seed))
   events = threads.run(junction, 1)
   var untold = Set.of(inspect(junction, events))
   untrue = read_reasons(junction, printed_trips(junction, events))

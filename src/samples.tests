@@ -46,6 +46,27 @@ pub fn busy_layout(seed: u32) -> Layout {
   parse(file)
 }
 
+// A station whose trains cross a throat quickly and then stand at a platform, so that an entrance
+// often has several inside. Some routes go on over more platforms.
+pub fn station_layout(seed: u32) -> Layout {
+  var rng = random.new(seed)
+  throat = List.filled_by(rng.between(1, 3), section => "S{section}")
+  platforms = List.filled_by(rng.between(2, 6), section => "P{section}")
+  var file = "delay {rng.between(1, 2)}\nsections {(platforms + throat).join(" ")}\n"
+  entrance_count = rng.between(1, 3)
+  for train in 0..rng.between(2, 15) {
+    approach = rng.sample(throat, rng.between(0, 2))
+    stops = rng.sample(platforms, if rng.below(4) == 0 { 3 } else { 1 })
+    crossed = (approach + stops).join(" ")
+    file.add("route r{train} from e{rng.below(entrance_count)} over {crossed}\n")
+    var times = approach.map(_ => "{rng.between(1, 2)}") + stops.map(_ => "{rng.between(1, 15)}")
+    if rng.below(6) == 0 { times.truncate(1) }
+    file.add("train t{train} on r{train} at {rng.below(60)} for {times.join(" ")}\n")
+  }
+
+  parse(file)
+}
+
 // A layout whose routes are short, so that one entrance can hold up another through a third. It has
 // a few trains named t0, t1 and so on, which arrive by second 30 and may be slow. Some entrances
 // also have a flood of quick trains, which would take `flood_time` on a clear line.

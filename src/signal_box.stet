@@ -15,7 +15,8 @@ pub type Deed =
   | cleared(TrainId)
   | marked(Marking)
   | sent(rival: Id, message: Message)
-  | keeps(rival: Id, Hold?)  // It stands until the next of these for that rival.
+  | keeps(rival: Id, Hold)
+  | stops_keeping(rival: Id, TrainId)  // This also comes before any change to that train's hold.
 
 // Tokens that a rival has asked for, and that are kept for one of our trains. If that isn't using
 // them yet, we have precedence.
@@ -33,9 +34,9 @@ pub type SignalBox {
   rivals: List<Id>,
   trains: List<TrainId>,  // in order of arrival
   entered_count: Size = 0,
-  holders: Map<Size, TrainId> = Map(),  // by section
-  releases: Heap<Release> = Heap(),     // the next for each train that's inside
-  holds: Map<Id, Hold> = Map(),         // by rival, as they were last logged
+  holders: Map<Size, TrainId> = Map(),         // by section
+  releases: Heap<Release> = Heap(),            // the next for each train that's inside
+  holds: Map<Id, Map<TrainId, Hold>> = Map(),  // by rival, as they were last logged
   log: List<Event> = [],
 }
   claim every rival: Id { @rivals.has(rival) == @entrance.links.has(rival) }
@@ -184,7 +185,7 @@ fn SignalBox.answer_rivals(edit self, now: Seconds) -> List<Letter<Message>> {
       letters.push(Letter { peer: rival, message })
     }
 
-    @note_hold(now, rival)
+    @note_holds(now, rival)
   }
 
   letters
@@ -192,8 +193,10 @@ fn SignalBox.answer_rivals(edit self, now: Seconds) -> List<Letter<Message>> {
 
 // When it next needs a turn, if no mail comes first.
 pub fn SignalBox.alarm(self, layout: Layout) -> Seconds? {
-  if @entrance.is_waiting { return none }
-  @releases.peek()?.time else layout.trains[try @next_train()].arrives
+  release_time = @releases.peek()?.time
+  train = @train_for_signal(layout) else return release_time
+  arrives = layout.trains[train].arrives
+  min(arrives, release_time else arrives)
 }
 
 // Returns the log of a run that has ended.
@@ -208,6 +211,17 @@ pub fn SignalBox.close(take self) -> List<Event> {
 // The earliest train that hasn't entered, which may not have arrived yet.
 fn SignalBox.next_train(self) -> TrainId? { @trains.get(@entered_count) }
 
+// The next train, if nothing but its own arrival can keep it from coming to the signal.
+fn SignalBox.train_for_signal(self, layout: Layout) -> TrainId? {
+  train = try @next_train()
+  if @entrance.is_waiting or @entrance.in_use.has_any(layout.route_of(train).sections) {
+    return none
+  }
+
+  ahead = @trains.get(@entered_count - 1) else return train
+  if @holders.get(layout.route_of(ahead).path[0]) == ahead { none } else { train }
+}
+
 fn SignalBox.move_trains(edit self, layout: Layout, now: Seconds) {
   proved require @protects_its_trains(layout)
   claim @protects_its_trains(layout)
@@ -216,13 +230,13 @@ fn SignalBox.move_trains(edit self, layout: Layout, now: Seconds) {
 
   while @releases.peek()?.time == now { @release_next(layout) }
 
-  train = @next_train() else return
-  if not @entrance.is_waiting and @holders.is_empty() and layout.trains[train].arrives <= now {
+  if @train_for_signal(layout) is some(train) and layout.trains[train].arrives <= now {
     @entrance.start(layout.route_of(train).sections)
     @note(now, :reached_signal(train))
   }
 
   if @entrance.try_to_enter() {
+    train = @trains[@entered_count]
     for section in layout.route_of(train).sections.list() { @holders[section] = train }
     @releases.push(Release { time: now + layout.trains[train].times[0], train, step: 0 }, is_sooner)
     @entered_count += 1
@@ -256,25 +270,42 @@ fn SignalBox.free(edit self, train: TrainId, take freed: SectionList) {
 }
 
 // Logs any change in what we're keeping from this rival, once all that's due to it has been sent.
-fn SignalBox.note_hold(edit self, now: Seconds, rival: Id) {
+fn SignalBox.note_holds(edit self, now: Seconds, rival: Id) {
   claim messages_in(@log) == messages_in(old @log)
   claim identical(movements_in(@log), movements_in(old @log))
 
-  link = @entrance.links[rival]
-  if not link.has_requests() {
-    if @holds.swap_remove(rival) is not none { @note(now, :keeps(rival, none)) }
-    return
+  if not @entrance.links[rival].has_requests() and not @holds.has(rival) { return }
+  logged = @holds.swap_remove(rival) else Map<TrainId, Hold>()
+  holds = @holds_against(rival)
+  var changed = List<TrainId>()
+  for train, _ in logged {
+    if not holds.has(train) { changed.push(train) }
   }
 
-  hold = Hold {
-    sections: link.requested().list(),
-    train: @releases.peek()?.train else @trains[@entered_count],
-    is_in_use: not @entrance.is_waiting,
+  for train, hold in holds {
+    if logged.get(train) != hold { changed.push(train) }
   }
 
-  if @holds.get(rival) == hold { return }
-  @holds[rival] = hold
-  @note(now, :keeps(rival, hold))
+  changed.sort()
+  for train in changed {
+    if logged.has(train) { @note(now, :stops_keeping(rival, train)) }
+    if holds.get(train) is some(hold) { @note(now, :keeps(rival, hold)) }
+  }
+
+  if not holds.is_empty() { @holds[rival] = holds }
+}
+
+fn SignalBox.holds_against(self, rival: Id) -> Map<TrainId, Hold> {
+  var holds = Map<TrainId, Hold>()
+  for section in @entrance.links[rival].requested().list() {
+    holder = @holders.get(section)
+    train = holder else @trains[@entered_count]
+    edit hold =
+      holds.get_or_insert(train, Hold { sections: [], train, is_in_use: holder is not none })
+    hold.sections.push(section)
+  }
+
+  holds
 }
 
 fn SignalBox.note(edit self, time: Seconds, take deed: Deed) {

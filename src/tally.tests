@@ -1,5 +1,5 @@
 import ./layout { parse }
-import ./samples { busy_layout }
+import ./samples { busy_layout, station_layout }
 import ./threads
 
 fn tallies_for(junction: Layout) -> List<Tally> {
@@ -8,7 +8,7 @@ fn tallies_for(junction: Layout) -> List<Tally> {
 }
 
 test "a yield is counted each time a token leaves while a waiting train needs it" (seed: u32) {
-  junction = busy_layout(seed)
+  junction = each(busy_layout(seed), station_layout(seed))
   events = threads.run(junction, 1)
   var needed = List<List<Size>>.filled(junction.entrances.size, [])
   var yields = List.filled(junction.entrances.size, 0)
@@ -30,7 +30,7 @@ test "a yield is counted each time a token leaves while a waiting train needs it
 test "two rivals exchange at most five messages a trip, and one for each early release" (
   seed: u32,
 ) {
-  junction = busy_layout(seed)
+  junction = each(busy_layout(seed), station_layout(seed))
   trains = junction.trains_by_entrance()
   var counts = Map<(Size, Size), Int>()
   for event in threads.run(junction, 1) {

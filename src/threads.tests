@@ -1,6 +1,6 @@
 import ./inspector { inspect }
 import ./layout { parse }
-import ./samples { busy_layout }
+import ./samples { busy_layout, station_layout }
 import ./trips
 
 // Each route crosses both of the others, and every entrance has two trains at once.
@@ -36,7 +36,7 @@ test "a run is the same on any number of threads, in whatever order they go" {
 }
 
 test "every run keeps the spec's rules" (seed: u32) {
-  junction = busy_layout(seed)
+  junction = each(busy_layout(seed), station_layout(seed))
   inspect(junction, run(junction, 2))
 }
 

@@ -1,13 +1,14 @@
 // What happened to each train, and why it waited, worked out from the log of a run.
 import ./entrance { Id }
-import ./layout { Layout, Seconds, TrainId }
+import ./layout { Layout, Route, Seconds, TrainId }
 import ./link { Message }
 import ./sections { SectionList }
 import ./signal_box { Event, Hold }
 
 pub type Cause =
-  | behind(TrainId)                 // An earlier train at the same entrance hasn't cleared.
-  | asking(rival: Id, SectionList)  // Our request is on the wire.
+  | behind(TrainId)                  // The train just ahead hasn't released its first section.
+  | following(TrainId, SectionList)  // A train from the same entrance holds these.
+  | asking(rival: Id, SectionList)   // Our request is on the wire.
   // So are tokens that we need, with a request to have them back.
   | yielding(rival: Id, SectionList)
   | kept(rival: Id, Hold)
@@ -27,8 +28,11 @@ type Reader {
   trips: List<Trip>,
   latest_train: Map<Id, TrainId> = Map(),  // the last to reach each entrance's signal
 
-  // By keeper and asker, the position in the asker's waits of a hold that hasn't ended.
-  open_holds: Map<(Id, Id), Size> = Map(),
+  // By entrance and section, the last of its trains to release that, and when.
+  latest_release: Map<(Id, Size), (TrainId, Seconds)> = Map(),
+
+  // By asker and the train that it's kept for, where a hold that hasn't ended is in the waits.
+  open_holds: Map<(Id, TrainId), Size> = Map(),
 }
 
 // Returns a trip for each of the layout's trains.
@@ -36,14 +40,14 @@ pub fn of(layout: Layout, events: [Event]) -> List<Trip> {
   var reader = Reader { trips: List.filled(layout.trains.size, Trip {}) }
   for Event { time, entrance, deed } in events {
     match deed {
-      :reached_signal(train) =>
-        reader.reach_signal(time, entrance, train, layout.trains[train].arrives)
+      :reached_signal(train) => reader.reach_signal(layout, time, entrance, train)
       :entered(train) => reader.trips[train].enters = time
-      :released(train, section) => reader.trips[train].releases.push((section, time))
-      :cleared(train) => reader.trips[train].clears = time
+      :released(train, section) => reader.release(time, entrance, train, section)
+      :cleared(train) => reader.clear(time, entrance, train, layout.route_of(train).path)
       :marked(_) => {}
       :sent(rival, message) => reader.send(time, time + layout.delay, entrance, rival, message)
       :keeps(rival, hold) => reader.keep(time, entrance, rival, hold)
+      :stops_keeping(rival, train) => reader.stop_keeping(time, rival, train)
     }
   }
 
@@ -54,13 +58,48 @@ pub fn of(layout: Layout, events: [Event]) -> List<Trip> {
 // about it, belong to the last train that reached that entrance's signal.
 fn Reader.waits_at(self, entrance: Id) -> edit List<Wait> { @trips[@latest_train[entrance]].waits }
 
-fn Reader.reach_signal(edit self, now: Seconds, entrance: Id, train: TrainId, arrived: Seconds) {
+fn Reader.release(edit self, now: Seconds, entrance: Id, train: TrainId, section: Size) {
+  @trips[train].releases.push((section, now))
+  @latest_release[(entrance, section)] = (train, now)
+}
+
+fn Reader.clear(edit self, now: Seconds, entrance: Id, train: TrainId, path: [Size]) {
+  @trips[train].clears = now
+  for section in path[@trips[train].releases.size..] {
+    @latest_release[(entrance, section)] = (train, now)
+  }
+}
+
+fn Reader.reach_signal(edit self, layout: Layout, now: Seconds, entrance: Id, train: TrainId) {
+  arrived = layout.trains[train].arrives
   if arrived < now {
-    cause = Cause.behind(@latest_train[entrance])
-    @trips[train].waits.push(Wait { from: arrived, until: now, cause })
+    ahead = @latest_train[entrance]
+    moved_up = max(arrived, @trips[ahead].releases.first()?.1 else @trips[ahead].clears)
+    if arrived < moved_up {
+      @trips[train].waits.push(Wait { from: arrived, until: moved_up, cause: :behind(ahead) })
+    }
+
+    if moved_up < now { @follow(moved_up, train, layout.route_of(train)) }
   }
 
   @latest_train[entrance] = train
+}
+
+// Adds a wait for each train from the same entrance that held some of this one's route at `from`.
+// No other has entered there since, so each was the last to release those sections.
+fn Reader.follow(edit self, from: Seconds, train: TrainId, route: Route) {
+  var held = Map<TrainId, SectionList>(), ends = Map<TrainId, Seconds>()
+  for section in route.sections.list() {
+    (holder, released) = @latest_release.get((route.entrance, section)) else continue
+    if released <= from { continue }
+    held.get_or_insert(holder, []).push(section)
+    ends[holder] = max(released, ends.get(holder) else released)
+  }
+
+  for holder in held.keys().sorted() {
+    cause = Cause.following(holder, held[holder])
+    @trips[train].waits.push(Wait { from, until: ends[holder], cause })
+  }
 }
 
 fn Reader.send(edit self, from: Seconds, until: Seconds, sender: Id, rival: Id, message: Message) {
@@ -79,10 +118,12 @@ fn Reader.send(edit self, from: Seconds, until: Seconds, sender: Id, rival: Id, 
   }
 }
 
-fn Reader.keep(edit self, now: Seconds, keeper: Id, asker: Id, hold: Hold?) {
-  if @open_holds.swap_remove((keeper, asker)) is some(index) { @waits_at(asker)[index].until = now }
-  if hold is some(begun) {
-    @open_holds.put((keeper, asker), @waits_at(asker).size)
-    @waits_at(asker).push(Wait { from: now, until: now, cause: :kept(keeper, begun) })
-  }
+fn Reader.keep(edit self, now: Seconds, keeper: Id, asker: Id, hold: Hold) {
+  @open_holds.put((asker, hold.train), @waits_at(asker).size)
+  @waits_at(asker).push(Wait { from: now, until: now, cause: :kept(keeper, hold) })
+}
+
+fn Reader.stop_keeping(edit self, now: Seconds, asker: Id, train: TrainId) {
+  index = @open_holds.swap_remove((asker, train)) else panic("a hold begins before it ends")
+  @waits_at(asker)[index].until = now
 }

@@ -1,9 +1,9 @@
-import ./samples { busy_layout }
+import ./samples { busy_layout, station_layout }
 import ./sections
 import ./threads
 
 test "every second of every wait has a cause, and no other second does" (seed: u32) {
-  junction = busy_layout(seed)
+  junction = each(busy_layout(seed), station_layout(seed))
   for id, trip in of(junction, threads.run(junction, 1)) {
     arrives = junction.trains[id].arrives
     expect trip.waits.all(wait => arrives <= wait.from < wait.until <= trip.enters)
@@ -15,14 +15,20 @@ test "every second of every wait has a cause, and no other second does" (seed: u
 }
 
 test "a train that's blamed for a wait is where the cause says it is" (seed: u32) {
-  junction = busy_layout(seed)
+  junction = each(busy_layout(seed), station_layout(seed))
   trips = of(junction, threads.run(junction, 1))
   for id, trip in trips {
     route = junction.route_of(id)
     for wait in trip.waits {
       match wait.cause {
         :behind(ahead) => expect junction.route_of(ahead).entrance == route.entrance
-          and trips[ahead].clears == wait.until
+          and trips[ahead].enters + junction.trains[ahead].times[0] == wait.until
+        :following(ahead, named) => {
+          expect junction.route_of(ahead).entrance == route.entrance
+          expect junction.route_of(ahead).sections.has_all(sections.of(named))
+          expect route.sections.has_all(sections.of(named)) and named.is_sorted()
+          expect trips[ahead].enters < wait.from and wait.until <= trips[ahead].clears
+        }
         :kept(rival, hold) => {
           blamed = trips[hold.train]
           expect junction.route_of(hold.train).entrance == rival
@@ -37,6 +43,29 @@ test "a train that's blamed for a wait is where the cause says it is" (seed: u32
         :asking(_, named) | :yielding(_, named) | :coming(_, named) =>
           expect route.sections.has_all(sections.of(named))
             and wait.until == wait.from + junction.delay
+      }
+    }
+  }
+}
+
+fn blamed_train(cause: Cause) -> TrainId? {
+  match cause {
+    :behind(train) | :following(train, _) => train
+    :kept(_, hold) => hold.train
+    :asking(_, _) | :yielding(_, _) | :coming(_, _) => none
+  }
+}
+
+test "a hold is never split, and lines that begin together are in their trains' order" (seed: u32) {
+  junction = each(busy_layout(seed), station_layout(seed))
+  for trip in of(junction, threads.run(junction, 1)) {
+    for index, wait in trip.waits {
+      train = blamed_train(wait.cause) else continue
+      for later in trip.waits[index + 1..] {
+        other = blamed_train(later.cause) else continue
+        if junction.route_of(other).entrance != junction.route_of(train).entrance { continue }
+        if later.from == wait.from { expect train < other }
+        if later.from == wait.until { expect later.cause != wait.cause }
       }
     }
   }
