@@ -40,6 +40,18 @@ pub data Mistake { line: Int, message: Text }
 
 pub fn Layout.route_of(self, train: TrainId) -> read Route { @routes[@trains[train].route] }
 
+pub fn Layout.hold_whole_routes(edit self) {
+  // Each train is left with only the sum of its times, and nothing else changes.
+  claim identical(self, Layout { ..old self, trains: @trains }) and @trains.size == old @trains.size
+  claim every id, before in old @trains {
+    @trains[id].times.size == 1
+      and @trains[id].times[0] == before.times.sum()
+      and @trains[id] == Train { ..before, times: @trains[id].times }
+  }
+
+  for edit train in @trains { train.times = [train.run_time()] }
+}
+
 // For each entrance, all the sections that its routes cross.
 pub fn Layout.reaches(self) -> List<Sections> {
   // A section that was left out would have no token, and nothing to keep two trains off it.

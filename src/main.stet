@@ -1,4 +1,4 @@
-// junction [--timeline] [--threads N] [FILE]
+// junction [--timeline] [--whole-routes] [--threads N] [FILE]
 //
 // Reads a layout and its trains, runs them through the junction, and reports on the run.
 import cli
@@ -14,6 +14,7 @@ import ./trips
 data Options {
   file: cli.FileOrDash?,  // the layout and its trains (standard input if it's left out)
   timeline: Bool,  // also list every movement and message, in order of time
+  whole_routes: Bool,  // have each train hold its whole route for the sum of its times
   threads: threads.ThreadCount = threads.most_threads,  // run the entrances on at most N threads
 }
 
@@ -25,10 +26,11 @@ fn main() -> u8 {
     return io.report(2, "junction: {e}")
   }
 
-  junction = layout.parse(file) catch mistake {
+  var junction = layout.parse(file) catch mistake {
     return io.report(1, "junction: line {mistake.line}: {system.unquoted_line(mistake.message)}")
   }
 
+  if options.whole_routes { junction.hold_whole_routes() }
   events = threads.run(junction, options.threads)
   all_trips = trips.of(junction, events)
   io.with_stdout(write => {

@@ -350,6 +350,7 @@ test "a train releases each section behind it, and a rival gets its token at onc
 }
 
 test "a mistake in a train's times gives its line, and no report" with scenarios {
+  options = each("", "--whole-routes")
   with_tool(() => {
     too_few = """
       sections A B C
@@ -361,12 +362,12 @@ test "a mistake in a train's times gives its line, and no report" with scenarios
       route eastbound from west over A B
       train T1 on eastbound at 0 for 1000000000 1
       """
-    expect run_command("", input: too_few) == CommandResult {
+    expect run_command(options, input: too_few) == CommandResult {
       exit_code: 1,
       stderr: "junction: line 3: give one time, or one for each section of eastbound\n",
     }
 
-    expect run_command("", input: too_long) == CommandResult {
+    expect run_command(options, input: too_long) == CommandResult {
       exit_code: 1,
       stderr: "junction: line 3: these times add up to more than 1000000000\n",
     }
@@ -566,5 +567,57 @@ test "a follower may have to yield" with scenarios {
 
       """
     expect run_command("", input: input) == CommandResult { exit_code: 0, stdout }
+  })
+}
+
+test "with whole routes, each train waits for the one ahead to clear" with scenarios {
+  with_tool(() => {
+    input = """
+      sections A B P1 P2
+      route to-1 from west over A B P1
+      route to-2 from west over A B P2
+      train T1 on to-1 at 0 for 10 10 100
+      train T2 on to-2 at 5 for 30
+      train T3 on to-1 at 6 for 10 10 20
+      train T4 on to-2 at 60 for 5 5 5
+      """
+    stdout = """
+      RIVALS
+      No two entrances share a section.
+
+      TRIPS
+      T1 from west over A B P1: arrives 0, enters 0, clears 120 (no wait)
+      T2 from west over A B P2: arrives 5, enters 120, clears 150 (waits 115 s)
+            5 to 120  it queues behind T1
+      T3 from west over A B P1: arrives 6, enters 150, clears 190 (waits 144 s)
+            6 to 150  it queues behind T2
+      T4 from west over A B P2: arrives 60, enters 190, clears 205 (waits 130 s)
+           60 to 190  it queues behind T3
+
+      TOTALS
+      entrance  trips  delayed  longest wait  yields  messages sent
+      west          4        3         144 s       0              0
+      (all)         4        3         144 s       0              0
+      Messages per trip: 0.0
+
+      """
+    expect run_command("--whole-routes", input: input) == CommandResult { exit_code: 0, stdout }
+  })
+}
+
+const station: [u8] = embed "../examples/station.txt"
+
+test "the station shows what sectional release buys" with scenarios {
+  with_tool(() => {
+    sectional = run_command("", input: station).stdout
+    expect sectional.contains("arrives 5, enters 20, clears 100 (waits 15 s)")
+    expect sectional.contains("arrives 25, enters 31, clears 46 (waits 6 s)")
+
+    whole = run_command("--timeline --whole-routes", input: station)
+    expect whole.stdout.contains("arrives 5, enters 157, clears 237 (waits 152 s)")
+    expect whole.stdout.contains("arrives 25, enters 141, clears 156 (waits 116 s)")
+
+    summed = station.replace("10 10 120", "140").replace("10 10 60", "80")
+    expect whole == run_command("--timeline", input: summed)
   })
 }
