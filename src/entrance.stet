@@ -125,13 +125,12 @@ pub fn Entrance.start(edit self, route: Sections) {
 }
 
 // A train has left these sections.
-pub fn Entrance.release(edit self, released: [Size]) {
+pub fn Entrance.release(edit self, released: Sections) {
   claim every section: Int {
-    @in_use.has(section)
-      == ((old @in_use).has(section) and not any each in released { each == section })
+    @in_use.has(section) == ((old @in_use).has(section) and not released.has(section))
   }
 
-  @in_use.remove_all(sections.of(released))
+  @in_use.remove_all(released)
 }
 
 pub fn Entrance.receive(edit self, rival: Id, message: Message) {

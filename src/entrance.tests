@@ -57,7 +57,7 @@ test "two busy rivals take turns" {
     _ = settle(edit entrances)
     runner = round % 2
     expect phases(entrances)[runner] == :running and phases(entrances)[1 - runner] == :waiting
-    entrances[runner].release([0])
+    entrances[runner].release(route)
     entrances[runner].start(route)
   }
 }
@@ -69,7 +69,7 @@ test "a ring of three, each needing both neighbors' sections, doesn't lock up" {
   for _ in routes {
     _ = settle(edit entrances)
     expect phases(entrances).count(phase => phase == :running) == 1
-    for edit entrance in entrances { entrance.release(entrance.in_use.list()) }
+    for edit entrance in entrances { entrance.release(entrance.in_use) }
   }
 
   expect phases(entrances) == [:idle, :idle, :idle]
@@ -83,7 +83,7 @@ test "a rival gets a released section, while the rest of the route is still in u
 
   _ = settle(edit entrances)
   expect phases(entrances) == [:running, :waiting, :waiting]
-  entrances[0].release([0])
+  entrances[0].release(sections.of([0]))
   expect settle(edit entrances) == 1 and phases(entrances) == [:running, :running, :waiting]
 }
 
@@ -91,7 +91,7 @@ test "an entrance can yield for one train while it keeps tokens for another" {
   var entrances = entrances_reaching([[0, 1], [0, 1]])
   for edit entrance in entrances { entrance.start(sections.of([0, 1])) }
   _ = settle(edit entrances)
-  entrances[0].release([0])
+  entrances[0].release(sections.of([0]))
   entrances[0].start(sections.of([0]))
   expect entrances[0].next_message(1) is some(message)
     and message.tokens == [0]

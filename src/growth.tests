@@ -63,3 +63,12 @@ test "so does any layout whose entrances have few rivals" {
   file = many_entrances(4000, id => rng.between(id / 2, id - 1))
   expect run_within(tasks.Limits { cpu: :total(1s) }, file) succeeds
 }
+
+test "so does an entrance with thousands of trains inside" {
+  var file = declare_sections(5001)
+  for id in 1..=5000 {
+    file.add("route r{id} from west over S0 S{id}\ntrain t{id} on r{id} at 0 for 1 9000\n")
+  }
+
+  expect run_within(tasks.Limits { cpu: :total(1s) }, file) succeeds
+}

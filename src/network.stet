@@ -138,7 +138,7 @@ pub fn Network.start(edit self, id: Id, route: Sections) {
   @entrances[id].start(route)
 }
 
-pub fn Network.release(edit self, id: Id, released: [Size]) { @entrances[id].release(released) }
+pub fn Network.release(edit self, id: Id, released: Sections) { @entrances[id].release(released) }
 
 pub fn Network.try_to_enter(edit self, id: Id) -> Bool {
   claim result == (old @entrances)[id].may_enter()

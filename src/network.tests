@@ -28,7 +28,7 @@ fn Network.act_at_random(
     1 => if not runners.is_empty() {
       var runner = runners.swap_remove(rng.below(runners.size))
       released = runner.held.split_off(rng.below(runner.held.size))
-      @release(runner.entrance, released)
+      @release(runner.entrance, sections.of(released))
       if runner.held.is_empty() { return true }
       runners.push(runner)
     }
@@ -76,6 +76,6 @@ test "a junction isn't at rest from a train's arrival until it has cleared" {
 
   expect not network.is_at_rest()
   expect network.try_to_enter(1) and not network.is_at_rest()
-  network.release(1, [0])
+  network.release(1, route)
   expect network.is_at_rest()
 }

@@ -107,13 +107,13 @@ pub fn Pair.try_to_enter(edit self) -> Bool {
 
 // A train releases a section, and stays inside.
 pub fn Pair.release(edit self, section: Size) {
-  @near.entrance.release([section])
+  @near.entrance.release(sections.of([section]))
   @near.early_releases += 1
   @near.credit = max(@near.credit, 1)
 }
 
 // A train leaves, and releases all that it still held.
-pub fn Pair.clear(edit self, released: [Size]) {
+pub fn Pair.clear(edit self, released: Sections) {
   require @near.trains_inside > 0
 
   @near.entrance.release(released)

@@ -17,7 +17,7 @@ fn Pair.act_at_random(
       @release(rest.remove(0))
       inside.push(rest)
     } else {
-      @clear(rest)
+      @clear(sections.of(rest))
     }
   }
 

@@ -102,9 +102,8 @@ pub fn write_trips(layout: Layout, trips: [Trip], write: fn([u8]) fails io.Error
     }
 
     if not trip.releases.is_empty() {
-      write("    releases ")
-      for (section, time) in trip.releases { write("{layout.sections[section]} at {time}, ") }
-      write("{layout.sections[route.path[route.path.size - 1]]} at {trip.clears}\n")
+      parts = trip.releases.map(((section, time)) => "{layout.sections[section]} at {time}")
+      write("    releases {parts.join(", ")}\n")
     }
   }
 }

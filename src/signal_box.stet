@@ -3,7 +3,7 @@ import ./entrance { Entrance, Id, Marking }
 import ./layout { Layout, Seconds, TrainId }
 import ./link { Item, Message }
 import ./plan { Plan }
-import ./sections { SectionList }
+import ./sections { SectionList, Sections, in_both }
 import ./wires { Letter }
 
 pub data Event { time: Seconds, entrance: Id, deed: Deed }
@@ -34,7 +34,7 @@ pub type SignalBox {
   rivals: List<Id>,
   trains: List<TrainId>,  // in order of arrival
   entered_count: Size = 0,
-  holders: Map<Size, TrainId> = Map(),         // by section
+  inside: Map<TrainId, Sections> = Map(),      // what each train in the junction still holds
   releases: Heap<Release> = Heap(),            // the next for each train that's inside
   holds: Map<Id, Map<TrainId, Hold>> = Map(),  // by rival, as they were last logged
   log: List<Event> = [],
@@ -59,7 +59,7 @@ spec fn times_inside(movements: [Event], train: TrainId) -> Int {
 }
 
 // Whether the train has entered over this section, and has neither released it nor cleared since.
-spec fn shows_held(movements: [Event], layout: Layout, train: TrainId, section: Size) -> Bool {
+spec fn shows_held(movements: [Event], layout: Layout, train: TrainId, section: Int) -> Bool {
   latest = movements.last() else return false
   match latest.deed {
     :entered(each) if each == train => layout.crosses(train, section)
@@ -75,18 +75,22 @@ spec fn SignalBox.needs_next_route(self, layout: Layout) -> Bool {
   }
 }
 
-// An entrance protects only the sections that it's told of. So it has to have in use all that the
-// log shows a train holding, each for that train alone, and to need the route of one that waits.
+spec fn is_held_by(inside: Map<TrainId, Sections>, train: TrainId, section: Int) -> Bool {
+  inside.get(train) is some(held) and held.has(section)
+}
+
+// An entrance protects only the sections that it's told of. So it has to have in use just what its
+// trains hold, each section for one train, and to need the route of one that waits. And the log has
+// to show those trains on those sections, and no others.
 pub spec fn SignalBox.protects_its_trains(self, layout: Layout) -> Bool {
   (not @entrance.is_waiting or @needs_next_route(layout))
-    and (every section: Size { @entrance.in_use.has(section) == @holders.has(section) })
-    and (every train: TrainId {
-      times_inside(movements_in(@log), train)
-        == @releases.items().count(each => each.train == train)
+    and (every section: Int {
+      @inside.values().count(held => held.has(section)) == Int(@entrance.in_use.has(section))
     })
     and every train: TrainId {
-      every section: Size {
-        shows_held(movements_in(@log), layout, train, section) == (@holders.get(section) == train)
+      times_inside(movements_in(@log), train) == Int(@inside.has(train)) and every section: Int {
+        shows_held(movements_in(@log), layout, train, section)
+          == is_held_by(@inside, train, section)
       }
     }
 }
@@ -201,7 +205,7 @@ pub fn SignalBox.alarm(self, layout: Layout) -> Seconds? {
 
 // Returns the log of a run that has ended.
 pub fn SignalBox.close(take self) -> List<Event> {
-  if @next_train() is not none or not @releases.is_empty() {
+  if @next_train() is not none or not @inside.is_empty() {
     panic("a run ends only when every train has cleared")
   }
 
@@ -219,7 +223,8 @@ fn SignalBox.train_for_signal(self, layout: Layout) -> TrainId? {
   }
 
   ahead = @trains.get(@entered_count - 1) else return train
-  if @holders.get(layout.route_of(ahead).path[0]) == ahead { none } else { train }
+  held = @inside.get(ahead) else return train
+  if held.has(layout.route_of(ahead).path[0]) { none } else { train }
 }
 
 fn SignalBox.move_trains(edit self, layout: Layout, now: Seconds) {
@@ -237,7 +242,7 @@ fn SignalBox.move_trains(edit self, layout: Layout, now: Seconds) {
 
   if @entrance.try_to_enter() {
     train = @trains[@entered_count]
-    for section in layout.route_of(train).sections.list() { @holders[section] = train }
+    @inside[train] = layout.route_of(train).sections
     @releases.push(Release { time: now + layout.trains[train].times[0], train, step: 0 }, is_sooner)
     @entered_count += 1
     @note(now, :entered(train))
@@ -251,22 +256,16 @@ fn SignalBox.release_next(edit self, layout: Layout) {
   claim identical(@entrance.links, old @entrance.links)
 
   Release { time, train, step } = @releases.pop(is_sooner) else panic("a release is due")
-  route = layout.route_of(train)
   if layout.trains[train].times.get(step + 1) is some(next_time) {
-    @free(train, [route.path[step]])
-    @note(time, :released(train, route.path[step]))
+    section = layout.route_of(train).path[step]
+    if not @inside[train].remove(section) { panic("a path has each section of its route once") }
+    @entrance.release(sections.of([section]))
+    @note(time, :released(train, section))
     @releases.push(Release { time: time + next_time, train, step: step + 1 }, is_sooner)
   } else {
-    @free(train, route.sections.list())
+    @entrance.release(@inside.swap_remove(train) else panic("a train clears only once"))
     @note(time, :cleared(train))
   }
-}
-
-// Frees those of these sections that the train still holds.
-fn SignalBox.free(edit self, train: TrainId, take freed: SectionList) {
-  freed.retain(section => @holders.get(section) == train)
-  for section in freed { @holders.swap_remove(section) }
-  @entrance.release(freed)
 }
 
 // Logs any change in what we're keeping from this rival, once all that's due to it has been sent.
@@ -297,12 +296,15 @@ fn SignalBox.note_holds(edit self, now: Seconds, rival: Id) {
 
 fn SignalBox.holds_against(self, rival: Id) -> Map<TrainId, Hold> {
   var holds = Map<TrainId, Hold>()
-  for section in @entrance.links[rival].requested().list() {
-    holder = @holders.get(section)
-    train = holder else @trains[@entered_count]
-    edit hold =
-      holds.get_or_insert(train, Hold { sections: [], train, is_in_use: holder is not none })
-    hold.sections.push(section)
+  requested = @entrance.links[rival].requested()
+  for train, held in @inside {
+    if not requested.has_any(held) { continue }
+    holds[train] = Hold { sections: in_both(held, requested).list(), train, is_in_use: true }
+  }
+
+  if requested.has_any(@entrance.needed) {
+    (train, disputed) = (@trains[@entered_count], in_both(requested, @entrance.needed))
+    holds[train] = Hold { sections: disputed.list(), train, is_in_use: false }
   }
 
   holds

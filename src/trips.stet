@@ -19,7 +19,7 @@ pub data Wait { from: Seconds, until: Seconds, cause: Cause }
 pub data Trip {
   enters: Seconds = 0,
   clears: Seconds = 0,
-  // the sections that it released before it cleared, and when
+  // If it has several times, each section and when it was released, in the order of travel.
   releases: List<(Size, Seconds)> = [],
   waits: List<Wait> = [],  // in the order that they began. Waits for different tokens can overlap.
 }
@@ -28,7 +28,7 @@ type Reader {
   trips: List<Trip>,
   latest_train: Map<Id, TrainId> = Map(),  // the last to reach each entrance's signal
 
-  // By entrance and section, the last of its trains to release that, and when.
+  // By entrance and section, the last of its trains with several times to release that, and when.
   latest_release: Map<(Id, Size), (TrainId, Seconds)> = Map(),
 
   // By asker and the train that it's kept for, where a hold that hasn't ended is in the waits.
@@ -65,9 +65,7 @@ fn Reader.release(edit self, now: Seconds, entrance: Id, train: TrainId, section
 
 fn Reader.clear(edit self, now: Seconds, entrance: Id, train: TrainId, path: [Size]) {
   @trips[train].clears = now
-  for section in path[@trips[train].releases.size..] {
-    @latest_release[(entrance, section)] = (train, now)
-  }
+  if not @trips[train].releases.is_empty() { @release(now, entrance, train, path[path.size - 1]) }
 }
 
 fn Reader.reach_signal(edit self, layout: Layout, now: Seconds, entrance: Id, train: TrainId) {
@@ -86,7 +84,8 @@ fn Reader.reach_signal(edit self, layout: Layout, now: Seconds, entrance: Id, tr
 }
 
 // Adds a wait for each train from the same entrance that held some of this one's route at `from`.
-// No other has entered there since, so each was the last to release those sections.
+// No other has entered there since, so each was the last to release those sections. A train with
+// one time is never among them, because the next queues behind it until it clears.
 fn Reader.follow(edit self, from: Seconds, train: TrainId, route: Route) {
   var held = Map<TrainId, SectionList>(), ends = Map<TrainId, Seconds>()
   for section in route.sections.list() {
