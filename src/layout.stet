@@ -83,6 +83,9 @@ pub fn Layout.trains_by_entrance(self) -> List<List<TrainId>> {
 
 pub spec fn Layout.are_trains_of(self, trains: [TrainId], entrance: Id) -> Bool {
   trains == range_list(0, @trains.size).filter(train => @comes_from(train, entrance))
+    and every i in 0..trains.size {
+      every j in 0..i { trains[j] < trains[i] }
+    }
 }
 
 pub spec fn Layout.comes_from(self, train: Int, entrance: Id) -> Bool {

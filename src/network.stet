@@ -134,6 +134,7 @@ pub fn Network.new(reaches: [Sections]) -> Network {
 
 pub fn Network.start(edit self, id: Id, route: Sections) {
   require id < @reaches.size, @reaches[id].has_all(route)
+  require not @entrances[id].is_waiting, not @entrances[id].in_use.has_any(route)
 
   @entrances[id].start(route)
 }

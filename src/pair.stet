@@ -94,6 +94,8 @@ pub fn Pair.new(reaches: [Sections], near: Id, far: Id) -> Pair {
 pub fn Pair.swap_sides(edit self) { swap(edit @near, edit @far) }
 
 pub fn Pair.start(edit self, route: Sections) {
+  require not @near.entrance.is_waiting, not @near.entrance.in_use.has_any(route)
+
   @near.entrance.start(route)
   @near.trips += 1
   @near.credit = 3

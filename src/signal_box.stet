@@ -79,11 +79,19 @@ spec fn is_held_by(inside: Map<TrainId, Sections>, train: TrainId, section: Int)
   inside.get(train) is some(held) and held.has(section)
 }
 
+// No train can enter while it's inside.
+spec fn SignalBox.has_only_new_trains_left(self) -> Bool {
+  every i in @entered_count..@trains.size {
+    not @inside.has(@trains[i]) and every j in 0..i { @trains[j] < @trains[i] }
+  }
+}
+
 // An entrance protects only the sections that it's told of. So it has to have in use just what its
 // trains hold, each section for one train, and to need the route of one that waits. And the log has
 // to show those trains on those sections, and no others.
 pub spec fn SignalBox.protects_its_trains(self, layout: Layout) -> Bool {
   (not @entrance.is_waiting or @needs_next_route(layout))
+    and @has_only_new_trains_left()
     and (every section: Int {
       @inside.values().count(held => held.has(section)) == Int(@entrance.in_use.has(section))
     })
@@ -93,6 +101,22 @@ pub spec fn SignalBox.protects_its_trains(self, layout: Layout) -> Bool {
           == is_held_by(@inside, train, section)
       }
     }
+}
+
+// No section is ever held by two trains from one entrance.
+pub proof fn followers_never_meet(
+  box: SignalBox,
+  layout: Layout,
+  a: TrainId,
+  b: TrainId,
+  section: Int,
+) {
+  require box.protects_its_trains(layout), a != b
+  claim not (shows_held(movements_in(box.log), layout, a, section)
+    and shows_held(movements_in(box.log), layout, b, section))
+
+  prove box.inside.values().count(held => held.has(section))
+    >= Int(is_held_by(box.inside, a, section)) + Int(is_held_by(box.inside, b, section))
 }
 
 pub spec fn SignalBox.is_set_up_for(self, id: Id, layout: Layout, plan: Plan) -> Bool {
@@ -233,20 +257,33 @@ fn SignalBox.move_trains(edit self, layout: Layout, now: Seconds) {
   claim messages_in(@log) == messages_in(old @log)
   claim identical(@entrance.links, old @entrance.links)
 
-  while @releases.peek()?.time == now { @release_next(layout) }
+  while @releases.peek()?.time == now {
+    invariant @protects_its_trains(layout)
+    invariant messages_in(@log) == messages_in(old @log)
+
+    @release_next(layout)
+  }
 
   if @train_for_signal(layout) is some(train) and layout.trains[train].arrives <= now {
     @entrance.start(layout.route_of(train).sections)
     @note(now, :reached_signal(train))
   }
 
-  if @entrance.try_to_enter() {
-    train = @trains[@entered_count]
-    @inside[train] = layout.route_of(train).sections
-    @releases.push(Release { time: now + layout.trains[train].times[0], train, step: 0 }, is_sooner)
-    @entered_count += 1
-    @note(now, :entered(train))
-  }
+  @try_to_enter(layout, now)
+}
+
+fn SignalBox.try_to_enter(edit self, layout: Layout, now: Seconds) {
+  proved require @protects_its_trains(layout)
+  claim @protects_its_trains(layout)
+  claim messages_in(@log) == messages_in(old @log)
+  claim identical(@entrance.links, old @entrance.links)
+
+  if not @entrance.try_to_enter() { return }
+  train = @trains[@entered_count]
+  @entered_count += 1
+  @inside[train] = layout.route_of(train).sections
+  @releases.push(Release { time: now + layout.trains[train].times[0], train, step: 0 }, is_sooner)
+  @note(now, :entered(train))
 }
 
 fn SignalBox.release_next(edit self, layout: Layout) {
