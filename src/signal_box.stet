@@ -34,9 +34,9 @@ pub type SignalBox {
   rivals: List<Id>,
   trains: List<TrainId>,  // in order of arrival
   entered_count: Size = 0,
-  inside: Map<TrainId, Sections> = Map(),      // what each train in the junction still holds
-  releases: Heap<Release> = Heap(),            // the next for each train that's inside
-  holds: Map<Id, Map<TrainId, Hold>> = Map(),  // by rival, as they were last logged
+  inside: Map<TrainId, Sections> = Map(),  // what each train in the junction still holds
+  releases: Heap<Release> = Heap(),        // the next for each train that's inside
+  holds: Map<Id, List<Hold>> = Map(),      // by rival, as they were last logged
   log: List<Event> = [],
 }
   claim every rival: Id { @rivals.has(rival) == @entrance.links.has(rival) }
@@ -311,37 +311,37 @@ fn SignalBox.note_holds(edit self, now: Seconds, rival: Id) {
   claim identical(movements_in(@log), movements_in(old @log))
 
   if not @entrance.links[rival].has_requests() and not @holds.has(rival) { return }
-  logged = @holds.swap_remove(rival) else Map<TrainId, Hold>()
+  logged = @holds.swap_remove(rival) else List<Hold>()
   holds = @holds_against(rival)
-  var changed = List<TrainId>()
-  for train, _ in logged {
-    if not holds.has(train) { changed.push(train) }
+  for hold in logged {
+    if not has_hold(holds, hold) { @note(now, :stops_keeping(rival, hold.train)) }
   }
 
-  for train, hold in holds {
-    if logged.get(train) != hold { changed.push(train) }
-  }
-
-  changed.sort()
-  for train in changed {
-    if logged.has(train) { @note(now, :stops_keeping(rival, train)) }
-    if holds.get(train) is some(hold) { @note(now, :keeps(rival, hold)) }
+  for hold in holds {
+    if not has_hold(logged, hold) { @note(now, :keeps(rival, hold)) }
   }
 
   if not holds.is_empty() { @holds[rival] = holds }
 }
 
-fn SignalBox.holds_against(self, rival: Id) -> Map<TrainId, Hold> {
-  var holds = Map<TrainId, Hold>()
+// `holds` has to be in the order of their trains.
+fn has_hold(holds: [Hold], hold: Hold) -> Bool {
+  holds.get(holds.partition_point(each => each.train < hold.train)) == hold
+}
+
+// Returns them in the order of their trains.
+fn SignalBox.holds_against(self, rival: Id) -> List<Hold> {
+  var holds = List<Hold>()
   requested = @entrance.links[rival].requested()
   for train, held in @inside {
     if not requested.has_any(held) { continue }
-    holds[train] = Hold { sections: in_both(held, requested).list(), train, is_in_use: true }
+    holds.push(Hold { sections: in_both(held, requested).list(), train, is_in_use: true })
   }
 
+  holds.sort_by(hold => hold.train)
   if requested.has_any(@entrance.needed) {
     (train, disputed) = (@trains[@entered_count], in_both(requested, @entrance.needed))
-    holds[train] = Hold { sections: disputed.list(), train, is_in_use: false }
+    holds.push(Hold { sections: disputed.list(), train, is_in_use: false })
   }
 
   holds
