@@ -1,5 +1,6 @@
 #!/usr/bin/env python3
 """Runs the built program on real threads, and checks its printed report against the input."""
+import itertools
 import os
 import random
 import re
@@ -9,13 +10,14 @@ import time
 
 TRIP = re.compile(r"(\S+) from (\S+) over (.*): arrives (\d+), enters (\d+), clears (\d+) ")
 WAIT = re.compile(r" +(\d+) to +(\d+)  (.*)")
+RELEASE = re.compile(r"(\S+) at (\d+)")
 
 
-def write_layout(entrances, sections, trains, last_arrival):
-    """Writes the file `layout`, and returns each train's entrance, sections and times."""
+def write_layout(entrances, sections, trains, last_arrival, is_sectional=False):
+    """Writes the file `layout`, and returns each train's entrance, path and times."""
     rng = random.Random(1)
     routes = [
-        (f"e{entrance}", {f"S{(2 * entrance + step) % sections}" for step in rng.sample(range(8), 3)})
+        (f"e{entrance}", [f"S{(2 * entrance + step) % sections}" for step in rng.sample(range(8), 3)])
         for entrance in range(entrances)
         for _ in range(3)
     ]
@@ -23,12 +25,14 @@ def write_layout(entrances, sections, trains, last_arrival):
     with open("layout", "w") as file:
         print("sections", *(f"S{section}" for section in range(sections)), file=file)
         for number, (entrance, crossed) in enumerate(routes):
-            print(f"route r{number} from {entrance} over", *sorted(crossed), file=file)
+            print(f"route r{number} from {entrance} over", *crossed, file=file)
         for train in range(trains):
             route = rng.randrange(len(routes))
-            arrives, run_time = rng.randrange(last_arrival), rng.randint(5, 40)
-            print(f"train T{train} on r{route} at {arrives} for {run_time}", file=file)
-            expected[f"T{train}"] = (*routes[route], arrives, run_time)
+            arrives, times = rng.randrange(last_arrival), [rng.randint(5, 40)]
+            if is_sectional and train % 4:
+                times = [rng.randint(1, 5), rng.randint(1, 5), *times]
+            print(f"train T{train} on r{route} at {arrives} for", *times, file=file)
+            expected[f"T{train}"] = (*routes[route], arrives, times)
     return expected
 
 
@@ -59,14 +63,19 @@ def check(report, expected):
     for line in trips_part.splitlines():
         if wait := WAIT.match(line):
             trips[-1][1].append((int(wait[1]), int(wait[2]), wait[3]))
+        elif line.startswith("    releases "):
+            trips[-1][2].extend((name, int(at)) for name, at in RELEASE.findall(line))
         else:
-            trips.append((TRIP.match(line).groups(), []))
-    assert sorted(trip[0] for trip, _ in trips) == sorted(expected), "each train runs once"
+            trips.append((TRIP.match(line).groups(), [], []))
+    assert sorted(trip[0] for trip, _, _ in trips) == sorted(expected), "each train runs once"
 
     stays, yields = {}, {}
-    for (name, entrance, crossed, *times), waits in trips:
+    for (name, entrance, crossed, *times), waits, releases in trips:
         arrives, enters, clears = map(int, times)
-        assert expected[name] == (entrance, set(crossed.split()), arrives, clears - enters), name
+        origin, path, due, given = expected[name]
+        assert (origin, set(path), due, sum(given)) == (entrance, set(crossed.split()), arrives, clears - enters), name
+        ends = [enters + total for total in itertools.accumulate(given)]
+        assert releases == (list(zip(path, ends)) if len(given) > 1 else []), name
         explained = arrives
         for start, end, cause in waits:
             assert start <= explained, f"{name} has no reason to wait at {explained}"
@@ -74,7 +83,7 @@ def check(report, expected):
             yields[entrance] = yields.get(entrance, 0) + (" yields " in cause)
         assert explained == enters, f"{name} has no reason to wait at {explained}"
         for section in crossed.split():
-            stays.setdefault(section, []).append((enters, clears))
+            stays.setdefault(section, []).append((enters, dict(releases).get(section, clears)))
 
     for section, spans in stays.items():
         spans.sort()
@@ -90,6 +99,19 @@ for entrances, sections, trains, last_arrival in [(8, 16, 100_000, 2_000_000), (
     check(report, expected)
     assert most_threads is None or most_threads >= min(entrances, 256), most_threads
     assert run("--threads", "1")[0] == report, "the report depends on the threads"
+
+# Most of these trains release section by section.
+expected = write_layout(8, 16, 20_000, 300_000, is_sectional=True)
+report = run()[0]
+check(report, expected)
+assert run("--threads", "1")[0] == report, "the report depends on the threads"
+
+whole = run("--whole-routes", "--timeline", "--threads", "1")[0]
+with open("layout") as file:
+    summed = re.sub(r" for (.*)", lambda times: f" for {sum(map(int, times[1].split()))}", file.read())
+with open("layout", "w") as file:
+    file.write(summed)
+assert run("--timeline", "--threads", "1")[0] == whole, "--whole-routes isn't the summed layout"
 
 # A thread takes two open files, so this system can't give each entrance its own.
 expected = write_layout(150, 300, 1_000, 1_000)
