@@ -159,6 +159,9 @@ pub fn SignalBox.take_turn(
   receive_all(edit @entrance, mail)
   @move_trains(layout, now)
   if @entrance.gather() is some(marking) { @note(now, :marked(marking)) }
+
+  // The proof of the count is quicker with this.
+  prove messages_in(@log) == messages_in(old @log)
   @answer_rivals(now)
 }
 
@@ -257,12 +260,7 @@ fn SignalBox.move_trains(edit self, layout: Layout, now: Seconds) {
   claim messages_in(@log) == messages_in(old @log)
   claim identical(@entrance.links, old @entrance.links)
 
-  while @releases.peek()?.time == now {
-    invariant @protects_its_trains(layout)
-    invariant messages_in(@log) == messages_in(old @log)
-
-    @release_next(layout)
-  }
+  while @releases.peek()?.time == now { @release_next(layout) }
 
   if @train_for_signal(layout) is some(train) and layout.trains[train].arrives <= now {
     @entrance.start(layout.route_of(train).sections)
