@@ -1,7 +1,7 @@
 # Notes
 
 ## Open questions about the spec
-There are none.
+- In the timeline, should `keeps` lines that begin together be in their trains' order across different rivals too? For now an entrance deals with one rival after another, as it always has: its message to that rival, and then its `keeps` lines for that rival, in their trains' order.
 
 ## Rules that must always hold
 1. No section is ever held by two trains, even from the same entrance. A train holds each section of its route from entering until exactly its release.

@@ -5,6 +5,8 @@ A simulator for signaling trainees, in which train routes share a junction with 
     stet build -o tmp/junction
     tmp/junction examples/triangle.txt
     tmp/junction examples/triangle.txt --timeline
+    tmp/junction examples/station.txt
+    tmp/junction examples/station.txt --whole-routes
 
 `--timeline` adds every movement and message, in order of time. With no file, it reads standard input. It exits with 1 for a mistake in the layout, with 2 for a wrong option or a file that it can't read, and with 3 if it can't write the report, or quietly with 141 if that's because a pipe has closed.
 
@@ -43,22 +45,34 @@ That gives this report:
     (all)         2        1          10 s       0              3
     Messages per trip: 1.5
 
+## Sectional release
+A train may give one time for each section, in the order that its route's line has them:
+
+    route westbound from east over C B A
+    train T1 on westbound at 0 for 10 5 15
+
+It still needs its whole route to enter. It releases C 10 s after entering, B 5 s after that, and A 15 s after that, when it clears, and its trip ends with `releases C at 10, B at 15, A at 30`. A train with one time releases everything as it clears, and both kinds may mix. Any other number of times is a mistake, and so is a sum over 1,000,000,000.
+
+A rival can have a section's token from the second of its release. An entrance can also have several trains inside, though they enter in order of arrival. A train comes to the signal once the one just ahead has released its first section, and no train from its entrance holds any of its route. Until then, the report says `it queues behind T1` or `it waits for T1 to release B`. It has no claim on any token before it's at the signal, so it may have to yield.
+
+`--whole-routes` runs a layout as if each train had only the sum of its times, to show what sectional release buys. In examples/station.txt, it raises the express's wait from 15 s to 152 s, and the freight train's from 6 s to 116 s.
+
 ## How it works
 - Two entrances are *rivals* if their routes share a section. They have one token for each section that they share, and a train enters when its entrance has every token for its route.
 - A token stays where it is until it's asked for. It's then given up, unless it's in use, or its holder needs it and has precedence. To give up a token that you need is to *yield*.
-- Each pair of rivals also has a *precedence token*, which gives precedence to its holder while it's fresh. An entrance whose train has to wait asks all its rivals for theirs. Once it has them all and its train is in, it spends them, which puts it behind every rival. A spent token goes to the rival on request, and is fresh when it gets there.
+- Each pair of rivals also has a *precedence token*, which gives precedence to its holder while it's fresh. An entrance whose train has to wait asks all its rivals for theirs. Once it has them all and no train waiting, it spends them, which puts it behind every rival. A spent token goes to the rival on request, and is fresh when it gets there.
 - Until an entrance spends its precedence, its trains go on winning. So if a slow train holds up its gathering, even from far away, many of them can pass a rival's waiting train. Their number has no fixed limit, but the wait is limited in time, as NOTES.md says.
 - All that an entrance has to tell a rival in one second goes in one message.
 
 The threads share only the wires and a simulated clock, which can't look inside a message. A layout always gives the same report.
 
-There can be 256 threads at most, or as many as the system allows, and any more entrances share them. `--threads N` lowers that, and `--threads 1` is usually the fastest. With 8 entrances, 100,000 trains take about 9 s and 230 MB, or 2 s on one thread.
+There can be 256 threads at most, or as many as the system allows, and any more entrances share them. `--threads N` lowers that, and `--threads 1` is usually the fastest. With 8 entrances, 100,000 trains take about 9 s and 240 MB, or 2 s on one thread.
 
-Two costs grow faster than the layout. Each route and each pair of rivals keeps a few bits for every section, so on one thread a ring of 20,000 entrances and sections takes 330 MB and 1.5 s. And an entrance looks at all its rivals in every turn, so one that has 4,000 rivals, with a train each, takes 2 s.
+Three costs grow faster than the layout. Each route and each pair of rivals keeps a few bits for every section, so on one thread a ring of 20,000 entrances and sections takes 350 MB and 1.5 s. Each release goes over those bits too, so a train that releases 100,000 sections takes 1 s, and one with 500,000 takes 13 s. An entrance looks at all its rivals in every turn, so one that has 4,000 rivals, with a train each, takes 2 s. And while it keeps tokens from a rival, it looks at all its trains inside in every turn, so 4,000 of those take 1 s.
 
 ## What's proved
 **The entrances,** in any layout, in whatever order they act, and however late their messages are (src/entrance.stet and src/network.stet):
-- Two entrances never have trains running on the same section.
+- Two entrances never have the same section in use, and a train never enters a section that its own entrance has in use.
 - Every token exists exactly once, at one of its two rivals or on its way between them.
 - Whenever an entrance answers a rival, it gives up exactly the requested section tokens that it isn't using, and doesn't both need and have precedence for. It passes the precedence token exactly when that's spent and requested.
 - It asks once for each section token that its train lacks, and for each precedence token that it lacks while it's gathering. It asks for nothing else, and sends no empty message.
@@ -69,12 +83,13 @@ Two costs grow faster than the layout. Each route and each pair of rivals keeps 
 - Nor does gathering: once all that's due has been sent and received, if any entrances are gathering, then one of them has all its precedence tokens.
 
 **Any two rivals,** if their messages stay in order, whatever the other entrances do (src/pair.stet):
-- They exchange at most five messages for each trip that either makes.
+- They exchange at most five messages for each trip that either makes, plus one for each section that's released before its train clears.
 - One that's keeping a requested section owes the other precedence as soon as it has spent its own.
 
 **The code around them:**
 - Each signal box that a run starts is given exactly its entrance's trains, in order, and shares a token for every section of its routes with each entrance whose routes cross it too (src/threads.stet).
-- A box's log shows a train in the junction exactly while its entrance is running with that train's own route (src/signal_box.stet). The times in the log are only tested.
+- An entrance has a section in use exactly while its box's log shows a train holding it: one that has entered over it, and has neither released it nor cleared. The log never shows two of the entrance's trains holding one section (src/signal_box.stet). Which section a train releases next, and the times in the log, are only tested.
+- The step behind `--whole-routes` leaves each train with only the sum of its times, and changes nothing else in the layout (src/layout.stet).
 - In each turn, a signal box sends every rival all that's due. Each token that it had or received is then either still there or in exactly one letter, and it logs as many messages as it sends (src/signal_box.stet).
 - The wires hand each letter to its receiver once, unchanged, in order and after exactly the delay that they were made with. A run doesn't end with a letter unread (src/wires.stet).
 - A thread gives its box the mail of each turn that it gets, and gives the wires exactly the letters that the box wrote (src/threads.stet).
@@ -83,10 +98,10 @@ Two costs grow faster than the layout. Each route and each pair of rivals keeps 
 
 ## What's only tested
 - Reading the layout. Random layouts are read back from files with every kind of line ending, space and invisible character, with punctuation in their names and any bytes in their comments. A stray character in a word has to change the layout or be a mistake. Declaring the entrances, in any order, has to leave the layout as it was, and an undeclared, repeated or late one has to be refused.
-- Starting and waking the threads, setting their alarms, and giving the wires the layout's delay. An inspector replays random runs a second at a time, and requires exactly the movements and messages that the rules call for, so a train may not stand at a signal that it could pass. A script checks the built program's reports, also where the system refuses some of the threads.
+- Starting and waking the threads, setting their alarms, and giving the wires the layout's delay. An inspector replays random runs a second at a time, and requires exactly the movements and messages that the rules call for, so a train has to hold each section until exactly its release, and come to the signal in the first second that it may, and may not stand at a signal that it could pass. A script checks the built program's reports, also where the system refuses some of the threads, and that `--whole-routes` gives the summed layout's output.
 - No train starves. The proofs give the steps of that argument, but not its conclusion. The limits in NOTES.md on waiting and passing are tested on random layouts of up to six entrances, under floods that outlast the longest wait allowed.
-- The report. On random runs, each second of a printed wait has to account for exactly the tokens that the train lacks, with the right rival, train and reason. The list of rivals and each entrance's counts are tested on random runs too, and the rest on examples.
+- The report. On random runs, each second of a printed wait has to account for exactly the tokens that the train lacks, with the right rival, train and reason. Before the signal, it has to name exactly the trains and sections that are in the way. The `releases` lines, the order of a trip's lines and where its `keeps` lines end, the list of rivals and each entrance's counts are tested on random runs too, and the rest on examples.
 - The time and memory that large layouts take.
 
 ## What's checked as it runs
-A run stops with a panic if it ends before every train has cleared, if a message comes from an entrance that isn't a rival, or if a thread ends a turn that it hasn't begun.
+A run stops with a panic if it ends before every train has cleared, if a message comes from an entrance that isn't a rival, if a train releases a section that it doesn't hold or clears twice, if one comes to the signal while its entrance has some of its route in use, or if a thread ends a turn that it hasn't begun.
