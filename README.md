@@ -68,7 +68,7 @@ The threads share only the wires and a simulated clock, which can't look inside 
 
 There can be 256 threads at most, or as many as the system allows, and any more entrances share them. `--threads N` lowers that, and `--threads 1` is usually the fastest. With 8 entrances, 100,000 trains take about 9 s and 240 MB, or 2 s on one thread.
 
-Three costs grow faster than the layout. Each route and each pair of rivals keeps a few bits for every section, so on one thread a ring of 20,000 entrances and sections takes 350 MB and 1.5 s. Each release goes over those bits too, so a train that releases 100,000 sections takes 1 s, and one with 500,000 takes 13 s. An entrance looks at all its rivals in every turn, so one that has 4,000 rivals, with a train each, takes 2 s. And while it keeps tokens from a rival, it looks at all its trains inside in every turn, so 4,000 of those take 1 s.
+Three costs grow faster than the layout. Each route and each pair of rivals keeps a few bits for every section, so on one thread a ring of 20,000 entrances and sections takes 350 MB and 1.5 s. Each release goes over those bits too, so a train that releases 100,000 sections takes 1 s, and one with 500,000 takes 15 s. An entrance looks at all its rivals in every turn, so one that has 4,000 rivals, with a train each, takes 2 s. And while it keeps tokens from a rival, it looks at all its trains inside in every turn, so 4,000 of those take 1 s.
 
 ## What's proved
 **The entrances,** in any layout, in whatever order they act, and however late their messages are (src/entrance.stet and src/network.stet):
