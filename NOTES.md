@@ -1,13 +1,13 @@
 # Notes
 
 ## Open questions about the spec
-- In the timeline, should `keeps` lines that begin together be in their trains' order across different rivals too? For now an entrance deals with one rival after another, as it always has: its message to that rival, and then its `keeps` lines for that rival, in their trains' order.
+- What should happen when `tokens` lines would start precedence in a cycle, as `tokens with east not west` would in examples/triangle.txt? The ticket allows any such line, but SPEC.md says that precedence never forms a cycle, and with one the junction can lock up. For now just those layouts are refused. They could instead run with their section tokens as asked, but some pair's precedence token would then have to start with the other rival.
 
 ## Rules that must always hold
 1. No section is ever held by two trains, even from the same entrance. A train holds each section of its route from entering until exactly its release.
 2. Every token exists exactly once: at one of its two rivals, or on its way between them.
 3. An entrance gives up a requested token unless it's using it, or needs it and has precedence. It asks for precedence when a train has to wait, spends it once it has all its precedence tokens and no train waiting, and passes on a spent one on request.
-4. Precedence never forms a cycle.
+4. Precedence never forms a cycle, even at the start.
 5. Every train gets through: the junction never locks up, and a busy entrance can't keep another's train waiting for ever.
    - A rival that has heard a waiting train's request, and has then spent its precedence, doesn't pass that train again. So an entrance with only one rival passes it once at most after hearing its request.
    - However many trains there are, none stands at its signal for longer than entrances × (2 × the longest run + 7 × the delay), where a run is the sum of a train's times. The number of trains that pass it has no fixed limit, as in the algorithm that the spec names.
@@ -16,6 +16,8 @@
 8. No part of a line is ignored, apart from spaces, invisible characters and a comment that begins a word.
 9. A layout that's accepted with `entrances` lines gives exactly the report and timeline that it gives without them.
 10. `--whole-routes` gives exactly the output of the layout in which each train has only the sum of its times. It refuses every layout that's refused without it.
+11. Each pair's section tokens start with the entrance that RIVALS names first.
+12. `tokens` lines that only repeat the usual choice give exactly the report and timeline that the layout gives without them.
 
 ## Other rules that a user would notice
 - An entrance's trains enter in order of arrival, and in the file's order where they tie. Several may be inside at once.
@@ -27,7 +29,11 @@
 - An entrance has a `keeps` line for each train that it keeps a rival's tokens for. A line ends, and any new one begins, only when its own sections or reason change.
 - Lines about one entrance's trains that begin together go in those trains' order. No line lasts zero seconds.
 - In the timeline, `releases` and `clears` come first in an entrance's second, in the order that the trains entered. A train's last section has only `clears`.
-- Of two rivals, the one whose first route comes earlier in the file starts with their section tokens, and with their precedence token, spent.
+- In the timeline, an entrance deals with one rival after another: its message to that rival, and then its `keeps` lines for that rival, in their trains' order.
+- One of two rivals starts with all their section tokens, and with their precedence token, spent. It's the one that their `tokens` line names first, also for sections that only later routes share. With no line, it's the one whose first route comes earlier in the file.
+- RIVALS lists the pairs in the order of their entrances' first routes, whoever starts with the tokens.
+- A `tokens` line's mistakes are looked for in this order: its form, each name that has no earlier route, two names that earlier routes don't make rivals, and a pair that already has a line.
+- A layout is refused if its rivals form a ring in which each starts with the tokens that it shares with the next, since precedence would go around it. That's judged on the whole file, after all other mistakes, so a later route may close a ring and a later `tokens` line may open one. The mistake lists one ring, at the last `tokens` line that reverses one of its pairs.
 - An entrance has precedence over a rival only while it holds their precedence token fresh. While that's spent, neither has precedence.
 - A yield is one message that gives up tokens which the sender's waiting train needs.
 - A request that arrives in the second in which a train would enter is dealt with first.
