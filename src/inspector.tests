@@ -104,6 +104,7 @@ fn Inspector.watch_second(edit self, layout: Layout, now: Int, events: [Event]) 
   @watch_tokens(layout, events)
   @watch_requests(layout, events)
   expect_no_spare_message(events)
+  expect_one_rival_after_another(events)
   @expect_safe_running(layout)
 }
 
@@ -155,6 +156,17 @@ fn expect_no_spare_message(events: [Event]) {
       or message.requests_precedence
       or message.tokens.size + message.requests.size > 0
   }
+}
+
+// Each rival's message comes first, and then what's kept from it, in the trains' order.
+fn expect_one_rival_after_another(events: [Event]) {
+  var order = List<(Int, Int, Int)>()
+  for Event { entrance, deed, .. } in events {
+    if deed is :sent(rival, _) { order.push((entrance, rival, -1)) }
+    if deed is :keeps(rival, hold) { order.push((entrance, rival, hold.train)) }
+  }
+
+  expect order.is_sorted()
 }
 
 // An entrance that has gathered its precedence tokens has them fresh until its train is in, and

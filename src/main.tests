@@ -527,6 +527,28 @@ test "an entrance keeps tokens for several trains, with a line for each" with sc
   })
 }
 
+test "the timeline has one rival's keeps lines before the next rival's" with scenarios {
+  with_tool(() => {
+    input = """
+      sections A P1 P2
+      route to-1 from west over A P1
+      route to-2 from west over A P2
+      route shunt from yard over P2
+      route bay from east over P1
+      train T1 on to-1 at 0 for 5 35
+      train T2 on to-2 at 0 for 5 35
+      train Y on shunt at 11 for 3
+      train E on bay at 11 for 3
+      """
+    expect run_command("--timeline", input: input).stdout.contains("""
+      12  west: to yard: passes precedence
+      12  west: keeps P2 from yard: in use by T2
+      12  west: to east: passes precedence
+      12  west: keeps P1 from east: in use by T1
+      """)
+  })
+}
+
 test "a follower may have to yield" with scenarios {
   with_tool(() => {
     input = """
