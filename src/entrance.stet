@@ -6,7 +6,7 @@
 // of its rivals, and with all of them it wins every dispute. Once it has them all and no train
 // waiting, it spends them all at once. That puts it behind every rival, which can't make a cycle.
 import ./link { Item, Link, Message, Precedence }
-import ./plan { Plan }
+import ./plan { Plan, Reversals, starts_with_tokens }
 import ./sections { Sections }
 
 // An entrance's position in the layout.
@@ -84,8 +84,8 @@ pub spec fn Entrance.has_same_trains(self, before: Entrance) -> Bool {
     and identical(@in_use, before.in_use)
 }
 
-// Of two rivals, the earlier starts with their tokens.
-pub spec fn Entrance.is_new(self, id: Id, reaches: [Sections]) -> Bool {
+// Of two rivals, the earlier starts with their tokens, unless their pair is reversed.
+pub spec fn Entrance.is_new(self, id: Id, reaches: [Sections], reversals: Reversals) -> Bool {
   id < reaches.size
     and not @is_waiting
     and @needed.is_empty()
@@ -96,20 +96,22 @@ pub spec fn Entrance.is_new(self, id: Id, reaches: [Sections]) -> Bool {
         == (other < reaches.size and other != id and reaches[other].has_any(reaches[id]))
     })
     and every other, link in @links {
-      other < reaches.size and link.is_new(reaches[id], reaches[other], id < other)
+      is_reversed = reversals.has((max(id, other), min(id, other)))
+      other < reaches.size and link.is_new(reaches[id], reaches[other], (id < other) != is_reversed)
     }
 }
 
 pub fn Entrance.new(id: Id, plan: Plan) -> Entrance {
   require id < plan.reaches.size
-  claim result.is_new(id, plan.reaches)
+  claim result.is_new(id, plan.reaches, plan.reversals)
 
   var links = Map<Id, Link>()
   rivals = plan.rivals_of(id)
   for index, rival in rivals {
     invariant every other: Id { links.has(other) == rivals[..index].has(other) }
 
-    links[rival] = Link(plan.reaches[id], plan.reaches[rival], has_tokens: id < rival)
+    has_tokens = starts_with_tokens(plan.reversals, id, rival)
+    links[rival] = Link(plan.reaches[id], plan.reaches[rival], has_tokens)
   }
 
   Entrance { links }

@@ -42,6 +42,16 @@ test "a train whose entrance holds the tokens costs no message" {
   expect settle(edit entrances) == 0 and phases(entrances) == [:running, :idle]
 }
 
+test "in a reversed pair, that's the later entrance" {
+  route = sections.of([0])
+  var plan = Plan([route, route])
+  plan.place_tokens(Reversals.of([(1, 0)]))
+  var entrances = List.filled_by(2, id => Entrance(id, plan))
+  expect entrances[1].links[0].precedence == :spent and entrances[0].links[1].precedence == :absent
+  entrances[1].start(route)
+  expect settle(edit entrances) == 0 and phases(entrances) == [:idle, :running]
+}
+
 test "rivals' trains run together if their routes don't cross" {
   var entrances = entrances_reaching([[0, 1], [0, 1]])
   entrances[0].start(sections.of([0]))

@@ -121,14 +121,13 @@ spec fn copies(entrances: [Entrance], letters: [Letter], a: Id, b: Id, item: Ite
     + letters.count(letter => letter.carries(a, b, item))
 }
 
-pub fn Network.new(reaches: [Sections]) -> Network {
-  plan = Plan(reaches)
+pub fn Network.new(plan: Plan) -> Network {
   Network {
-    reaches,
-    entrances: List.filled_by(reaches.size, id => Entrance(id, plan)),
+    reaches: plan.reaches,
+    entrances: List.filled_by(plan.reaches.size, id => Entrance(id, plan)),
     letters: [],
-    ranks: List.filled_by(reaches.size, id => id),
-    rank_limit: reaches.size + 1,
+    ranks: plan.ranks,
+    rank_limit: plan.reaches.size + 1,
   }
 }
 

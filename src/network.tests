@@ -1,4 +1,5 @@
 import random
+import ./samples { draw_reversals }
 
 type Count = Int where 1 <= it <= 5
 
@@ -51,7 +52,9 @@ test "in any order of calls, trains never meet and all get through" (
 ) {
   var rng = random.new(seed)
   all = List<Size>.filled_by(section_count, section => section)
-  var network = Network(List.filled_by(entrance_count, _ => some_of(edit rng, all)))
+  var plan = Plan(List.filled_by(entrance_count, _ => some_of(edit rng, all)))
+  if each(false, true) { plan.place_tokens(draw_reversals(edit rng, plan.reaches)) }
+  var network = Network(plan)
   var trains_left = List.filled(entrance_count, 4), runners = List<Runner>(), cleared = 0
   for _ in 0..100_000 {
     if network.act_at_random(edit rng, edit trains_left, edit runners) { cleared += 1 }
@@ -64,7 +67,7 @@ test "in any order of calls, trains never meet and all get through" (
 
 test "a junction isn't at rest from a train's arrival until it has cleared" {
   route = sections.of([0])
-  var network = Network([route, route])
+  var network = Network(Plan([route, route]))
   expect network.is_at_rest()
   network.start(1, route)
   for (from, to) in [(1, 0), (0, 1)] {

@@ -81,10 +81,10 @@ spec fn Side.is_issued(self, item: Item) -> Bool {
   }
 }
 
-pub fn Pair.new(reaches: [Sections], near: Id, far: Id) -> Pair {
-  require near < reaches.size, far < reaches.size, near != far, reaches[near].has_any(reaches[far])
+pub fn Pair.new(plan: Plan, near: Id, far: Id) -> Pair {
+  require near < plan.reaches.size, far < plan.reaches.size, near != far
+  require plan.reaches[near].has_any(plan.reaches[far])
 
-  plan = Plan(reaches)
   Pair {
     near: Side { entrance: Entrance(near, plan), rival: far },
     far: Side { entrance: Entrance(far, plan), rival: near },

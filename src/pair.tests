@@ -40,7 +40,7 @@ fn Pair.act_at_random(
 test "a pair takes a signal box's calls, and all its trains get through" (seed: u32) {
   var rng = random.new(seed)
   reach = sections.of([0, 1, 2])
-  var pair = Pair([reach, reach], 0, 1), trains_left = 20, entered = 0
+  var pair = Pair(Plan([reach, reach]), 0, 1), trains_left = 20, entered = 0
   var held = List<List<List<Size>>>.filled(2, [])
   for _ in 0..2000 {
     if pair.act_at_random(edit rng, edit trains_left, edit held) { entered += 1 }

@@ -1,10 +1,16 @@
-// Which sections each entrance can reach, and so who its rivals are.
+// Which sections each entrance can reach, who its rivals are, and who starts with their tokens.
+import graph { Graph }
 import ./entrance { Id }
 import ./sections { Sections }
+
+// The pairs of rivals whose later entrance starts with their tokens, each as (later, earlier).
+pub type Reversals = Set<(Id, Id)>
 
 pub type Plan {
   pub readonly reaches: List<Sections>,  // by entrance, all the sections that its routes cross
   users: Map<Int, List<Id>>,             // by section, the entrances that reach it
+  pub readonly reversals: Reversals = Set(),
+  pub readonly ranks: List<Int>,  // by entrance
 }
   claim every section: Int {
     every id: Id {
@@ -12,16 +18,69 @@ pub type Plan {
     }
   }
 
+  // Of two rivals, the lower in rank starts with their tokens, so precedence starts with no cycle.
+  claim @ranks.size == @reaches.size and every rank in @ranks { 0 <= rank < @ranks.size }
+  claim every a in 0..@reaches.size {
+    every b in 0..@reaches.size {
+      if a != b and @reaches[b].has_any(@reaches[a]) and starts_with_tokens(@reversals, a, b) {
+        @ranks[a] < @ranks[b]
+      }
+    }
+  }
+
+pub fn starts_with_tokens(reversals: Reversals, id: Id, rival: Id) -> Bool {
+  if id < rival { not reversals.has((rival, id)) } else { reversals.has((id, rival)) }
+}
+
 spec fn lists(users: Map<Int, List<Id>>, section: Int, id: Id) -> Bool {
   users.get(section) is some(ids) and ids.has(id)
 }
 
 pub fn Plan.new(reaches: [Sections]) -> Plan {
-  claim identical(result.reaches, reaches)
+  claim identical(result.reaches, reaches) and result.reversals.is_empty()
 
   var users = Map<Int, List<Id>>()
   for id, reach in reaches { add_user(edit users, id, reach.list()) }
-  Plan { reaches, users }
+  Plan { reaches, users, ranks: List.filled_by(reaches.size, id => id) }
+}
+
+// Fails if precedence would start in a cycle, which could lock up the junction. Each entrance of
+// that `graph.Cycle` would start with the tokens that it shares with the next.
+pub fn Plan.place_tokens(edit self, reversals: Reversals) {
+  claim if succeeds { @reversals == reversals }
+
+  if reversals == @reversals { return }
+  @ranks = ranks_along(@reaches.size, @holders_and_rivals(reversals))
+  @reversals = reversals
+}
+
+// Each pair of rivals, with the one that would start with their tokens first.
+fn Plan.holders_and_rivals(self, reversals: Reversals) -> List<(Int, Int)> {
+  var pairs = List<(Int, Int)>()
+  for id in 0..@reaches.size {
+    for rival in @rivals_of(id) {
+      if starts_with_tokens(reversals, id, rival) { pairs.push((id, rival)) }
+    }
+  }
+
+  pairs
+}
+
+// Ranks the nodes so that every edge leads upward, or fails with a `graph.Cycle`.
+fn ranks_along(node_count: Size, edges: [(Int, Int)]) -> List<Int> {
+  claim if succeeds {
+    result.size == node_count and every rank in result { 0 <= rank < node_count }
+  }
+
+  claim if succeeds {
+    every edge in edges { result[edge.0] < result[edge.1] }
+  }
+
+  nodes =
+    Graph.from_edges(node_count, edges) else panic("there are under a billion pairs of rivals")
+  var ranks = List.filled(node_count, 0)
+  for position, node in nodes.reverse_toposort() { ranks[node] = node_count - 1 - position }
+  ranks
 }
 
 fn add_user(edit users: Map<Int, List<Id>>, id: Id, reach: [Size]) {

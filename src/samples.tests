@@ -1,6 +1,24 @@
 // Layouts for tests. They're small and busy, so that most trains have a dispute.
 import random
 import ./layout { Layout, parse }
+import ./plan { Reversals }
+import ./sections { Sections }
+
+// Puts the entrances in a random order, which can give any start that has no cycle.
+pub fn draw_reversals(edit rng: random.Rng, reaches: [Sections]) -> Reversals {
+  var order = List<Size>.filled_by(reaches.size, id => id)
+  rng.shuffle(edit order)
+  var reversals: Reversals = Set()
+  for position, holder in order {
+    for rival in order[position + 1..] {
+      if holder > rival and reaches[holder].has_any(reaches[rival]) {
+        reversals.add((holder, rival))
+      }
+    }
+  }
+
+  reversals
+}
 
 // Returns one time, or else one for each section, which add up to the run if it's long enough.
 // `sectional_halves` is the chance of the second, from 0 for never to 2 for always.
