@@ -1,6 +1,7 @@
 // A junction and its trains, and the file that describes them.
 import unicode
 import ./entrance { Id }
+import ./plan { Plan, Reversals }
 import ./sections { Sections }
 
 // A time or a length of time, in simulated seconds.
@@ -34,6 +35,7 @@ pub data Layout {
   routes: List<Route>,
   trains: List<Train>,  // in order of arrival, and in the file's order where they tie
   delay: Seconds,       // how long a message takes
+  reversals: Reversals,
 }
 
 pub data Mistake { line: Int, message: Text }
@@ -61,6 +63,14 @@ pub fn Layout.reaches(self) -> List<Sections> {
   var reaches = List.filled(@entrances.size, sections.empty())
   for route in @routes { reaches[route.entrance].add_all(route.sections) }
   reaches
+}
+
+pub fn Layout.plan(self) -> Plan {
+  claim @is_covered_by(result.reaches) and result.reversals == @reversals
+
+  var plan = Plan(@reaches())
+  plan.place_tokens(@reversals) catch _ { panic("a layout with a cycle is refused as it's read") }
+  plan
 }
 
 pub spec fn Layout.is_covered_by(self, reaches: [Sections]) -> Bool {
@@ -111,6 +121,8 @@ type Parser {
   declared_entrances: Set<Text> = Set(),  // only a check, since positions come from first routes
   train_names: Set<Text> = Set(),
   routes: List<Route> = [],
+  reaches: List<Sections> = [],             // by entrance, what its routes so far cross
+  token_lines: Map<(Id, Id), Int> = Map(),  // each `tokens` line's number, by its two entrances
   trains: List<Train> = [],
   delay: Seconds? = none,
 }
@@ -118,6 +130,8 @@ type Parser {
 pub fn parse(file: [u8]) -> Layout {
   var parser = Parser {}
   for line in with_line_feeds(file).split('\n') { parser.read_line(line) }
+  reversals = Set.of(parser.token_lines.keys().filter(((holder, rival)) => holder > rival))
+  parser.refuse_cycle(reversals)
   parser.trains.sort_by_int(train => train.arrives)
   Layout {
     sections: parser.section_ids.keys(),
@@ -125,6 +139,7 @@ pub fn parse(file: [u8]) -> Layout {
     routes: take parser.routes,
     trains: take parser.trains,
     delay: parser.delay else 1,
+    reversals,
   }
 }
 
@@ -172,6 +187,7 @@ fn Parser.read_line(edit self, line: [u8]) {
     ["route", name, "from", entrance, "over", _, ..] => @add_route(name, entrance, words[5..])
     ["train", name, "on", route, "at", arrives, "for", _, ..] =>
       @add_train(name, route, @seconds(arrives, 0), words[7..].map(word => @seconds(word, 1)))
+    ["tokens", "with", holder, "not", rival] => @place_tokens(holder, rival)
     ["delay", seconds] => {
       if @delay is not none { fail @mistake("the delay is already set") }
       @delay = @seconds(seconds, 1)
@@ -185,8 +201,9 @@ table form_of(keyword: Str) -> Str {
   "entrances" => "`entrances NAME...`"
   "route"     => "`route NAME from ENTRANCE over SECTION...`"
   "train"     => "`train NAME on ROUTE at SECOND for SECONDS...`"
+  "tokens"    => "`tokens with ENTRANCE not RIVAL`"
   "delay"     => "`delay SECONDS`"
-  else        => "a line that begins with sections, entrances, route, train or delay"
+  else        => "a line that begins with sections, entrances, route, train, tokens or delay"
 }
 
 fn Parser.seconds(self, word: Str, least: Seconds) -> Seconds {
@@ -221,6 +238,8 @@ fn Parser.add_route(edit self, name: Str, entrance_name: Str, section_names: [St
   }
 
   entrance = @entrance_ids.get_or_insert(entrance_name, @entrance_ids.size)
+  @reaches.grow_to(@entrance_ids.size, sections.empty())
+  @reaches[entrance].add_all(crossed)
   @route_ids.put(name, @routes.size)
   @routes.push(Route { name, entrance, sections: crossed, path })
 }
@@ -237,4 +256,47 @@ fn Parser.add_train(edit self, name: Str, route_name: Str, arrives: Seconds, tim
   }
 
   @trains.push(Train { name, route, arrives, times })
+}
+
+fn Parser.entrance_with_route(self, name: Str) -> Id {
+  @entrance_ids.get(name) else fail @mistake("no earlier line has a route from {name}")
+}
+
+fn Parser.place_tokens(edit self, holder_name: Str, rival_name: Str) {
+  holder = @entrance_with_route(holder_name)
+  rival = @entrance_with_route(rival_name)
+  if holder == rival or not @reaches[holder].has_any(@reaches[rival]) {
+    fail @mistake("no earlier routes make {holder_name} and {rival_name} rivals")
+  }
+
+  if @token_lines.has((holder, rival)) or @token_lines.has((rival, holder)) {
+    fail @mistake("the tokens of {holder_name} and {rival_name} are already placed")
+  }
+
+  @token_lines[(holder, rival)] = @line
+}
+
+// This has to wait for the end of the file, since a later route can make a cycle, and a later
+// `tokens` line can break one.
+fn Parser.refuse_cycle(self, reversals: Reversals) {
+  if reversals.is_empty() { return }
+  var plan = Plan(@reaches)
+  plan.place_tokens(reversals) catch cycle { fail @cycle_mistake(cycle.nodes) }
+}
+
+// Lists the ring's pairs, starting from the last line that reverses one.
+fn Parser.cycle_mistake(self, ring: [u32]) -> Mistake {
+  var pairs = List<(Id, Id)>.filled_by(ring.size, at => (ring[at], ring[(at + 1) % ring.size]))
+  var line = 0, first = 0
+  for at, (holder, rival) in pairs {
+    if holder > rival and @token_lines[(holder, rival)] > line {
+      line = @token_lines[(holder, rival)]
+      first = at
+    }
+  }
+
+  pairs.rotate_left(first)
+  names = @entrance_ids.keys()
+  listed = pairs.map(((holder, rival)) => "{names[holder]} not {names[rival]}").join(", ")
+  Mistake { line, message: "precedence would form a cycle: tokens with {listed}" }
 }

@@ -45,7 +45,7 @@ fn complaint(line: Str) -> Text {
 }
 
 test complaint {
-  "signal 4"                      => "3: expected a line that begins with sections, entrances, route, train or delay"
+  "signal 4"                      => "3: expected a line that begins with sections, entrances, route, train, tokens or delay"
   "sections"                      => "3: expected `sections NAME...`"
   "sections B"                    => "3: there's already a section B"
   "sections \u{1b}[2J"            => "3: there's a control character here"
@@ -89,6 +89,53 @@ test complaint_about_times {
   "1 1 1000000001" => "5: 1000000001 isn't a whole number of seconds from 1 to 1000000000"
 }
 
+// North is a rival of both the others, and yard has no route.
+const chain = """
+  sections A B C
+  entrances west north east yard
+  route w from west over A B
+  route n from north over B C
+  route e from east over C
+
+  """
+
+fn complaint_about_tokens(lines: Str) -> Text {
+  _ = parse(chain + lines) catch mistake { return "{mistake.line}: {mistake.message}" }
+  "none"
+}
+
+test complaint_about_tokens {
+  "tokens with north not west"      => "none"
+  "tokens"                          => "6: expected `tokens with ENTRANCE not RIVAL`"
+  "tokens with yard and west"       => "6: expected `tokens with ENTRANCE not RIVAL`"
+  "tokens for north not west"       => "6: expected `tokens with ENTRANCE not RIVAL`"
+  "tokens with north not west east" => "6: expected `tokens with ENTRANCE not RIVAL`"
+  "tokens with yard not south"      => "6: no earlier line has a route from yard"
+  "tokens with west not south"      => "6: no earlier line has a route from south"
+  "tokens with yard not yard"       => "6: no earlier line has a route from yard"
+  "tokens with west not west"       => "6: no earlier routes make west and west rivals"
+  "tokens with east not west\nroute x from east over A" => "6: no earlier routes make east and west rivals"
+  "tokens with north not west\ntokens with west not north" => "7: the tokens of west and north are already placed"
+  "tokens with west not north\ntokens with north not west" => "7: the tokens of north and west are already placed"
+  "tokens with west not north\ntokens with west not north" => "7: the tokens of west and north are already placed"
+}
+
+test "a later route can make a cycle, which is reported at the last line that reverses a pair of it" {
+  lines = "tokens with north not west\ntokens with east not north\n"
+  closed = lines + "route x from east over A\n"
+  expect complaint_about_tokens(lines) == "none"
+  expect complaint_about_tokens(closed + each("", "tokens with west not east"))
+    == "7: precedence would form a cycle: tokens with east not north, north not west, west not east"
+  expect complaint_about_tokens(closed + "delay") == "9: expected `delay SECONDS`"
+}
+
+test "a later tokens line can break a cycle" {
+  lines = "route x from east over A\ntokens with east not west\n"
+  expect complaint_about_tokens(lines)
+    == "7: precedence would form a cycle: tokens with east not west, west not north, north not east"
+  expect complaint_about_tokens(lines + "tokens with east not north") == "none"
+}
+
 const some_names: List<Text> = ["A", "a", "over", "7", "Köln", "Orléans", "서울"]
 
 // Returns a layout, and the lines of a file that describes it.
@@ -119,7 +166,7 @@ fn draw_layout(edit rng: random.Rng, names: [Text] = some_names) -> (Layout, Lis
   }
 
   trains.sort_by(train => train.arrives)
-  (Layout { sections: section_names, entrances, routes, trains, delay }, lines)
+  (Layout { sections: section_names, entrances, routes, trains, delay, reversals: Set() }, lines)
 }
 
 fn one_of(edit rng: random.Rng, choices: [Str]) -> Text { choices[rng.below(choices.size)] }

@@ -4,7 +4,7 @@ import unicode
 import ./entrance { Id }
 import ./layout { Layout }
 import ./link { Message }
-import ./plan { Plan }
+import ./plan { Plan, starts_with_tokens }
 import ./sections { in_both }
 import ./signal_box { Deed, Event, Hold }
 import ./tally { Tally }
@@ -15,10 +15,12 @@ pub fn write_rivals(layout: Layout, write: fn([u8]) fails io.Error) {
   reaches = layout.reaches()
   plan = Plan(reaches)
   var has_rivals = false
-  for first, name in layout.entrances {
-    for second in plan.rivals_of(first).filter(rival => rival > first) {
+  for earlier in 0..layout.entrances.size {
+    for later in plan.rivals_of(earlier).filter(rival => rival > earlier) {
+      is_reversed = starts_with_tokens(layout.reversals, later, earlier)
+      (first, second) = if is_reversed { (later, earlier) } else { (earlier, later) }
       shared = layout.section_names(in_both(reaches[first], reaches[second]).list())
-      write("{name} and {layout.entrances[second]} share {shared}\n")
+      write("{layout.entrances[first]} and {layout.entrances[second]} share {shared}\n")
       has_rivals = true
     }
   }

@@ -122,7 +122,7 @@ pub proof fn followers_never_meet(
 pub spec fn SignalBox.is_set_up_for(self, id: Id, layout: Layout, plan: Plan) -> Bool {
   @id == id
     and layout.is_covered_by(plan.reaches)
-    and @entrance.is_new(id, plan.reaches, plan.reversals)
+    and @entrance.is_new(id, plan.reaches, layout.reversals)
     and layout.are_trains_of(@trains, id)
     and @entered_count == 0
 }
