@@ -58,6 +58,13 @@ test "a long line of entrances takes little time" {
   expect run_within(tasks.Limits { cpu: :total(1s) }, file) succeeds
 }
 
+test "so does one with a tokens line for each pair" {
+  var file = many_entrances(4000, id => id - 1)
+  for id in 2..=4000 { file.add("tokens with e{id} not e{id - 1}\n") }
+  expect tasks.isolated(tasks.Limits { cpu: :total(1s) }, f: () => { _ = parse(file) }) succeeds
+  expect run_within(tasks.Limits { cpu: :total(1s) }, file) succeeds
+}
+
 test "so does any layout whose entrances have few rivals" {
   var rng = random.new(u32(each(0..5)))  // Each of these runs takes over a second.
   file = many_entrances(4000, id => rng.between(id / 2, id - 1))

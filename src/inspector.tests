@@ -45,14 +45,11 @@ pub fn inspect(layout: Layout, events: [Event]) -> ignorable List<Reason> {
   var inspector = Inspector {}
   for first in layout.routes {
     for second in layout.routes.filter(route => route.entrance > first.entrance) {
+      is_reversed = layout.reversals.has((second.entrance, first.entrance))
+      owner = if is_reversed { second.entrance } else { first.entrance }
       for section in first.sections.list().filter(each => second.sections.has(each)) {
-        inspector.places[token(first.entrance, second.entrance, section)] = Place {
-          owner: first.entrance,
-        }
-
-        inspector.places[token(first.entrance, second.entrance, none)] = Place {
-          owner: first.entrance,
-        }
+        inspector.places[token(first.entrance, second.entrance, section)] = Place { owner }
+        inspector.places[token(first.entrance, second.entrance, none)] = Place { owner }
       }
     }
   }

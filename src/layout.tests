@@ -1,5 +1,6 @@
 import random
 import unicode
+import ./samples { draw_reversals }
 
 const start = "sections A B\nroute r from west over A\n"
 
@@ -327,4 +328,35 @@ test "an entrance that's undeclared, declared twice or declared late is a mistak
     changed.insert(at, line)
     expect parse(retyped(edit rng, changed.join("\n"))) fails Mistake { line: at + 1, message }
   }
+}
+
+// Gives each pair of rivals a `tokens` line, anywhere after the routes that first make them rivals.
+fn place_all_tokens(edit rng: random.Rng, layout: Layout, edit lines: List<Text>) {
+  var placed = Set<(Id, Id)>()
+  for index, route in layout.routes {
+    for other in layout.routes[..index] {
+      (later, earlier) = (max(route.entrance, other.entrance), min(route.entrance, other.entrance))
+      if later == earlier or not route.sections.has_any(other.sections) { continue }
+      if not placed.add((later, earlier)) { continue }
+      var names = [layout.entrances[earlier], layout.entrances[later]]
+      if layout.reversals.has((later, earlier)) { names.reverse() }
+      route_at = lines.find_where(line => line.starts_with("route {route.name} "))
+        else panic("each route has a line")
+      lines.insert(rng.between(route_at + 1, lines.size), "tokens with {names.join(" not ")}")
+    }
+  }
+}
+
+test "tokens lines change only the pairs that they reverse, and so nothing if there are none" (
+  seed: u32,
+) {
+  var rng = random.new(seed)
+  var (layout, lines) = draw_layout(edit rng)
+  if each(false, true) {
+    layout.reversals = draw_reversals(edit rng, layout.reaches())
+  }
+
+  place_all_tokens(edit rng, layout, edit lines)
+  if each(false, true) { _ = declare_entrances(edit rng, layout, edit lines) }
+  expect parse(retyped(edit rng, lines.join("\n"))) == layout
 }

@@ -89,7 +89,9 @@ test "each pair of rivals is listed once, with all that it shares" (seed: u32) {
       }
 
       if shared != "" {
-        pairs.add("{first_name} and {junction.entrances[second]} share{shared}\n")
+        var names = [first_name, junction.entrances[second]]
+        if junction.reversals.has((second, first)) { names.reverse() }
+        pairs.add("{names.join(" and ")} share{shared}\n")
       }
     }
   }
@@ -103,6 +105,19 @@ test "each pair of rivals is listed once, with all that it shares" (seed: u32) {
   var printed = List<u8>()
   write_rivals(junction, bytes => printed.extend(bytes))
   expect printed.utf8_lossy() == "RIVALS\n{pairs}{last_line}\n"
+}
+
+test "each section token is first sent by the entrance that RIVALS names first" (seed: u32) {
+  junction = each(busy_layout(seed), station_layout(seed))
+  var printed = List<u8>(), moved = Set<(Id, Id, Size)>()
+  write_rivals(junction, bytes => printed.extend(bytes))
+  for Event { entrance, deed, .. } in threads.run(junction, 1) {
+    :sent(rival, message) = deed else continue
+    for section in message.tokens {
+      if not moved.add((min(entrance, rival), max(entrance, rival), section)) { continue }
+      expect printed.contains("\n{junction.entrances[entrance]} and {junction.entrances[rival]} ")
+    }
+  }
 }
 
 test "each row of totals counts its trips, those that waited and the longest wait" (seed: u32) {

@@ -20,6 +20,17 @@ pub fn draw_reversals(edit rng: random.Rng, reaches: [Sections]) -> Reversals {
   reversals
 }
 
+// Half of the time, this adds `tokens` lines.
+fn parse_with_any_start(edit rng: random.Rng, take file: Text) -> Layout {
+  usual = parse(file)
+  if rng.below(2) == 0 { return usual }
+  for (holder, rival) in draw_reversals(edit rng, usual.reaches()) {
+    file.add("tokens with {usual.entrances[holder]} not {usual.entrances[rival]}\n")
+  }
+
+  parse(file)
+}
+
 // Returns one time, or else one for each section, which add up to the run if it's long enough.
 // `sectional_halves` is the chance of the second, from 0 for never to 2 for always.
 fn draw_times(
@@ -61,7 +72,7 @@ pub fn busy_layout(seed: u32) -> Layout {
     file.add("train t{train} on r{route} at {rng.between(0, last_arrival)} for {times}\n")
   }
 
-  parse(file)
+  parse_with_any_start(edit rng, file)
 }
 
 // A station whose trains cross a throat quickly and then stand at a platform, so that an entrance
@@ -82,7 +93,7 @@ pub fn station_layout(seed: u32) -> Layout {
     file.add("train t{train} on r{train} at {rng.below(60)} for {times.join(" ")}\n")
   }
 
-  parse(file)
+  parse_with_any_start(edit rng, file)
 }
 
 // A layout whose routes are short, so that one entrance can hold up another through a third. It has
@@ -111,5 +122,5 @@ pub fn flooded_layout(seed: u32, flood_time: Int) -> Layout {
     }
   }
 
-  parse(file)
+  parse_with_any_start(edit rng, file)
 }
