@@ -66,7 +66,7 @@ pub fn Layout.reaches(self) -> List<Sections> {
 }
 
 pub fn Layout.plan(self) -> Plan {
-  claim @is_covered_by(result.reaches) and result.reversals == @reversals
+  claim @is_covered_by(result.reaches) and identical(result.reversals, @reversals)
 
   var plan = Plan(@reaches())
   plan.place_tokens(@reversals) catch _ { panic("a layout with a cycle is refused as it's read") }

@@ -9,8 +9,8 @@ pub type Reversals = Set<(Id, Id)>
 pub type Plan {
   pub readonly reaches: List<Sections>,  // by entrance, all the sections that its routes cross
   users: Map<Int, List<Id>>,             // by section, the entrances that reach it
+  pub readonly ranks: List<Int>,         // by entrance
   pub readonly reversals: Reversals = Set(),
-  pub readonly ranks: List<Int>,  // by entrance
 }
   claim every section: Int {
     every id: Id {
@@ -22,14 +22,21 @@ pub type Plan {
   claim @ranks.size == @reaches.size and every rank in @ranks { 0 <= rank < @ranks.size }
   claim every a in 0..@reaches.size {
     every b in 0..@reaches.size {
-      if a != b and @reaches[b].has_any(@reaches[a]) and starts_with_tokens(@reversals, a, b) {
-        @ranks[a] < @ranks[b]
-      }
+      if is_holder(@reaches, @reversals, a, b) { @ranks[a] < @ranks[b] }
     }
   }
 
 pub fn starts_with_tokens(reversals: Reversals, id: Id, rival: Id) -> Bool {
   if id < rival { not reversals.has((rival, id)) } else { reversals.has((id, rival)) }
+}
+
+// Whether these two are rivals, and `a` starts with their tokens.
+spec fn is_holder(reaches: [Sections], reversals: Reversals, a: Id, b: Id) -> Bool {
+  a < reaches.size
+    and b < reaches.size
+    and a != b
+    and reaches[b].has_any(reaches[a])
+    and starts_with_tokens(reversals, a, b)
 }
 
 spec fn lists(users: Map<Int, List<Id>>, section: Int, id: Id) -> Bool {
@@ -47,18 +54,40 @@ pub fn Plan.new(reaches: [Sections]) -> Plan {
 // Fails if precedence would start in a cycle, which could lock up the junction. Each entrance of
 // that `graph.Cycle` would start with the tokens that it shares with the next.
 pub fn Plan.place_tokens(edit self, reversals: Reversals) {
-  claim if succeeds { @reversals == reversals }
+  claim if succeeds { identical(@reversals, reversals) }
+  claim identical(@reaches, old @reaches)
 
-  if reversals == @reversals { return }
-  @ranks = ranks_along(@reaches.size, @holders_and_rivals(reversals))
+  if reversals != @reversals {
+    @ranks = ranks_along(@reaches.size, @holders_and_rivals(reversals))
+  }
+
   @reversals = reversals
 }
 
 // Each pair of rivals, with the one that would start with their tokens first.
 fn Plan.holders_and_rivals(self, reversals: Reversals) -> List<(Int, Int)> {
+  claim every a in 0..@reaches.size {
+    every b in 0..@reaches.size {
+      if is_holder(@reaches, reversals, a, b) { result.has((a, b)) }
+    }
+  }
+
   var pairs = List<(Int, Int)>()
   for id in 0..@reaches.size {
-    for rival in @rivals_of(id) {
+    invariant every a in 0..id {
+      every b in 0..@reaches.size {
+        if is_holder(@reaches, reversals, a, b) { pairs.has((a, b)) }
+      }
+    }
+
+    spec before = pairs
+    rivals = @rivals_of(id)
+    for index, rival in rivals {
+      invariant every pair in before { pairs.has(pair) }
+      invariant every b in rivals[..index] {
+        if starts_with_tokens(reversals, id, b) { pairs.has((id, b)) }
+      }
+
       if starts_with_tokens(reversals, id, rival) { pairs.push((id, rival)) }
     }
   }
@@ -79,7 +108,24 @@ fn ranks_along(node_count: Size, edges: [(Int, Int)]) -> List<Int> {
   nodes =
     Graph.from_edges(node_count, edges) else panic("there are under a billion pairs of rivals")
   var ranks = List.filled(node_count, 0)
-  for position, node in nodes.reverse_toposort() { ranks[node] = node_count - 1 - position }
+  order = nodes.reverse_toposort()
+  prove every node in 0..node_count { order.has(u32(node)) }
+  top = node_count - 1
+  for position, node in reverse order {
+    invariant every i in position..order.size {
+      top - i <= ranks[order[i]] <= top and order[top - ranks[order[i]]] == order[i]
+    }
+
+    ranks[node] = top - position
+  }
+
+  prove every edge in edges { ranks[edge.0] < ranks[edge.1] } by {
+    prove 0 <= edge.0 < node_count
+    prove order.has(u32(edge.0))
+    prove order[top - ranks[edge.0]] == edge.0
+    prove any i in 0..top - ranks[edge.0] { order[i] == edge.1 }
+  }
+
   ranks
 }
 

@@ -63,7 +63,7 @@ fn start_others(entrance_count: Size, thread_count: Size) -> List<Id> {
 }
 
 fn work_all(ids: [Id], layout: Layout, plan: Plan, trains: [List<TrainId>], bells: [tasks.Notify]) {
-  proved require layout.is_covered_by(plan.reaches), plan.reversals == layout.reversals
+  proved require layout.is_covered_by(plan.reaches), identical(plan.reversals, layout.reversals)
   proved require every id in 0..trains.size { layout.are_trains_of(trains[id], id) }
   claim before work(box, id, _, _) { box.is_set_up_for(id, layout, plan) }
 
