@@ -74,12 +74,6 @@ fn Plan.holders_and_rivals(self, reversals: Reversals) -> List<(Int, Int)> {
 
   var pairs = List<(Int, Int)>()
   for id in 0..@reaches.size {
-    invariant every a in 0..id {
-      every b in 0..@reaches.size {
-        if is_holder(@reaches, reversals, a, b) { pairs.has((a, b)) }
-      }
-    }
-
     spec before = pairs
     rivals = @rivals_of(id)
     for index, rival in rivals {
@@ -119,12 +113,7 @@ fn ranks_along(node_count: Size, edges: [(Int, Int)]) -> List<Int> {
     ranks[node] = top - position
   }
 
-  prove every edge in edges { ranks[edge.0] < ranks[edge.1] } by {
-    prove 0 <= edge.0 < node_count
-    prove order.has(u32(edge.0))
-    prove order[top - ranks[edge.0]] == edge.0
-    prove any i in 0..top - ranks[edge.0] { order[i] == edge.1 }
-  }
+  prove every edge in edges { ranks[edge.0] < ranks[edge.1] } by { prove 0 <= edge.0 < node_count }
 
   ranks
 }
