@@ -107,3 +107,18 @@ test "an entrance can yield for one train while it keeps tokens for another" {
     and message.tokens == [0]
     and message.yielded() == [0]
 }
+
+// This is why a Plan refuses such a start.
+test "a ring would lock up if each started with the tokens that it shares with the next" {
+  routes = [sections.of([0, 1]), sections.of([1, 2]), sections.of([2, 0])]
+  var entrances = List.filled_by(3, id => Entrance {
+    links: Map<Id, Link>.of_pairs([
+      ((id + 1) % 3, Link(routes[id], routes[(id + 1) % 3], true)),
+      ((id + 2) % 3, Link(routes[id], routes[(id + 2) % 3], false)),
+    ]),
+  })
+
+  for id in 0..3 { entrances[id].start(routes[id]) }
+  _ = settle(edit entrances)
+  expect phases(entrances) == [:waiting, :waiting, :waiting]
+}

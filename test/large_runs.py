@@ -8,6 +8,7 @@ import resource
 import subprocess
 import time
 
+RIVALS = re.compile(r"^(\S+) and (\S+) share ", re.MULTILINE)
 TRIP = re.compile(r"(\S+) from (\S+) over (.*): arrives (\d+), enters (\d+), clears (\d+) ")
 WAIT = re.compile(r" +(\d+) to +(\d+)  (.*)")
 RELEASE = re.compile(r"(\S+) at (\d+)")
@@ -34,6 +35,12 @@ def write_layout(entrances, sections, trains, last_arrival, is_sectional=False):
             print(f"train T{train} on r{route} at {arrives} for", *times, file=file)
             expected[f"T{train}"] = (*routes[route], arrives, times)
     return expected
+
+
+def place_tokens(pairs):
+    with open("layout", "a") as file:
+        for holder, rival in pairs:
+            print(f"tokens with {holder} not {rival}", file=file)
 
 
 def run(*options, open_files=None):
@@ -112,6 +119,20 @@ with open("layout") as file:
 with open("layout", "w") as file:
     file.write(summed)
 assert run("--timeline", "--threads", "1")[0] == whole, "--whole-routes isn't the summed layout"
+
+# Every pair of rivals has a `tokens` line, first as it would start anyway, and then reversed.
+expected = write_layout(300, 600, 5_000, 2_500)
+usual = run("--timeline", "--threads", "1")[0]
+pairs = RIVALS.findall(usual)
+place_tokens(pairs)
+assert run("--timeline", "--threads", "1")[0] == usual, "repeating the usual start changes the run"
+
+write_layout(300, 600, 5_000, 2_500)
+reversed_pairs = [(second, first) for first, second in pairs]
+place_tokens(reversed_pairs)
+report = run()[0]
+check(report, expected)
+assert pairs and RIVALS.findall(report) == reversed_pairs, "RIVALS doesn't follow the tokens lines"
 
 # A thread takes two open files, so this system can't give each entrance its own.
 expected = write_layout(150, 300, 1_000, 1_000)
