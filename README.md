@@ -13,7 +13,7 @@ A simulator for signaling trainees, in which train routes share a junction with 
 ## A layout
 Name each section and route before you use it. Times are simulated seconds.
 
-Declare your entrances before the first route, on one `entrances` line or several, and a route from any other is a mistake. That's optional, but without it a misspelled entrance becomes a new one. The line only checks: the order of entrances, and so who starts with the tokens, comes from their first routes, and one with no route appears nowhere in the report.
+Declare your entrances before the first route, on one `entrances` line or several, and a route from any other is a mistake. That's optional, but without it a misspelled entrance becomes a new one. The line only checks: the order of entrances comes from their first routes, and one with no route appears nowhere in the report.
 
 `#` starts a comment where it begins a word: at the start of a line, or after any kind of space. Anywhere else it's an ordinary character, so `Track#1` is a name and `for 10#slow` is a mistake. A name can't have a space or begin with `#`: `Track #1` is read as `Track` and a comment, with no warning.
 
@@ -57,6 +57,19 @@ A rival can have a section's token from the second of its release. An entrance c
 
 `--whole-routes` runs a layout as if each train had only the sum of its times, to show what sectional release buys. In examples/station.txt, it raises the express's wait from 15 s to 152 s, and the freight train's from 6 s to 116 s.
 
+## Who starts with the tokens
+Of two rivals, the one whose first route comes earlier starts with their tokens. A `tokens` line chooses for one pair alone:
+
+    tokens with north not west
+
+North then starts with the token for every section that it shares with west, even through later routes, and with their precedence token, spent. The pair keeps its place under RIVALS, as `north and west share B`. Each pair may have one such line, anywhere after the routes that make them rivals.
+
+A spent precedence token goes to the rival on request, so the one that starts with the tokens starts behind in precedence. If each entrance of a ring started with the tokens that it shares with the next, precedence would form a cycle, and their trains could wait for each other for ever. Such a layout is a mistake. Adding `tokens with east not west` to examples/triangle.txt gives:
+
+    junction: line 16: precedence would form a cycle: tokens with east not west, west not north, north not east
+
+To mend that, reverse another of those pairs too, as with `tokens with east not north`.
+
 ## How it works
 - Two entrances are *rivals* if their routes share a section. They have one token for each section that they share, and a train enters when its entrance has every token for its route.
 - A token stays where it is until it's asked for. It's then given up, unless it's in use, or its holder needs it and has precedence. To give up a token that you need is to *yield*.
@@ -77,7 +90,7 @@ Three costs grow faster than the layout. Each route and each pair of rivals keep
 - Whenever an entrance answers a rival, it gives up exactly the requested section tokens that it isn't using, and doesn't both need and have precedence for. It passes the precedence token exactly when that's spent and requested.
 - It asks once for each section token that its train lacks, and for each precedence token that it lacks while it's gathering. It asks for nothing else, and sends no empty message.
 - It starts gathering when a train has to wait, and spends its precedence exactly when it has gathered all the tokens and has no train waiting.
-- Precedence never forms a cycle.
+- Precedence never forms a cycle, from any placing of the tokens that's accepted (src/plan.stet). That only those with a cycle are refused is just tested.
 - An entrance that has precedence over a rival, or is owed it, stays ahead for as long as its train waits. Meanwhile no train of that rival's enters a section for which the request has arrived.
 - The junction never locks up: if no train is running, no message is on its way and no entrance has anything to do, then no train is waiting.
 - Nor does gathering: once all that's due has been sent and received, if any entrances are gathering, then one of them has all its precedence tokens.
@@ -87,7 +100,7 @@ Three costs grow faster than the layout. Each route and each pair of rivals keep
 - One that's keeping a requested section owes the other precedence as soon as it has spent its own.
 
 **The code around them:**
-- Each signal box that a run starts is given exactly its entrance's trains, in order, and shares a token for every section of its routes with each entrance whose routes cross it too (src/threads.stet).
+- Each signal box that a run starts is given exactly its entrance's trains, in order, and shares a token for every section of its routes with each entrance whose routes cross it too. Each pair's section tokens, and its precedence token, spent, start with the earlier entrance, or with the later if the layout reverses that pair (src/threads.stet). Reading the `tokens` lines, and naming that entrance first under RIVALS, are only tested.
 - An entrance has a section in use exactly while its box's log shows a train holding it: one that has entered over it, and has neither released it nor cleared. The log never shows two of the entrance's trains holding one section (src/signal_box.stet). Which section a train releases next, and the times in the log, are only tested.
 - The step behind `--whole-routes` leaves each train with only the sum of its times, and changes nothing else in the layout (src/layout.stet).
 - In each turn, a signal box sends every rival all that's due. Each token that it had or received is then either still there or in exactly one letter, and it logs as many messages as it sends (src/signal_box.stet).
@@ -97,11 +110,12 @@ Three costs grow faster than the layout. Each route and each pair of rivals keep
 **Where the proofs stop.** Each part is proved by itself. The claims about a junction and a pair use the real entrances, joined by plain lists of letters. The last group shows that the boxes and wires behave as those lists do, but no one proof covers the running program. Nor do the proofs say that a call ends, or that it doesn't panic.
 
 ## What's only tested
-- Reading the layout. Random layouts are read back from files with every kind of line ending, space and invisible character, with punctuation in their names and any bytes in their comments. A stray character in a word has to change the layout or be a mistake. Declaring the entrances, in any order, has to leave the layout as it was, and an undeclared, repeated or late one has to be refused.
-- Starting and waking the threads, setting their alarms, and giving the wires the layout's delay. An inspector replays random runs a second at a time, and requires exactly the movements and messages that the rules call for, so a train has to hold each section until exactly its release, and come to the signal in the first second that it may, and may not stand at a signal that it could pass. A script checks the built program's reports, also where the system refuses some of the threads, and that `--whole-routes` gives the summed layout's output.
+- Reading the layout. Random layouts are read back from files with every kind of line ending, space and invisible character, with punctuation in their names and any bytes in their comments. A stray character in a word has to change the layout or be a mistake. Declaring the entrances, in any order, has to leave the layout as it was, and an undeclared, repeated or late one has to be refused. `tokens` lines have to change only the pairs that they reverse, so those that repeat the usual choice change nothing.
+- Which placings of tokens are refused. Among four entrances, every choice of rivals and of who starts is tried, and a refusal has to give a real cycle.
+- Starting and waking the threads, setting their alarms, and giving the wires the layout's delay. An inspector replays random runs, with and without `tokens` lines, a second at a time, and requires exactly the movements and messages that the rules call for, so a train has to hold each section until exactly its release, and come to the signal in the first second that it may, and may not stand at a signal that it could pass. A script checks the built program's reports, also where the system refuses some of the threads, and that `--whole-routes` gives the summed layout's output.
 - No train starves. The proofs give the steps of that argument, but not its conclusion. The limits in NOTES.md on waiting and passing are tested on random layouts of up to six entrances, under floods that outlast the longest wait allowed.
-- The report. On random runs, each second of a printed wait has to account for exactly the tokens that the train lacks, with the right rival, train and reason. Before the signal, it has to name exactly the trains and sections that are in the way. The `releases` lines, the order of a trip's lines and where its `keeps` lines end, the list of rivals and each entrance's counts are tested on random runs too, and the rest on examples.
+- The report. On random runs, each second of a printed wait has to account for exactly the tokens that the train lacks, with the right rival, train and reason. Before the signal, it has to name exactly the trains and sections that are in the way. The `releases` lines, the order of a trip's lines and where its `keeps` lines end, the order of `keeps` lines in the timeline, the list of rivals, that a token is first sent by the rival named first, and each entrance's counts are tested on random runs too, and the rest on examples.
 - The time and memory that large layouts take.
 
 ## What's checked as it runs
-A run stops with a panic if it ends before every train has cleared, if a message comes from an entrance that isn't a rival, if a train releases a section that it doesn't hold or clears twice, if one comes to the signal while its entrance has some of its route in use, or if a thread ends a turn that it hasn't begun.
+A run stops with a panic if it's given a layout whose precedence would start in a cycle, if it ends before every train has cleared, if a message comes from an entrance that isn't a rival, if a train releases a section that it doesn't hold or clears twice, if one comes to the signal while its entrance has some of its route in use, or if a thread ends a turn that it hasn't begun.
