@@ -87,27 +87,28 @@ Three costs grow faster than the layout. Each route and each pair of rivals keep
 **The entrances,** in any layout, in whatever order they act, and however late their messages are (src/entrance.stet and src/network.stet):
 - Two entrances never have the same section in use, and a train never enters a section that its own entrance has in use.
 - Every token exists exactly once, at one of its two rivals or on its way between them.
-- Whenever an entrance answers a rival, it gives up exactly the requested section tokens that it isn't using, and doesn't both need and have precedence for. It passes the precedence token exactly when that's spent and requested.
+- When an entrance answers a rival, it gives up each requested section token, unless it's using it, or needs it and has precedence. It passes the precedence token if that's spent and requested. It gives up nothing else.
+- It starts *gathering* its precedence tokens when a train has to wait. It spends them exactly when it has gathered them all and has no train waiting.
 - It asks once for each section token that its train lacks, and for each precedence token that it lacks while it's gathering. It asks for nothing else, and sends no empty message.
-- It starts gathering when a train has to wait, and spends its precedence exactly when it has gathered all the tokens and has no train waiting.
-- Precedence never forms a cycle, from any placing of the tokens that's accepted (src/plan.stet). That only those with a cycle are refused is just tested.
-- An entrance that has precedence over a rival, or is owed it, stays ahead for as long as its train waits. Meanwhile no train of that rival's enters a section for which the request has arrived.
+- Precedence never forms a cycle, from any start that's accepted (src/plan.stet). That a start is refused only for a real cycle is just tested.
+- An entrance doesn't lose precedence over a rival while its train waits, even if the token has yet to reach it. Meanwhile the rival's trains may not enter a section once its request for that has arrived, but this part is only tested.
 - The junction never locks up: if no train is running, no message is on its way and no entrance has anything to do, then no train is waiting.
-- Nor does gathering: once all that's due has been sent and received, if any entrances are gathering, then one of them has all its precedence tokens.
+- Gathering never locks up: if some entrances are gathering, and no message is due or on its way, then one of them has all its precedence tokens.
 
 **Any two rivals,** if their messages stay in order, whatever the other entrances do (src/pair.stet):
-- They exchange at most five messages for each trip that either makes, plus one for each section that's released before its train clears.
-- One that's keeping a requested section owes the other precedence as soon as it has spent its own.
+- Over a whole run, they exchange at most five messages for each trip that either makes, plus one for each section that's released before its train clears. That's for each pair, so a trip can cost more where there are more rivals.
+- If one is keeping a section that the other has asked for, it has to pass the precedence token as soon as it has spent it.
 
-**The code around them:**
-- Each signal box that a run starts is given exactly its entrance's trains, in order, and shares a token for every section of its routes with each entrance whose routes cross it too. Each pair's section tokens, and its precedence token, spent, start with the earlier entrance, or with the later if the layout reverses that pair (src/threads.stet). Reading the `tokens` lines, and naming that entrance first under RIVALS, are only tested.
-- An entrance has a section in use exactly while its box's log shows a train holding it: one that has entered over it, and has neither released it nor cleared. The log never shows two of the entrance's trains holding one section (src/signal_box.stet). Which section a train releases next, and the times in the log, are only tested.
+**The code around them.** A *signal box* holds one entrance, its trains, and the log that the report is made from. The *wires* carry messages between boxes, and give a box a *turn* when it has something to do.
+- Each box starts with exactly its entrance's trains. For every section of its routes, it shares a token with each other entrance whose routes cross that section (src/threads.stet). Sorting the trains by arrival is only tested.
+- Each pair's section tokens and spent precedence token start with the entrance whose first route is earlier, unless the layout chooses the other (src/threads.stet). Reading the `tokens` lines, and naming that entrance first under RIVALS, are only tested.
+- An entrance has a section in use exactly while its log shows a train holding it, and the log never shows two of its trains holding one section (src/signal_box.stet). Which section a train releases next, and the times in the log, are only tested.
 - The step behind `--whole-routes` leaves each train with only the sum of its times, and changes nothing else in the layout (src/layout.stet).
-- In each turn, a signal box sends every rival all that's due. Each token that it had or received is then either still there or in exactly one letter, and it logs as many messages as it sends (src/signal_box.stet).
-- The wires hand each letter to its receiver once, unchanged, in order and after exactly the delay that they were made with. A run doesn't end with a letter unread (src/wires.stet).
-- A thread gives its box the mail of each turn that it gets, and gives the wires exactly the letters that the box wrote (src/threads.stet).
+- In each turn, a box sends every rival all that's due, loses or copies no token, and logs as many messages as it sends (src/signal_box.stet).
+- The wires hand each message to its receiver once, unchanged, in order and after exactly their delay. A run doesn't end with a message unread (src/wires.stet).
+- A thread passes every message between its box and the wires, unchanged (src/threads.stet).
 
-**Where the proofs stop.** Each part is proved by itself. The claims about a junction and a pair use the real entrances, joined by plain lists of letters. The last group shows that the boxes and wires behave as those lists do, but no one proof covers the running program. Nor do the proofs say that a call ends, or that it doesn't panic.
+**Where the proofs stop.** Each part is proved by itself, and no one proof covers the running program. The first two groups are about the real entrances, with plain lists of messages in place of the wires. The proofs don't say that a box lets a train in as soon as it may, that every train gets through, or that the report's waits and yields are right. Nor do they say that a run ends, or that it doesn't panic.
 
 ## What's only tested
 - Reading the layout. Random layouts are read back from files with every kind of line ending, space and invisible character, with punctuation in their names and any bytes in their comments. A stray character in a word has to change the layout or be a mistake. Declaring the entrances, in any order, has to leave the layout as it was, and an undeclared, repeated or late one has to be refused. `tokens` lines have to change only the pairs that they reverse, so those that repeat the usual choice change nothing.
