@@ -878,3 +878,74 @@ test "a layout whose precedence would start in a cycle is refused" with scenario
     )
   })
 }
+
+test "a vertical tab or a form feed ends a comment, so the next train runs" with scenarios {
+  with_tool(() => {
+    input = "sections A\nroute up from west over A\nroute down from east over A\n"
+      + "train U on up at 0 for 5 # slow{each("\u{b}", "\u{c}")}train D on down at 0 for 5\n"
+    stdout = """
+      RIVALS
+      west and east share A
+      The first of each pair starts with their tokens. A message takes 1 s.
+
+      TRIPS
+      U from west over A: arrives 0, enters 0, clears 5 (no wait)
+      D from east over A: arrives 0, enters 6, clears 11 (waits 6 s)
+          0 to 1  east asks west for A
+          1 to 5  west keeps A: in use by U
+          5 to 6  west sends A
+
+      TOTALS
+      entrance  trips  delayed  longest wait  yields  messages sent
+      west          1        0           0 s       0              2
+      east          1        1           6 s       0              1
+      (all)         2        1           6 s       0              3
+      Messages per trip: 1.5
+
+      """
+    expect run_command("", input: input) == CommandResult { exit_code: 0, stdout }
+  })
+}
+
+test "a vertical tab or a form feed ends a line outside a comment too" with scenarios {
+  with_tool(() => {
+    input = "sections A\u{c}sections B # the bay\n\u{c}\n"
+      + "route up from west over A B\u{b}route down from east over B\n"
+      + "# Trains\u{c}train U on up at 0 for 10 5\u{c}train D on down at 2 for 5\n"
+    stdout = """
+      RIVALS
+      west and east share B
+      The first of each pair starts with their tokens. A message takes 1 s.
+
+      TRIPS
+      U from west over A B: arrives 0, enters 0, clears 15 (no wait)
+          releases A at 10, B at 15
+      D from east over B: arrives 2, enters 16, clears 21 (waits 14 s)
+           2 to  3  east asks west for B
+           3 to 15  west keeps B: in use by U
+          15 to 16  west sends B
+
+      TOTALS
+      entrance  trips  delayed  longest wait  yields  messages sent
+      west          1        0           0 s       0              2
+      east          1        1          14 s       0              1
+      (all)         2        1          14 s       0              3
+      Messages per trip: 1.5
+
+      """
+    expect run_command("", input: input) == CommandResult { exit_code: 0, stdout }
+    expect_mistake(
+      "sections A\nroute up from west over A\ntrain U on up\u{c}at 0 for 5\n",
+      "line 3: expected `train NAME on ROUTE at SECOND for SECONDS...`",
+    )
+  })
+}
+
+test "a mistake's line number doesn't count vertical tabs or form feeds" with scenarios {
+  with_tool(() => {
+    expect_mistake(
+      "sections A\n\u{c}\nroute up from west over A # main\u{b}train U on down at 0 for 5\n",
+      "line 3: no earlier line has a route down",
+    )
+  })
+}
