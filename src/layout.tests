@@ -130,6 +130,14 @@ test "a later route can make a cycle, which is reported at the last line that re
   expect complaint_about_tokens(closed + "delay") == "9: expected `delay SECONDS`"
 }
 
+test "a cycle is listed from its last tokens line, even where several have one line number" {
+  lines = ["route x from east over A", "tokens with north not west", "tokens with east not north"]
+  expect complaint_about_tokens(lines.join("\u{c}"))
+    == "6: precedence would form a cycle: tokens with east not north, north not west, west not east"
+  expect complaint_about_tokens([lines[0], lines[2], lines[1]].join("\u{c}"))
+    == "6: precedence would form a cycle: tokens with north not west, west not east, east not north"
+}
+
 test "a later tokens line can break a cycle" {
   lines = "route x from east over A\ntokens with east not west\n"
   expect complaint_about_tokens(lines)
@@ -172,36 +180,61 @@ fn draw_layout(edit rng: random.Rng, names: [Text] = some_names) -> (Layout, Lis
 
 fn one_of(edit rng: random.Rng, choices: [Str]) -> Text { choices[rng.below(choices.size)] }
 
-test "every line is read and counted, however it ends" (seed: u32) {
-  var rng = random.new(seed)
-  (layout, lines) = draw_layout(edit rng)
-  var file = ""
-  for line in lines {
-    file.add(line + one_of(edit rng, ["", " # a comment"]))
-    file.add(one_of(edit rng, ["\n", "\r\n", "\r", "\u{85}", "\u{2028}", "\u{2029}"]))
-  }
-
-  expect parse(file) == layout
-  expect parse(file + "delay 1") fails Mistake {
-    line: lines.size + 1,
-    message: "the delay is already set",
-  }
-}
-
-// Leaves out the control characters, which a layout may not have.
 fn characters_where(is_wanted: fn(Char) -> Bool) -> List<Char> {
   var found = List<Char>()
   for code in 0..0x110000 {
-    if Char.of(u32(code)) is some(char) and is_wanted(char) and not char.is_unsafe_to_print() {
-      found.push(char)
-    }
+    if Char.of(u32(code)) is some(char) and is_wanted(char) { found.push(char) }
   }
 
   found
 }
 
-const spaces = characters_where(char => char.is_space())
-const invisibles = characters_where(char => unicode.is_default_ignorable(char))
+// This goes by Unicode's properties, so that it can't share a gap in the parser's list.
+fn ends_a_line(char: Char) -> Bool {
+  char.is_space() and char.is_unsafe_to_print() and char != '\t'
+}
+
+const endings = characters_where(char => ends_a_line(char)).map(char => "{char}") + ["\r\n"]
+
+test "every line is read, however it ends, and is numbered as in an editor" (seed: u32) {
+  var rng = random.new(seed)
+  (layout, lines) = draw_layout(edit rng)
+  var file = "", number = 1
+  for line in lines {
+    ending = endings[rng.below(endings.size)]
+    file.add(line + one_of(edit rng, ["", " # a comment"]) + ending)
+    if ending is not "\u{b}" | "\u{c}" { number += 1 }
+  }
+
+  expect parse(file) == layout
+  expect parse(file + "delay 1") fails Mistake { line: number, message: "the delay is already set" }
+}
+
+// These are the bytes of the longer line endings, which other encodings use for letters.
+const stray_bytes: List<u8> = [0xc2, 0x85, 0xe2, 0x80, 0xa8, 0xa9, ' ']
+
+test "a comment hides all that's before a line ending, and nothing after it" {
+  bytes = List.filled_by(3, _ => each(stray_bytes))
+  comment = concat(["# ", bytes])
+  if endings.any(ending => comment.contains(ending)) { return }
+  expect parse(concat([comment, " delay 7"])).delay == 1
+  for ending in endings {
+    expect parse(concat([comment, ending, "delay 7"])).delay == 7
+  }
+}
+
+test "no other character ends a comment" {
+  var file = "#"
+  for char in characters_where(char => not ends_a_line(char)) { file.push_char(char) }
+  expect parse(file + " delay 7") == parse("")
+}
+
+// These leave out the control characters, which a layout may not have.
+const spaces = characters_where(char => char.is_space() and not char.is_unsafe_to_print())
+
+const invisibles =
+  characters_where(char => unicode.is_default_ignorable(char) and not char.is_unsafe_to_print())
+
 const punctuation = characters_where(char => char <= '~' and unicode.is_punctuation_or_symbol(char))
 
 // Returns other text that looks the same.
@@ -264,12 +297,12 @@ test "a comment may start a line or follow any space, and may hold any bytes" (s
   (layout, lines) = draw_layout(edit rng)
   var file = List<u8>()
   for line in lines {
-    for before in ["", line + one_of(edit rng, [" ", "\t", "\u{c}"])] {
+    for before in ["", line + one_of(edit rng, [" ", "\t"])] {
       file.extend(retyped(edit rng, before + "#"))
 
       // This leaves out the last byte of each line ending.
       file.extend(
-        rng.bytes(rng.below(9)).filter(byte => byte is not '\n' | '\r' | 0x85 | 0xa8 | 0xa9)
+        rng.bytes(rng.below(9)).filter(byte => byte is not '\n'..='\r' | 0x85 | 0xa8 | 0xa9)
       )
       file.push('\n')
     }
