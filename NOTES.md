@@ -18,6 +18,7 @@
 10. `--whole-routes` gives exactly the output of the layout in which each train has only the sum of its times. It refuses every layout that's refused without it.
 11. Each pair's section tokens start with the entrance that RIVALS names first.
 12. `tokens` lines that only repeat the usual choice give exactly the report and timeline that the layout gives without them.
+13. A comment never hides anything that follows a line ending.
 
 ## Other rules that a user would notice
 - An entrance's trains enter in order of arrival, and in the file's order where they tie. Several may be inside at once.
@@ -42,6 +43,7 @@
 - Times are whole seconds up to 1,000,000,000. Each of a train's times, and the delay, is at least 1. A train gives one time or one for each section, and they add up to 1,000,000,000 at most. If both their number and their sum are wrong, the number is reported.
 - A name is one word, and case matters. No two sections, routes or trains share a name.
 - A layout may have any number of `entrances` lines, each with one name or more. If it has any, a route from an undeclared entrance is a mistake. So is declaring a name twice, or such a line after any route.
-- Any kind of space ends a word. Invisible characters are dropped, and it doesn't matter whether an accent is typed with its letter or after it. Outside a comment, control characters are refused, apart from tabs and form feeds.
-- Invisible characters don't count in whether a `#` begins a word. So one after a byte order mark starts a comment, and one after a letter and a zero-width space doesn't. A comment may hold any bytes.
-- A line ends with LF, CR LF or CR, or with Unicode's next-line, line separator or paragraph separator.
+- Any kind of space ends a word. Invisible characters are dropped, and it doesn't matter whether an accent is typed with its letter or after it. Outside a comment, control characters are refused, apart from tabs.
+- Invisible characters don't count in whether a `#` begins a word. So one after a byte order mark starts a comment, and one after a letter and a zero-width space doesn't.
+- A comment may hold any bytes but those of a line ending, whatever its encoding. So `В…` in Windows-1251, which has the bytes of UTF-8's next-line, ends one.
+- A line ends with LF, CR LF or CR, with Unicode's next-line, line separator or paragraph separator, or with a vertical tab or a form feed. Those last two don't count toward a mistake's line number, which is as an editor shows it.

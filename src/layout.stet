@@ -129,7 +129,11 @@ type Parser {
 
 pub fn parse(file: [u8]) -> Layout {
   var parser = Parser {}
-  for line in with_line_feeds(file).split('\n') { parser.read_line(line) }
+  for numbered in with_line_feeds(file).split('\n') {
+    parser.line += 1
+    for line in numbered.split_in(uncounted_endings) { parser.read_line(line) }
+  }
+
   reversals = Set.of(parser.token_lines.keys().filter(((holder, rival)) => holder > rival))
   parser.refuse_cycle(reversals)
   parser.trains.sort_by_int(train => train.arrives)
@@ -143,7 +147,11 @@ pub fn parse(file: [u8]) -> Layout {
   }
 }
 
-// Every kind of line ending has to end a comment, or that would swallow the lines after it.
+// A vertical tab and a form feed end a line, but an editor doesn't count them in its line numbers.
+const uncounted_endings = ascii_set("\u{b}\u{c}")
+
+// Every kind of line ending has to end a comment, or that would swallow the lines after it. This
+// turns those that are counted into line feeds.
 fn with_line_feeds(file: [u8]) -> List<u8> {
   var text = file.replace("\r\n", "\n")
   for ending in ["\r", "\u{85}", "\u{2028}", "\u{2029}"] { text = text.replace(ending, "\n") }
@@ -172,7 +180,6 @@ fn as_it_looks(text: Str) -> Text {
 fn Parser.mistake(self, take message: Text) -> Mistake { Mistake { line: @line, message } }
 
 fn Parser.read_line(edit self, line: [u8]) {
-  @line += 1
   text = without_comment(line).utf8() else fail @mistake("this isn't UTF-8 text")
   if text.words().any(word => word.char_list().any(char => char.is_unsafe_to_print())) {
     fail @mistake("there's a control character here")
@@ -284,18 +291,20 @@ fn Parser.refuse_cycle(self, reversals: Reversals) {
   plan.place_tokens(reversals) catch cycle { fail @cycle_mistake(cycle.nodes) }
 }
 
-// Lists the ring's pairs, starting from the last line that reverses one.
+// Lists the ring's pairs, starting from the last line that reverses one. Several lines may have one
+// number, so this goes by the order that they were read in.
 fn Parser.cycle_mistake(self, ring: [u32]) -> Mistake {
   var pairs = List<(Id, Id)>.filled_by(ring.size, at => (ring[at], ring[(at + 1) % ring.size]))
-  var line = 0, first = 0
+  var latest = -1, first = 0
   for at, (holder, rival) in pairs {
-    if holder > rival and @token_lines[(holder, rival)] > line {
-      line = @token_lines[(holder, rival)]
+    if holder > rival and @token_lines.position((holder, rival)) is some(order) and order > latest {
+      latest = order
       first = at
     }
   }
 
   pairs.rotate_left(first)
+  line = @token_lines[pairs[0]]
   names = @entrance_ids.keys()
   listed = pairs.map(((holder, rival)) => "{names[holder]} not {names[rival]}").join(", ")
   Mistake { line, message: "precedence would form a cycle: tokens with {listed}" }
