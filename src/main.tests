@@ -949,3 +949,17 @@ test "a mistake's line number doesn't count vertical tabs or form feeds" with sc
     )
   })
 }
+
+test "a blank that isn't a space neither joins two times nor makes a new entrance" with scenarios {
+  with_tool(() => {
+    expect_mistake(
+      "sections A B\nroute up from west over A B\ntrain U on up at 0 for 10\u{3164}5\n",
+      "line 3: there's a blank here that isn't a space",
+    )
+    expect_mistake(
+      "sections A\nroute main from west over A\nroute bay from west\u{2800} over A\n"
+        + "train U on main at 0 for 5\ntrain V on bay at 0 for 5\n",
+      "line 3: there's a blank here that isn't a space",
+    )
+  })
+}
