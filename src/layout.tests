@@ -229,11 +229,17 @@ test "no other character ends a comment" {
   expect parse(file + " delay 7") == parse("")
 }
 
-// These leave out the control characters, which a layout may not have.
+const blanks: List<Char> = ['\u{115f}', '\u{1160}', '\u{3164}', '\u{ffa0}', '\u{2800}']
+const blank_message = "there's a blank here that isn't a space"
+
+// These leave out the control characters and the blanks, which a layout may not have.
 const spaces = characters_where(char => char.is_space() and not char.is_unsafe_to_print())
 
-const invisibles =
-  characters_where(char => unicode.is_default_ignorable(char) and not char.is_unsafe_to_print())
+const invisibles = characters_where(
+  char => unicode.is_default_ignorable(char)
+    and not char.is_unsafe_to_print()
+    and not blanks.has(char)
+)
 
 const punctuation = characters_where(char => char <= '~' and unicode.is_punctuation_or_symbol(char))
 
@@ -309,6 +315,53 @@ test "a comment may start a line or follow any space, and may hold any bytes" (s
   }
 
   expect parse(file) == layout
+}
+
+test "a blank is a mistake anywhere before a comment, and changes nothing inside one" (seed: u32) {
+  var rng = random.new(seed)
+  (layout, lines) = draw_layout(edit rng)
+  index = rng.below(lines.size)
+  line = retyped(edit rng, lines[index] + " # a comment")
+  comment_at = line.find('#') else panic("it has a comment")
+  blank = each(blanks)
+  for (at, _) in unicode.char_indices(line) {
+    var changed = copy lines
+    changed[index] = "{line[..at]}{blank}{line[at..]}"
+    if at <= comment_at {
+      expect parse(changed.join("\n")) fails Mistake { line: index + 1, message: blank_message }
+    } else {
+      expect parse(changed.join("\n")) == layout
+    }
+  }
+}
+
+test "a line's control character is reported before its blank, unless it's in a comment" {
+  blank = each(blanks)
+  for line in [
+    "sections C{blank} \u{1b}",
+    "sections \u{1b} C{blank}",
+    "sections C {blank}#\u{1b}",
+  ] {
+    expect complaint(line) == "3: there's a control character here"
+  }
+
+  expect complaint("sections C{blank} #\u{1b}") == "3: {blank_message}"
+}
+
+test "every character but the controls and the five blanks is accepted" {
+  var line = "sections x"
+  for char in characters_where(char => not char.is_unsafe_to_print() and not blanks.has(char)) {
+    line.push_char(char)
+  }
+
+  expect complaint(line) == "none"
+}
+
+// Unicode calls a few letters ignorable, though a font may give them a width like any other.
+test "no letter is dropped from a word" {
+  letter =
+    each(characters_where(char => unicode.is_default_ignorable(char) and unicode.is_letter(char)))
+  expect complaint("train t on r at 0 for 10{letter}5") != "none"
 }
 
 // Declares the layout's entrances and up to two others, in any order and anywhere before the first
