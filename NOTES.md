@@ -45,5 +45,6 @@
 - A layout may have any number of `entrances` lines, each with one name or more. If it has any, a route from an undeclared entrance is a mistake. So is declaring a name twice, or such a line after any route.
 - Any kind of space ends a word. Invisible characters are dropped, and it doesn't matter whether an accent is typed with its letter or after it. Outside a comment, control characters are refused, apart from tabs.
 - Invisible characters don't count in whether a `#` begins a word. So one after a byte order mark starts a comment, and one after a letter and a zero-width space doesn't.
+- The five blanks that README.md names are neither spaces nor invisible, so a `#` just after one starts no comment. On one line, text that isn't UTF-8 is reported first, then a control character, then a blank, and then any other mistake.
 - A comment may hold any bytes but those of a line ending, whatever its encoding. So `В…` in Windows-1251, which has the bytes of UTF-8's next-line, ends one.
 - A line ends with LF, CR LF or CR, with Unicode's next-line, line separator or paragraph separator, or with a vertical tab or a form feed. Those last two don't count toward a mistake's line number, which is as an editor shows it.

@@ -17,6 +17,8 @@ Declare your entrances before the first route, on one `entrances` line or severa
 
 `#` starts a comment where it begins a word: at the start of a line, or after any kind of space. Anywhere else it's an ordinary character, so `Track#1` is a name and `for 10#slow` is a mistake. A name can't have a space or begin with `#`: `Track #1` is read as `Track` and a comment, with no warning. A comment stops at any kind of line ending, including a vertical tab or a form feed.
 
+Some characters aren't spaces, but show as a gap in some fonts. Outside a comment, five of them are a mistake: the Hangul fillers U+115F, U+1160, U+3164 and U+FFA0, and the blank Braille pattern U+2800. Those are the only ones that are caught.
+
     sections A B C
     entrances west north
     route eastbound from west over A B
@@ -111,7 +113,7 @@ Three costs grow faster than the layout. Each route and each pair of rivals keep
 **Where the proofs stop.** Each part is proved by itself, and no one proof covers the running program. The first two groups are about the real entrances, with plain lists of messages in place of the wires. The proofs don't say that a box lets a train in as soon as it may, that every train gets through, or that the report's waits and yields are right. Nor do they say that a run ends, or that it doesn't panic.
 
 ## What's only tested
-- Reading the layout. Random layouts are read back from files with every kind of line ending, space and invisible character, with punctuation in their names and any bytes in their comments. A comment has to stop at each line ending, and at no other character. A stray character in a word has to change the layout or be a mistake. Declaring the entrances, in any order, has to leave the layout as it was, and an undeclared, repeated or late one has to be refused. `tokens` lines have to change only the pairs that they reverse, so those that repeat the usual choice change nothing.
+- Reading the layout. Random layouts are read back from files with every kind of line ending, space and invisible character, with punctuation in their names and any bytes in their comments. A comment has to stop at each line ending, and at no other character. Each of the five blanks has to be refused anywhere before a comment, and no other character may be refused as one. A stray character in a word has to change the layout or be a mistake. Declaring the entrances, in any order, has to leave the layout as it was, and an undeclared, repeated or late one has to be refused. `tokens` lines have to change only the pairs that they reverse, so those that repeat the usual choice change nothing.
 - Which placings of tokens are refused. Among four entrances, every choice of rivals and of who starts is tried, and a refusal has to give a real cycle.
 - Starting and waking the threads, setting their alarms, and giving the wires the layout's delay. An inspector replays random runs, with and without `tokens` lines, a second at a time, and requires exactly the movements and messages that the rules call for, so a train has to hold each section until exactly its release, and come to the signal in the first second that it may, and may not stand at a signal that it could pass. A script checks the built program's reports, also where the system refuses some of the threads, and that `--whole-routes` gives the summed layout's output.
 - No train starves. The proofs give the steps of that argument, but not its conclusion. The limits in NOTES.md on waiting and passing are tested on random layouts of up to six entrances, under floods that outlast the longest wait allowed.

@@ -158,13 +158,20 @@ fn with_line_feeds(file: [u8]) -> List<u8> {
   text
 }
 
+// The Hangul fillers and the blank Braille pattern, which show as a gap only in some fonts.
+fn is_blank(char: Char) -> Bool {
+  char is '\u{115f}' | '\u{1160}' | '\u{3164}' | '\u{ffa0}' | '\u{2800}'
+}
+
+fn is_invisible(char: Char) -> Bool { unicode.is_default_ignorable(char) and not is_blank(char) }
+
 // A comment starts at a `#` that begins a word, not counting invisible characters. It may hold any
 // bytes, so it has to be cut off before the line is checked as text.
 fn without_comment(line: [u8]) -> [u8] {
   var at = 0, is_in_word = false
   while line.decode_char(at) is some((char, size)) {
     if char == '#' and not is_in_word { return line[..at] }
-    if not unicode.is_default_ignorable(char) { is_in_word = not char.is_space() }
+    if not is_invisible(char) { is_in_word = not char.is_space() }
     at += size
   }
 
@@ -174,7 +181,7 @@ fn without_comment(line: [u8]) -> [u8] {
 // Drops invisible characters, such as a byte order mark, and joins accents to their letters, so
 // that neither can make two names out of one.
 fn as_it_looks(text: Str) -> Text {
-  unicode.nfc(unicode.split_where(text, char => unicode.is_default_ignorable(char)).join(""))
+  unicode.nfc(unicode.split_where(text, char => is_invisible(char)).join(""))
 }
 
 fn Parser.mistake(self, take message: Text) -> Mistake { Mistake { line: @line, message } }
@@ -183,6 +190,10 @@ fn Parser.read_line(edit self, line: [u8]) {
   text = without_comment(line).utf8() else fail @mistake("this isn't UTF-8 text")
   if text.words().any(word => word.char_list().any(char => char.is_unsafe_to_print())) {
     fail @mistake("there's a control character here")
+  }
+
+  if text.chars.any(char => is_blank(char)) {
+    fail @mistake("there's a blank here that isn't a space")
   }
 
   visible = as_it_looks(text)
