@@ -963,3 +963,38 @@ test "a blank that isn't a space neither joins two times nor makes a new entranc
     )
   })
 }
+
+test "3 messages for 20 trips is 0.2 per trip" with scenarios {
+  with_tool(() => {
+    var input = crossing + "\n", unhindered = ""
+    for number in 3..=20 {
+      at = 10 * number
+      input.add("train T{number} on southbound at {at} for 5\n")
+      unhindered.add(
+        "T{number} from north over B C: arrives {at}, enters {at}, clears {at + 5} (no wait)\n"
+      )
+    }
+
+    stdout = """
+      RIVALS
+      west and north share B
+      The first of each pair starts with their tokens. A message takes 1 s.
+
+      TRIPS
+      T1 from west over A B: arrives 0, enters 0, clears 10 (no wait)
+      T2 from north over B C: arrives 1, enters 11, clears 16 (waits 10 s)
+           1 to  2  north asks west for B
+           2 to 10  west keeps B: in use by T1
+          10 to 11  west sends B
+      {unhindered}
+      TOTALS
+      entrance  trips  delayed  longest wait  yields  messages sent
+      west          1        0           0 s       0              2
+      north        19        1          10 s       0              1
+      (all)        20        1          10 s       0              3
+      Messages per trip: 0.2
+
+      """
+    expect run_command("", input: input) == CommandResult { exit_code: 0, stdout }
+  })
+}
