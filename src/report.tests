@@ -17,7 +17,7 @@ fn read_reasons(junction: Layout, printed: Str) -> List<Reason> {
     match words {
       [name, "from", ..] => train = name
       [from, "to", until, ..] => for sentence in one_for_each_section(words[3..], section_names) {
-        for second in seconds(from)..seconds(until) {
+        for second in number(from)..number(until) {
           reasons.push(Reason { train, second, words: sentence })
         }
       }
@@ -29,7 +29,7 @@ fn read_reasons(junction: Layout, printed: Str) -> List<Reason> {
   reasons
 }
 
-fn seconds(word: Str) -> Int { word.to_int() else panic("a wait begins with two times") }
+fn number(word: Str) -> Int { word.to_int() else panic("the report has a number here") }
 
 fn one_for_each_section(words: [Str], section_names: Set<Text>) -> List<Text> {
   sentence = words.join(" ")
@@ -61,7 +61,7 @@ test "a trip ends with its releases if it has several times, and has none otherw
     lines = paragraphs[id + 1].lines()
     expect lines.count(line => line.contains("releases")) == Int(train.times.size > 1)
     if train.times.size == 1 { continue }
-    var time = seconds(lines[0].split_text(", ").list()[1].trim_prefix("enters "))
+    var time = number(lines[0].split_text(", ").list()[1].trim_prefix("enters "))
     var parts = List<Text>()
     for step, section in junction.route_of(id).path {
       time += train.times[step]
@@ -139,4 +139,40 @@ test "each row of totals counts its trips, those that waited and the longest wai
   expect rows == waits.map((name, own) => {
     "{name} {own.size} {own.count(wait => wait != 0)} {own.max() else 0}"
   })
+}
+
+// Reads the totals and their quotient back from the report, and checks them in whole numbers.
+fn expect_nearest_tenth(junction: Layout, tallies: [Tally]) {
+  var printed = List<u8>()
+  write_totals(junction, tallies, bytes => printed.extend(bytes))
+  text = printed.utf8_lossy()
+  words = text.lines().last_items(2).flat_map(line => line.words().list())
+  ["(all)", trip_count, _, _, _, _, messages, "Messages", "per", "trip:", quotient] =
+    words else panic("the report ends with the totals and their quotient")
+  (whole, some(tenth)) = quotient.cut('.') else panic("a quotient has a point")
+  expect tenth.size == 1
+
+  // The exact quotient is at most half a tenth below what's printed, and less than that above it.
+  tenths = 10 * number(whole) + number(tenth)
+  excess = 20 * number(messages) - 2 * tenths * number(trip_count)
+  expect -number(trip_count) <= excess < number(trip_count)
+}
+
+test "messages per trip is the nearest tenth, with a half going up, for all small totals" {
+  junction = layout.parse("sections A\nroute r from west over A")
+  for trip_count in 1..=40 {
+    for messages in 0..=5 * trip_count {
+      expect_nearest_tenth(junction, [Tally { trips: trip_count, messages }])
+    }
+  }
+}
+
+test "messages per trip is exact at a half and on each side of it, for large totals" (
+  scale: u32,
+  tenths: u16,
+) {
+  junction = layout.parse("sections A\nroute r from west over A\nroute s from east over A")
+  twentieth = Int(scale) + 1
+  messages = (2 * Int(tenths) + 1) * twentieth + each(-1, 0, 1)
+  expect_nearest_tenth(junction, [Tally { trips: 20 * twentieth }, Tally { messages }])
 }
