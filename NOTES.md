@@ -19,6 +19,7 @@
 11. Each pair's section tokens start with the entrance that RIVALS names first.
 12. `tokens` lines that only repeat the usual choice give exactly the report and timeline that the layout gives without them.
 13. A comment never hides anything that follows a line ending.
+14. `Messages per trip` is the exact quotient of the totals above it, to the nearest tenth, with a half going up.
 
 ## Other rules that a user would notice
 - An entrance's trains enter in order of arrival, and in the file's order where they tie. Several may be inside at once.

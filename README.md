@@ -109,6 +109,7 @@ Three costs grow faster than the layout. Each route and each pair of rivals keep
 - In each turn, a box sends every rival all that's due, loses or copies no token, and logs as many messages as it sends (src/signal_box.stet).
 - The wires hand each message to its receiver once, unchanged, in order and after exactly their delay. A run doesn't end with a message unread (src/wires.stet).
 - A thread passes every message between its box and the wires, unchanged (src/threads.stet).
+- `Messages per trip` is worked out as the exact quotient to the nearest tenth, with a half going up (src/tally.stet). Adding up its two totals, and printing it, are only tested.
 
 **Where the proofs stop.** Each part is proved by itself, and no one proof covers the running program. The first two groups are about the real entrances, with plain lists of messages in place of the wires. The proofs don't say that a box lets a train in as soon as it may, that every train gets through, or that the report's waits and yields are right. Nor do they say that a run ends, or that it doesn't panic.
 

@@ -142,9 +142,7 @@ pub fn write_totals(layout: Layout, tallies: [Tally], write: fn([u8]) fails io.E
   rows.push(row("(all)", total))
   write("\nTOTALS\n")
   write(unicode.format_table(rows, [:left, :right, :right, :right, :right, :right]))
-  if total.trips > 0 {
-    write("Messages per trip: {(F64(total.messages) / F64(total.trips)).to_fixed(1)}\n")
-  }
+  if total.trips > 0 { write("Messages per trip: {total.messages_per_trip()}\n") }
 }
 
 fn row(name: Str, counts: Tally) -> List<Text> {

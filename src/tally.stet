@@ -41,6 +41,19 @@ pub fn total(tallies: [Tally]) -> Tally {
   sum
 }
 
+pub type Tenths = Decimal(1)
+
+pub fn Tally.messages_per_trip(self) -> Tenths {
+  require @trips > 0
+
+  // It's the exact quotient to the nearest tenth, and a half goes up.
+  claim if @messages >= 0 {
+    (2 * result.units - 1) * @trips <= 20 * @messages < (2 * result.units + 1) * @trips
+  }
+
+  Tenths.from_ratio(@messages, @trips, :half_up) else panic("no run has that many messages")
+}
+
 fn Tally.add(edit self, other: Tally) {
   @trips += other.trips
   @delayed += other.delayed
