@@ -1,15 +1,22 @@
 #!/usr/bin/env python3
 """Fails if a claim is still proved with its conclusion reversed, which shows that it says nothing.
 
-Run it by hand, with `stet` on the PATH. It works on a copy of the project.
+It tries each `if` in each function's claims, on a copy of the project. Run it by hand, with `stet` on
+the PATH.
 """
 import pathlib
+import re
 import shutil
 import subprocess
 import sys
 import tempfile
 
 PROJECT = pathlib.Path(__file__).resolve().parent.parent
+
+# These rely on the way that stet formats code.
+FUNCTION = re.compile(r"^(?:\w+ )*fn ([\w.]+).*\n(?:(?:[ )].*)?\n)*", re.MULTILINE)
+CLAIM = re.compile(r"^  claim .*\n(?:(?:   |  }).*\n)*", re.MULTILINE)
+CONDITION = re.compile(r"(?:claim |(?<=[{(])\s*)if [^{]*\{")
 
 
 def is_proved(folder, function):
@@ -19,17 +26,30 @@ def is_proved(folder, function):
     return proof.returncode == 0
 
 
+def closing_brace(source, opening):
+    depth = 0
+    for at in range(opening, len(source)):
+        depth += (source[at] == "{") - (source[at] == "}")
+        if depth == 0:
+            return at
+
+
 def reversed_claims(source):
     """Yields a function, a line number, and the source with that line's conclusion reversed."""
-    at = source.index("not @entrances[id].holds(rival, :slip(section))")
-    yield "Network.try_to_enter", source.count("\n", 0, at) + 1, source[:at] + source[at + len("not "):]
+    for function in FUNCTION.finditer(source):
+        for claim in CLAIM.finditer(source, *function.span()):
+            for condition in CONDITION.finditer(source, *claim.span()):
+                start, end = condition.end(), closing_brace(source, condition.end() - 1)
+                conclusion = " ".join(source[start:end].split())
+                changed = f"{source[:start]} not ({conclusion}) {source[end:]}"
+                yield function[1], source.count("\n", 0, start) + 1, changed
 
 
 failures = 0
 with tempfile.TemporaryDirectory() as scratch:
     folder = pathlib.Path(scratch) / "project"
     shutil.copytree(PROJECT, folder, ignore=shutil.ignore_patterns(".*", "out", "tmp"))
-    for file in [folder / "src/network.stet"]:
+    for file in sorted(folder.glob("src/**/*.stet")):
         source = file.read_text()
         for function, line, changed in reversed_claims(source):
             assert is_proved(folder, function), f"{function} isn't proved as it stands"
