@@ -93,7 +93,8 @@ Three costs grow faster than the layout. Each route and each pair of rivals keep
 - It starts *gathering* its precedence tokens when a train has to wait. It spends them exactly when it has gathered them all and has no train waiting.
 - It asks once for each section token that its train lacks, and for each precedence token that it lacks while it's gathering. It asks for nothing else, and sends no empty message.
 - Precedence never forms a cycle, from any start that's accepted (src/plan.stet). That a start is refused only for a real cycle is just tested.
-- An entrance doesn't lose precedence over a rival while its train waits, even if the token has yet to reach it. Meanwhile the rival's trains may not enter a section once its request for that has arrived, but this part is only tested.
+- An entrance doesn't lose precedence over a rival while its train waits, even if the token has yet to reach it.
+- A train never takes a section once the request for it has arrived from a rival who's ahead in precedence: one that has precedence, or has it on its way or due.
 - The junction never locks up: if no train is running, no message is on its way and no entrance has anything to do, then no train is waiting.
 - Gathering never locks up: if some entrances are gathering, and no message is due or on its way, then one of them has all its precedence tokens.
 
@@ -112,6 +113,8 @@ Three costs grow faster than the layout. Each route and each pair of rivals keep
 - `Messages per trip` is worked out as the exact quotient to the nearest tenth, with a half going up (src/tally.stet). Adding up its two totals, and printing it, are only tested.
 
 **Where the proofs stop.** Each part is proved by itself, and no one proof covers the running program. The first two groups are about the real entrances, with plain lists of messages in place of the wires. The proofs don't say that a box lets a train in as soon as it may, that every train gets through, or that the report's waits and yields are right. Nor do they say that a run ends, or that it doesn't panic.
+
+A claim whose condition is never met is proved whatever it concludes. After changing a claim, run slow/reversed_claims.py, which reverses the conclusion of each `if` in a function's claims, and fails if one is still proved. It leaves out the claims on types.
 
 ## What's only tested
 - Reading the layout. Random layouts are read back from files with every kind of line ending, space and invisible character, with punctuation in their names and any bytes in their comments. A comment has to stop at each line ending, and at no other character. Each of the five blanks has to be refused anywhere before a comment, and no other character may be refused as one. A stray character in a word has to change the layout or be a mistake. Declaring the entrances, in any order, has to leave the layout as it was, and an undeclared, repeated or late one has to be refused. `tokens` lines have to change only the pairs that they reverse, so those that repeat the usual choice change nothing.

@@ -146,8 +146,10 @@ pub fn Network.try_to_enter(edit self, id: Id) -> Bool {
   // A train never takes a section that a rival who's ahead has been heard to ask for.
   claim every rival in 0..@entrances.size {
     every section: Int {
-      if result and (old self).is_ahead(rival, id) and @entrances[id].needed.has(section) {
-        not @entrances[id].holds(rival, :slip(section))
+      if (old self).is_ahead(rival, id)
+          and not (old @entrances)[id].in_use.has(section)
+          and @entrances[id].in_use.has(section) {
+        not (old @entrances)[id].holds(rival, :slip(section))
       }
     }
   }

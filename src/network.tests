@@ -82,3 +82,16 @@ test "a junction isn't at rest from a train's arrival until it has cleared" {
   network.release(1, route)
   expect network.is_at_rest()
 }
+
+test "a train with all its tokens enters, unless a rival who's ahead has asked for one of them" {
+  var network = Network(Plan([sections.of([0, 1]), sections.of([0, 1])]))
+  network.start(1, sections.of([0]))
+  network.gather(1)
+  network.send(1, 0)
+  has_arrived = each(false, true)
+  if has_arrived { network.deliver(0) }
+
+  section = each(0, 1)
+  network.start(0, sections.of([section]))
+  expect network.try_to_enter(0) == not (has_arrived and section == 0)
+}
