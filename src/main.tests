@@ -998,3 +998,38 @@ test "3 messages for 20 trips is 0.2 per trip" with scenarios {
     expect run_command("", input: input) == CommandResult { exit_code: 0, stdout }
   })
 }
+
+test "direction marks are dropped, also in judging whether a # begins a word" with scenarios {
+  with_tool(() => {
+    input = """
+      \u{200f}# A junction
+      sections גשר\u{200f} B
+      route up from west over גשר\u{200e} B \u{61c}#main\u{3164}line\u{2800}
+      route down from east over \u{200f}גשר
+      train U\u{200e}#1 on up at 0 for 1\u{200e}0
+      train D on down at 1 for 5
+
+      """
+    stdout = """
+      RIVALS
+      west and east share גשר
+      The first of each pair starts with their tokens. A message takes 1 s.
+
+      TRIPS
+      U#1 from west over גשר B: arrives 0, enters 0, clears 10 (no wait)
+      D from east over גשר: arrives 1, enters 11, clears 16 (waits 10 s)
+           1 to  2  east asks west for גשר
+           2 to 10  west keeps גשר: in use by U#1
+          10 to 11  west sends גשר
+
+      TOTALS
+      entrance  trips  delayed  longest wait  yields  messages sent
+      west          1        0           0 s       0              2
+      east          1        1          10 s       0              1
+      (all)         2        1          10 s       0              3
+      Messages per trip: 1.5
+
+      """
+    expect run_command("", input: input) == CommandResult { exit_code: 0, stdout }
+  })
+}
