@@ -231,11 +231,12 @@ test "no other character ends a comment" {
 
 const blanks: List<Char> = ['\u{115f}', '\u{1160}', '\u{3164}', '\u{ffa0}', '\u{2800}']
 const blank_message = "there's a blank here that isn't a space"
+const direction_marks: List<Char> = ['\u{200e}', '\u{200f}', '\u{61c}']
 
 // These leave out the control characters and the blanks, which a layout may not have.
 const spaces = characters_where(char => char.is_space() and not char.is_unsafe_to_print())
 
-const invisibles = characters_where(
+const invisibles = direction_marks + characters_where(
   char => unicode.is_default_ignorable(char)
     and not char.is_unsafe_to_print()
     and not blanks.has(char)
@@ -362,6 +363,46 @@ test "no letter is dropped from a word" {
   letter =
     each(characters_where(char => unicode.is_default_ignorable(char) and unicode.is_letter(char)))
   expect complaint("train t on r at 0 for 10{letter}5") != "none"
+}
+
+// The report and the timeline are made from the Layout alone.
+type Outcome = accepted(Layout) | refused(Mistake)
+
+fn outcome(file: Str) -> Outcome {
+  :accepted(parse(file) catch mistake { return :refused(mistake) })
+}
+
+test "direction marks within its lines change neither a layout nor its mistake" (seed: u32) {
+  var rng = random.new(seed)
+  var (_, lines) = draw_layout(edit rng)
+  stray = each("", "#", " #", " ", "x", "\u{301}", "\u{c}", "\u{1b}", "\u{202e}", "\u{3164}")
+  edit line = lines[rng.below(lines.size)]
+  places = unicode.char_indices(line).list()
+  line.insert(places[rng.below(places.size)].0, stray)
+
+  file = retyped(edit rng, lines.join("\n"))
+  var marked = "", unmarked = ""
+  for char in file.chars {
+    if not direction_marks.has(char) { unmarked.push_char(char) }
+    marked.push_char(char)
+    for _ in 0..rng.below(3) {
+      marked.push_char(direction_marks[rng.below(direction_marks.size)])
+    }
+  }
+
+  expect outcome(marked) == outcome(unmarked)
+}
+
+test "the other control characters are refused, with the embeddings, overrides and isolates" {
+  controls = characters_where(char => char.is_unsafe_to_print() and not char.is_space())
+  expect "\u{202a}\u{202b}\u{202c}\u{202d}\u{202e}\u{2066}\u{2067}\u{2068}\u{2069}".chars.all(
+    char => controls.has(char)
+  )
+  for control in controls.filter(char => not direction_marks.has(char)) {
+    for line in ["sections C{control}D", "{control}# a comment"] {
+      expect complaint(line) == "3: there's a control character here"
+    }
+  }
 }
 
 // Declares the layout's entrances and up to two others, in any order and anywhere before the first
