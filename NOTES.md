@@ -20,6 +20,7 @@
 12. `tokens` lines that only repeat the usual choice give exactly the report and timeline that the layout gives without them.
 13. A comment never hides anything that follows a line ending.
 14. `Messages per trip` is the exact quotient of the totals above it, to the nearest tenth, with a half going up.
+15. Adding or removing direction marks (U+200E, U+200F and U+061C) within a line never changes the output.
 
 ## Other rules that a user would notice
 - An entrance's trains enter in order of arrival, and in the file's order where they tie. Several may be inside at once.
@@ -44,7 +45,7 @@
 - Times are whole seconds up to 1,000,000,000. Each of a train's times, and the delay, is at least 1. A train gives one time or one for each section, and they add up to 1,000,000,000 at most. If both their number and their sum are wrong, the number is reported.
 - A name is one word, and case matters. No two sections, routes or trains share a name.
 - A layout may have any number of `entrances` lines, each with one name or more. If it has any, a route from an undeclared entrance is a mistake. So is declaring a name twice, or such a line after any route.
-- Any kind of space ends a word. Invisible characters are dropped, and it doesn't matter whether an accent is typed with its letter or after it. Outside a comment, control characters are refused, apart from tabs.
+- Any kind of space ends a word. Invisible characters are dropped, including the direction marks, so names are printed without them. It doesn't matter whether an accent is typed with its letter or after it. Outside a comment, control characters are refused, apart from tabs, and so are the direction embeddings, overrides and isolates.
 - Invisible characters don't count in whether a `#` begins a word. So one after a byte order mark starts a comment, and one after a letter and a zero-width space doesn't.
 - The five blanks that README.md names are neither spaces nor invisible, so a `#` just after one starts no comment. On one line, text that isn't UTF-8 is reported first, then a control character, then a blank, and then any other mistake.
 - A comment may hold any bytes but those of a line ending, whatever its encoding. So `В…` in Windows-1251, which has the bytes of UTF-8's next-line, ends one.

@@ -117,7 +117,7 @@ Three costs grow faster than the layout. Each route and each pair of rivals keep
 A claim whose condition is never met is proved whatever it concludes. After changing a claim, run slow/reversed_claims.py, which reverses the conclusion of each `if` in a function's claims, and fails if one is still proved. It leaves out the claims on types.
 
 ## What's only tested
-- Reading the layout. Random layouts are read back from files with every kind of line ending, space and invisible character, with punctuation in their names and any bytes in their comments. A comment has to stop at each line ending, and at no other character. Each of the five blanks has to be refused anywhere before a comment, and no other character may be refused as one. A stray character in a word has to change the layout or be a mistake. Declaring the entrances, in any order, has to leave the layout as it was, and an undeclared, repeated or late one has to be refused. `tokens` lines have to change only the pairs that they reverse, so those that repeat the usual choice change nothing.
+- Reading the layout. Random layouts are read back from files with every kind of line ending, space and invisible character, with punctuation in their names and any bytes in their comments. A comment has to stop at each line ending, and at no other character. Each of the five blanks has to be refused anywhere before a comment, and no other character may be refused as one. Direction marks have to change neither a layout nor its mistake. A stray character in a word has to change the layout or be a mistake. Declaring the entrances, in any order, has to leave the layout as it was, and an undeclared, repeated or late one has to be refused. `tokens` lines have to change only the pairs that they reverse, so those that repeat the usual choice change nothing.
 - Which placings of tokens are refused. Among four entrances, every choice of rivals and of who starts is tried, and a refusal has to give a real cycle.
 - Starting and waking the threads, setting their alarms, and giving the wires the layout's delay. An inspector replays random runs, with and without `tokens` lines, a second at a time, and requires exactly the movements and messages that the rules call for, so a train has to hold each section until exactly its release, and come to the signal in the first second that it may, and may not stand at a signal that it could pass. A script checks the built program's reports, also where the system refuses some of the threads, and that `--whole-routes` gives the summed layout's output.
 - No train starves. The proofs give the steps of that argument, but not its conclusion. The limits in NOTES.md on waiting and passing are tested on random layouts of up to six entrances, under floods that outlast the longest wait allowed.

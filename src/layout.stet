@@ -165,6 +165,11 @@ fn is_blank(char: Char) -> Bool {
 
 fn is_invisible(char: Char) -> Bool { unicode.is_default_ignorable(char) and not is_blank(char) }
 
+// A tab is a space, and the three direction marks are dropped as invisible.
+fn is_control(char: Char) -> Bool {
+  char.is_unsafe_to_print() and char is not '\t' | '\u{200e}' | '\u{200f}' | '\u{61c}'
+}
+
 // A comment starts at a `#` that begins a word, not counting invisible characters. It may hold any
 // bytes, so it has to be cut off before the line is checked as text.
 fn without_comment(line: [u8]) -> [u8] {
@@ -188,10 +193,7 @@ fn Parser.mistake(self, take message: Text) -> Mistake { Mistake { line: @line, 
 
 fn Parser.read_line(edit self, line: [u8]) {
   text = without_comment(line).utf8() else fail @mistake("this isn't UTF-8 text")
-  if text.words().any(word => word.char_list().any(char => char.is_unsafe_to_print())) {
-    fail @mistake("there's a control character here")
-  }
-
+  if text.chars.any(char => is_control(char)) { fail @mistake("there's a control character here") }
   if text.chars.any(char => is_blank(char)) {
     fail @mistake("there's a blank here that isn't a space")
   }
