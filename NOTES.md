@@ -1,7 +1,7 @@
 # Notes
 
 ## Open questions about the spec
-- What should happen when `tokens` lines would start precedence in a cycle, as `tokens with east not west` would in examples/triangle.txt? The ticket allows any such line, but SPEC.md says that precedence never forms a cycle, and with one the junction can lock up. For now just those layouts are refused. They could instead run with their section tokens as asked, but some pair's precedence token would then have to start with the other rival.
+None.
 
 ## Rules that must always hold
 1. No section is ever held by two trains, even from the same entrance. A train holds each section of its route from entering until exactly its release.
@@ -36,7 +36,7 @@
 - One of two rivals starts with all their section tokens, and with their precedence token, spent. It's the one that their `tokens` line names first, also for sections that only later routes share. With no line, it's the one whose first route comes earlier in the file.
 - RIVALS lists the pairs in the order of their entrances' first routes, whoever starts with the tokens.
 - A `tokens` line's mistakes are looked for in this order: its form, each name that has no earlier route, two names that earlier routes don't make rivals, and a pair that already has a line.
-- A layout is refused if its rivals form a ring in which each starts with the tokens that it shares with the next, since precedence would go around it. That's judged on the whole file, after all other mistakes, so a later route may close a ring and a later `tokens` line may open one. The mistake lists one ring, at the last `tokens` line that reverses one of its pairs.
+- A layout is refused if its rivals form a ring in which each starts with the tokens that it shares with the next, since precedence would go around it. That's judged on the whole file, after all other mistakes, so a later route may close a ring and a later `tokens` line may open one. The mistake lists any one ring, at the last `tokens` line that reverses one of its pairs.
 - An entrance has precedence over a rival only while it holds their precedence token fresh. While that's spent, neither has precedence.
 - A yield is one message that gives up tokens which the sender's waiting train needs.
 - A request that arrives in the second in which a train would enter is dealt with first.
