@@ -17,8 +17,6 @@ Declare your entrances before the first route, on one `entrances` line or severa
 
 `#` starts a comment where it begins a word: at the start of a line, or after any kind of space. Anywhere else it's an ordinary character, so `Track#1` is a name and `for 10#slow` is a mistake. A name can't have a space or begin with `#`: `Track #1` is read as `Track` and a comment, with no warning. A comment stops at any kind of line ending, including a vertical tab or a form feed.
 
-Some characters aren't spaces, but show as a gap in some fonts. Outside a comment, five of them are a mistake: the Hangul fillers U+115F, U+1160, U+3164 and U+FFA0, and the blank Braille pattern U+2800. Those are the only ones that are caught.
-
     sections A B C
     entrances west north
     route eastbound from west over A B
@@ -46,6 +44,8 @@ That gives this report:
     north         1        1          10 s       0              1
     (all)         2        1          10 s       0              3
     Messages per trip: 1.5
+
+Some characters aren't spaces, but show as a gap in some fonts. Outside a comment, five of them are a mistake: the Hangul fillers U+115F, U+1160, U+3164 and U+FFA0, and the blank Braille pattern U+2800. Those are the only ones that are caught.
 
 ## Sectional release
 A train may give one time for each section, in the order that its route's line has them:
