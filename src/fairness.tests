@@ -1,5 +1,6 @@
 // How often a train at its signal can be passed, and how long it can stand there.
-import ./layout { Layout, Seconds, TrainId, parse }
+import ./layout { Layout, Seconds, TrainId }
+import ./parser { parse }
 import ./samples { busy_layout, flooded_layout, station_layout }
 import ./signal_box { Event }
 import ./threads

@@ -2,7 +2,7 @@
 // so these limits are the same on every machine.
 import random
 import tasks
-import ./layout { parse }
+import ./parser { parse }
 import ./report
 import ./threads
 import ./trips

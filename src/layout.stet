@@ -1,14 +1,10 @@
-// A junction and its trains, and the file that describes them.
-import unicode
+// A junction and its trains.
 import ./entrance { Id }
 import ./plan { Plan, Reversals }
 import ./sections { Sections }
 
 // A time or a length of time, in simulated seconds.
 pub type Seconds = Int
-
-// The largest number in a file, and the longest run: 31 years. It keeps the clock from overflow.
-const max_seconds = 1_000_000_000
 
 // A train's position in `Layout.trains`.
 pub type TrainId = Size
@@ -37,8 +33,6 @@ pub data Layout {
   delay: Seconds,       // how long a message takes
   reversals: Reversals,
 }
-
-pub data Mistake { line: Int, message: Text }
 
 pub fn Layout.route_of(self, train: TrainId) -> read Route { @routes[@trains[train].route] }
 
@@ -110,215 +104,4 @@ pub spec fn Layout.crosses(self, train: Int, section: Int) -> Bool {
 
 pub fn Layout.section_names(self, these: [Size]) -> Text {
   these.map(section => @sections[section][..]).join(" ")
-}
-
-// Each Map gives a name's position.
-type Parser {
-  line: Int = 0,
-  section_ids: Map<Text, Size> = Map(),
-  entrance_ids: Map<Text, Size> = Map(),
-  route_ids: Map<Text, Size> = Map(),
-  declared_entrances: Set<Text> = Set(),  // only a check, since positions come from first routes
-  train_names: Set<Text> = Set(),
-  routes: List<Route> = [],
-  reaches: List<Sections> = [],             // by entrance, what its routes so far cross
-  token_lines: Map<(Id, Id), Int> = Map(),  // each `tokens` line's number, by its two entrances
-  trains: List<Train> = [],
-  delay: Seconds? = none,
-}
-
-pub fn parse(file: [u8]) -> Layout {
-  var parser = Parser {}
-  for numbered in with_line_feeds(file).split('\n') {
-    parser.line += 1
-    for line in numbered.split_in(uncounted_endings) { parser.read_line(line) }
-  }
-
-  reversals = Set.of(parser.token_lines.keys().filter(((holder, rival)) => holder > rival))
-  parser.refuse_cycle(reversals)
-  parser.trains.sort_by_int(train => train.arrives)
-  Layout {
-    sections: parser.section_ids.keys(),
-    entrances: parser.entrance_ids.keys(),
-    routes: take parser.routes,
-    trains: take parser.trains,
-    delay: parser.delay else 1,
-    reversals,
-  }
-}
-
-// A vertical tab and a form feed end a line, but an editor doesn't count them in its line numbers.
-const uncounted_endings = ascii_set("\u{b}\u{c}")
-
-// Every kind of line ending has to end a comment, or that would swallow the lines after it. This
-// turns those that are counted into line feeds.
-fn with_line_feeds(file: [u8]) -> List<u8> {
-  var text = file.replace("\r\n", "\n")
-  for ending in ["\r", "\u{85}", "\u{2028}", "\u{2029}"] { text = text.replace(ending, "\n") }
-  text
-}
-
-// The Hangul fillers and the blank Braille pattern, which show as a gap only in some fonts.
-fn is_blank(char: Char) -> Bool {
-  char is '\u{115f}' | '\u{1160}' | '\u{3164}' | '\u{ffa0}' | '\u{2800}'
-}
-
-fn is_invisible(char: Char) -> Bool { unicode.is_default_ignorable(char) and not is_blank(char) }
-
-// A tab is a space, and the three direction marks are dropped as invisible.
-fn is_control(char: Char) -> Bool {
-  char.is_unsafe_to_print() and char is not '\t' | '\u{200e}' | '\u{200f}' | '\u{61c}'
-}
-
-// A comment starts at a `#` that begins a word, not counting invisible characters. It may hold any
-// bytes, so it has to be cut off before the line is checked as text.
-fn without_comment(line: [u8]) -> [u8] {
-  var at = 0, is_in_word = false
-  while line.decode_char(at) is some((char, size)) {
-    if char == '#' and not is_in_word { return line[..at] }
-    if not is_invisible(char) { is_in_word = not char.is_space() }
-    at += size
-  }
-
-  line
-}
-
-// Drops invisible characters, such as a byte order mark, and joins accents to their letters, so
-// that neither can make two names out of one.
-fn as_it_looks(text: Str) -> Text {
-  unicode.nfc(unicode.split_where(text, char => is_invisible(char)).join(""))
-}
-
-fn Parser.mistake(self, take message: Text) -> Mistake { Mistake { line: @line, message } }
-
-fn Parser.read_line(edit self, line: [u8]) {
-  text = without_comment(line).utf8() else fail @mistake("this isn't UTF-8 text")
-  if text.chars.any(char => is_control(char)) { fail @mistake("there's a control character here") }
-  if text.chars.any(char => is_blank(char)) {
-    fail @mistake("there's a blank here that isn't a space")
-  }
-
-  visible = as_it_looks(text)
-  words = unicode.words(visible)
-  match words {
-    [] => {}
-    ["sections", _, ..] => for name in words[1..] { @add_section(name) }
-    ["entrances", _, ..] => for name in words[1..] { @declare_entrance(name) }
-    ["route", name, "from", entrance, "over", _, ..] => @add_route(name, entrance, words[5..])
-    ["train", name, "on", route, "at", arrives, "for", _, ..] =>
-      @add_train(name, route, @seconds(arrives, 0), words[7..].map(word => @seconds(word, 1)))
-    ["tokens", "with", holder, "not", rival] => @place_tokens(holder, rival)
-    ["delay", seconds] => {
-      if @delay is not none { fail @mistake("the delay is already set") }
-      @delay = @seconds(seconds, 1)
-    }
-    [keyword, ..] => fail @mistake("expected {form_of(keyword)}")
-  }
-}
-
-table form_of(keyword: Str) -> Str {
-  "sections"  => "`sections NAME...`"
-  "entrances" => "`entrances NAME...`"
-  "route"     => "`route NAME from ENTRANCE over SECTION...`"
-  "train"     => "`train NAME on ROUTE at SECOND for SECONDS...`"
-  "tokens"    => "`tokens with ENTRANCE not RIVAL`"
-  "delay"     => "`delay SECONDS`"
-  else        => "a line that begins with sections, entrances, route, train, tokens or delay"
-}
-
-fn Parser.seconds(self, word: Str, least: Seconds) -> Seconds {
-  if word.parse_digits(10) is some(seconds) and least <= seconds <= max_seconds {
-    return Int(seconds)
-  }
-
-  fail @mistake("{word} isn't a whole number of seconds from {least} to {max_seconds}")
-}
-
-fn Parser.add_section(edit self, name: Str) {
-  if @section_ids.has(name) { fail @mistake("there's already a section {name}") }
-  @section_ids.put(name, @section_ids.size)
-}
-
-fn Parser.declare_entrance(edit self, name: Str) {
-  if not @routes.is_empty() { fail @mistake("entrances must come before the first route") }
-  if not @declared_entrances.add(name) { fail @mistake("there's already an entrance {name}") }
-}
-
-fn Parser.add_route(edit self, name: Str, entrance_name: Str, section_names: [Str]) {
-  if @route_ids.has(name) { fail @mistake("there's already a route {name}") }
-  if not @declared_entrances.is_empty() and not @declared_entrances.has(entrance_name) {
-    fail @mistake("no earlier line has an entrance {entrance_name}")
-  }
-
-  var crossed = sections.empty(), path = List<Size>()
-  for section in section_names {
-    id = @section_ids.get(section) else fail @mistake("no earlier line has a section {section}")
-    if not crossed.add(id) { fail @mistake("this route has section {section} twice") }
-    path.push(id)
-  }
-
-  entrance = @entrance_ids.get_or_insert(entrance_name, @entrance_ids.size)
-  @reaches.grow_to(@entrance_ids.size, sections.empty())
-  @reaches[entrance].add_all(crossed)
-  @route_ids.put(name, @routes.size)
-  @routes.push(Route { name, entrance, sections: crossed, path })
-}
-
-fn Parser.add_train(edit self, name: Str, route_name: Str, arrives: Seconds, times: [Seconds]) {
-  route = @route_ids.get(route_name) else fail @mistake("no earlier line has a route {route_name}")
-  if not @train_names.add(name) { fail @mistake("there's already a train {name}") }
-  if times.size != 1 and times.size != @routes[route].path.size {
-    fail @mistake("give one time, or one for each section of {route_name}")
-  }
-
-  if times.sum() > max_seconds {
-    fail @mistake("these times add up to more than {max_seconds}")
-  }
-
-  @trains.push(Train { name, route, arrives, times })
-}
-
-fn Parser.entrance_with_route(self, name: Str) -> Id {
-  @entrance_ids.get(name) else fail @mistake("no earlier line has a route from {name}")
-}
-
-fn Parser.place_tokens(edit self, holder_name: Str, rival_name: Str) {
-  holder = @entrance_with_route(holder_name)
-  rival = @entrance_with_route(rival_name)
-  if holder == rival or not @reaches[holder].has_any(@reaches[rival]) {
-    fail @mistake("no earlier routes make {holder_name} and {rival_name} rivals")
-  }
-
-  if @token_lines.has((holder, rival)) or @token_lines.has((rival, holder)) {
-    fail @mistake("the tokens of {holder_name} and {rival_name} are already placed")
-  }
-
-  @token_lines[(holder, rival)] = @line
-}
-
-// This has to wait for the end of the file, since a later route can make a cycle, and a later
-// `tokens` line can break one.
-fn Parser.refuse_cycle(self, reversals: Reversals) {
-  if reversals.is_empty() { return }
-  var plan = Plan(@reaches)
-  plan.place_tokens(reversals) catch cycle { fail @cycle_mistake(cycle.nodes) }
-}
-
-// Lists the ring's pairs, starting from the last line that reverses one. Several lines may have one
-// number, so this goes by the order that they were read in.
-fn Parser.cycle_mistake(self, ring: [u32]) -> Mistake {
-  var pairs = List<(Id, Id)>.filled_by(ring.size, at => (ring[at], ring[(at + 1) % ring.size]))
-  var latest = -1, first = 0
-  for at, (holder, rival) in pairs {
-    if holder > rival and @token_lines.position((holder, rival)) is some(order) and order > latest {
-      latest = order
-      first = at
-    }
-  }
-
-  pairs.rotate_left(first)
-  line = @token_lines[pairs[0]]
-  names = @entrance_ids.keys()
-  listed = pairs.map(((holder, rival)) => "{names[holder]} not {names[rival]}").join(", ")
-  Mistake { line, message: "precedence would form a cycle: tokens with {listed}" }
 }

@@ -4,7 +4,7 @@
 import cli
 import io
 import system
-import ./layout
+import ./parser
 import ./report
 import ./tally
 import ./threads
@@ -26,7 +26,7 @@ fn main() -> u8 {
     return io.report(2, "junction: {e}")
   }
 
-  var junction = layout.parse(file) catch mistake {
+  var junction = parser.parse(file) catch mistake {
     return io.report(1, "junction: line {mistake.line}: {system.unquoted_line(mistake.message)}")
   }
 

@@ -1,4 +1,5 @@
 import ./inspector { Reason, inspect }
+import ./parser { parse }
 import ./samples { busy_layout, station_layout }
 import ./threads
 
@@ -159,7 +160,7 @@ fn expect_nearest_tenth(junction: Layout, tallies: [Tally]) {
 }
 
 test "messages per trip is the nearest tenth, with a half going up, for all small totals" {
-  junction = layout.parse("sections A\nroute r from west over A")
+  junction = parse("sections A\nroute r from west over A")
   for trip_count in 1..=40 {
     for messages in 0..=5 * trip_count {
       expect_nearest_tenth(junction, [Tally { trips: trip_count, messages }])
@@ -171,7 +172,7 @@ test "messages per trip is exact at a half and on each side of it, for large tot
   scale: u32,
   tenths: u16,
 ) {
-  junction = layout.parse("sections A\nroute r from west over A\nroute s from east over A")
+  junction = parse("sections A\nroute r from west over A\nroute s from east over A")
   twentieth = Int(scale) + 1
   messages = (2 * Int(tenths) + 1) * twentieth + each(-1, 0, 1)
   expect_nearest_tenth(junction, [Tally { trips: 20 * twentieth }, Tally { messages }])

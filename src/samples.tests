@@ -1,6 +1,7 @@
 // Layouts for tests. They're small and busy, so that most trains have a dispute.
 import random
-import ./layout { Layout, parse }
+import ./layout { Layout }
+import ./parser { parse }
 import ./plan { Reversals }
 import ./sections { Sections }
 

@@ -1,4 +1,4 @@
-import ./layout { parse }
+import ./parser { parse }
 import ./samples { busy_layout, station_layout }
 import ./threads
 

@@ -1,5 +1,5 @@
 import ./inspector { inspect }
-import ./layout { parse }
+import ./parser { parse }
 import ./samples { busy_layout, station_layout }
 import ./trips
 
