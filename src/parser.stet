@@ -1,14 +1,12 @@
 // Reads a layout from the file that describes it.
-import unicode
 import ./entrance { Id }
 import ./layout { Layout, Route, Seconds, Train }
+import ./lexer { Mistake }
 import ./plan { Plan, Reversals }
 import ./sections { Sections }
 
 // The largest number in a file, and the longest run: 31 years. It keeps the clock from overflow.
 const max_seconds = 1_000_000_000
-
-pub data Mistake { line: Int, message: Text }
 
 // Each Map gives a name's position.
 type Parser {
@@ -27,10 +25,7 @@ type Parser {
 
 pub fn parse(file: [u8]) -> Layout {
   var parser = Parser {}
-  for numbered in with_line_feeds(file).split('\n') {
-    parser.line += 1
-    for line in numbered.split_in(uncounted_endings) { parser.read_line(line) }
-  }
+  lexer.for_each_line(file, (number, words) => parser.read_line(number, words))
 
   reversals = Set.of(parser.token_lines.keys().filter(((holder, rival)) => holder > rival))
   parser.refuse_cycle(reversals)
@@ -45,59 +40,10 @@ pub fn parse(file: [u8]) -> Layout {
   }
 }
 
-// A vertical tab and a form feed end a line, but an editor doesn't count them in its line numbers.
-const uncounted_endings = ascii_set("\u{b}\u{c}")
-
-// Every kind of line ending has to end a comment, or that would swallow the lines after it. This
-// turns those that are counted into line feeds.
-fn with_line_feeds(file: [u8]) -> List<u8> {
-  var text = file.replace("\r\n", "\n")
-  for ending in ["\r", "\u{85}", "\u{2028}", "\u{2029}"] { text = text.replace(ending, "\n") }
-  text
-}
-
-// The Hangul fillers and the blank Braille pattern, which show as a gap only in some fonts.
-fn is_blank(char: Char) -> Bool {
-  char is '\u{115f}' | '\u{1160}' | '\u{3164}' | '\u{ffa0}' | '\u{2800}'
-}
-
-fn is_invisible(char: Char) -> Bool { unicode.is_default_ignorable(char) and not is_blank(char) }
-
-// A tab is a space, and the three direction marks are dropped as invisible.
-fn is_control(char: Char) -> Bool {
-  char.is_unsafe_to_print() and char is not '\t' | '\u{200e}' | '\u{200f}' | '\u{61c}'
-}
-
-// A comment starts at a `#` that begins a word, not counting invisible characters. It may hold any
-// bytes, so it has to be cut off before the line is checked as text.
-fn without_comment(line: [u8]) -> [u8] {
-  var at = 0, is_in_word = false
-  while line.decode_char(at) is some((char, size)) {
-    if char == '#' and not is_in_word { return line[..at] }
-    if not is_invisible(char) { is_in_word = not char.is_space() }
-    at += size
-  }
-
-  line
-}
-
-// Drops invisible characters, such as a byte order mark, and joins accents to their letters, so
-// that neither can make two names out of one.
-fn as_it_looks(text: Str) -> Text {
-  unicode.nfc(unicode.split_where(text, char => is_invisible(char)).join(""))
-}
-
 fn Parser.mistake(self, take message: Text) -> Mistake { Mistake { line: @line, message } }
 
-fn Parser.read_line(edit self, line: [u8]) {
-  text = without_comment(line).utf8() else fail @mistake("this isn't UTF-8 text")
-  if text.chars.any(char => is_control(char)) { fail @mistake("there's a control character here") }
-  if text.chars.any(char => is_blank(char)) {
-    fail @mistake("there's a blank here that isn't a space")
-  }
-
-  visible = as_it_looks(text)
-  words = unicode.words(visible)
+fn Parser.read_line(edit self, number: Int, words: [Str]) {
+  @line = number
   match words {
     [] => {}
     ["sections", _, ..] => for name in words[1..] { @add_section(name) }
