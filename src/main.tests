@@ -1,16 +1,32 @@
 // These tests run the real main on a simulated machine.
 import server/scenarios { CommandResult, run_command }
 
-const crossing = """
+const crossing_routes = """
   sections A B C
   route eastbound from west over A B
   route southbound from north over B C
+
+  """
+
+const crossing = crossing_routes + """
   train T1 on eastbound at 0 for 10
   train T2 on southbound at 1 for 5
+
   """
 
 fn with_tool(scene: fn()) {
   scenarios.run(main, autostart: false, files: [("crossing", crossing)], scene)
+}
+
+// Expects a run that succeeds, and prints this and nothing else.
+fn expect_report(input: [u8], stdout: Str, options: Str = "") {
+  expect run_command(options, input: input) == CommandResult { exit_code: 0, stdout }
+}
+
+// Expects the layout to be refused in these words, with no report.
+fn expect_mistake(input: [u8], words: Str, options: Str = "") {
+  expect run_command(options, input: input)
+    == CommandResult { exit_code: 1, stderr: "junction: {words}\n" }
 }
 
 test "the report begins with the rivals" with scenarios {
@@ -34,8 +50,7 @@ test "the layout can come on standard input" with scenarios {
 
 test "a mistake and a missing file each have their exit code" with scenarios {
   with_tool(() => {
-    expect run_command("", input: "\nsections A A")
-      == CommandResult { exit_code: 1, stderr: "junction: line 2: there's already a section A\n" }
+    expect_mistake("\nsections A A", "line 2: there's already a section A")
     expect run_command("x")
       == CommandResult { exit_code: 2, stderr: "junction: \"x\": no such file or folder\n" }
   })
@@ -145,7 +160,7 @@ test "a route crosses the sections after one with # in its name" with scenarios 
       Messages per trip: 1.5
 
       """
-    expect run_command("", input: input) == CommandResult { exit_code: 0, stdout }
+    expect_report(input, stdout)
   })
 }
 
@@ -174,7 +189,7 @@ test "sections whose names differ only after a # are different track" with scena
       Messages per trip: 0.0
 
       """
-    expect run_command("", input: input) == CommandResult { exit_code: 0, stdout }
+    expect_report(input, stdout)
   })
 }
 
@@ -210,21 +225,13 @@ test "every kind of name may have a #, with comments around it" with scenarios {
       Messages per trip: 1.5
 
       """
-    expect run_command("", input: input) == CommandResult { exit_code: 0, stdout }
+    expect_report(input, stdout)
   })
 }
 
 test "the order of declared entrances, and one with no route, leave no trace" with scenarios {
   with_tool(() => {
-    input = """
-      entrances south north
-      entrances west
-      sections A B C
-      route eastbound from west over A B
-      route southbound from north over B C
-      train T1 on eastbound at 0 for 10
-      train T2 on southbound at 1 for 5
-      """
+    input = "entrances south north\nentrances west\n" + crossing
     stdout = """
       RIVALS
       west and north share B
@@ -258,7 +265,7 @@ test "the order of declared entrances, and one with no route, leave no trace" wi
       Messages per trip: 1.5
 
       """
-    expect run_command("--timeline", input: input) == CommandResult { exit_code: 0, stdout }
+    expect_report(input, stdout, options: "--timeline")
   })
 }
 
@@ -279,20 +286,9 @@ test "a mistake about an entrance gives its line, and no report" with scenarios 
       entrances east
       route down from east over A
       """
-    expect run_command("", input: misspelled) == CommandResult {
-      exit_code: 1,
-      stderr: "junction: line 4: no earlier line has an entrance wset\n",
-    }
-
-    expect run_command("", input: twice) == CommandResult {
-      exit_code: 1,
-      stderr: "junction: line 2: there's already an entrance west\n",
-    }
-
-    expect run_command("", input: late) == CommandResult {
-      exit_code: 1,
-      stderr: "junction: line 4: entrances must come before the first route\n",
-    }
+    expect_mistake(misspelled, "line 4: no earlier line has an entrance wset")
+    expect_mistake(twice, "line 2: there's already an entrance west")
+    expect_mistake(late, "line 4: entrances must come before the first route")
   })
 }
 
@@ -345,7 +341,7 @@ test "a train releases each section behind it, and a rival gets its token at onc
       Messages per trip: 2.0
 
       """
-    expect run_command("--timeline", input: input) == CommandResult { exit_code: 0, stdout }
+    expect_report(input, stdout, options: "--timeline")
   })
 }
 
@@ -362,29 +358,30 @@ test "a mistake in a train's times gives its line, and no report" with scenarios
       route eastbound from west over A B
       train T1 on eastbound at 0 for 1000000000 1
       """
-    expect run_command(options, input: too_few) == CommandResult {
-      exit_code: 1,
-      stderr: "junction: line 3: give one time, or one for each section of eastbound\n",
-    }
-
-    expect run_command(options, input: too_long) == CommandResult {
-      exit_code: 1,
-      stderr: "junction: line 3: these times add up to more than 1000000000\n",
-    }
+    expect_mistake(too_few, "line 3: give one time, or one for each section of eastbound", options)
+    expect_mistake(too_long, "line 3: these times add up to more than 1000000000", options)
   })
 }
 
+const busy_platforms = """
+  sections A B P1 P2
+  route to-1 from west over A B P1
+  route to-2 from west over A B P2
+  train T1 on to-1 at 0 for 10 10 100
+  train T2 on to-2 at 5 for 30
+  train T3 on to-1 at 6 for 10 10 20
+  train T4 on to-2 at 60 for 5 5 5
+  """
+
+const platform_routes = """
+  sections A P1 P2
+  route to-1 from west over A P1
+  route to-2 from west over A P2
+
+  """
+
 test "a train queues behind the one just ahead, and then waits for its route" with scenarios {
   with_tool(() => {
-    input = """
-      sections A B P1 P2
-      route to-1 from west over A B P1
-      route to-2 from west over A B P2
-      train T1 on to-1 at 0 for 10 10 100
-      train T2 on to-2 at 5 for 30
-      train T3 on to-1 at 6 for 10 10 20
-      train T4 on to-2 at 60 for 5 5 5
-      """
     stdout = """
       RIVALS
       No two entrances share a section.
@@ -411,7 +408,7 @@ test "a train queues behind the one just ahead, and then waits for its route" wi
       Messages per trip: 0.0
 
       """
-    expect run_command("", input: input) == CommandResult { exit_code: 0, stdout }
+    expect_report(busy_platforms, stdout)
   })
 }
 
@@ -460,16 +457,13 @@ test "a follower on other track still waits for the first release" with scenario
       Messages per trip: 0.0
 
       """
-    expect run_command("--timeline", input: input) == CommandResult { exit_code: 0, stdout }
+    expect_report(input, stdout, options: "--timeline")
   })
 }
 
 test "an entrance keeps tokens for several trains, with a line for each" with scenarios {
   with_tool(() => {
-    input = """
-      sections A P1 P2
-      route to-1 from west over A P1
-      route to-2 from west over A P2
+    input = platform_routes + """
       route shunt from yard over P1 P2
       train T1 on to-2 at 0 for 5 35
       train T2 on to-1 at 0 for 5 15
@@ -523,16 +517,13 @@ test "an entrance keeps tokens for several trains, with a line for each" with sc
       Messages per trip: 1.3
 
       """
-    expect run_command("--timeline", input: input) == CommandResult { exit_code: 0, stdout }
+    expect_report(input, stdout, options: "--timeline")
   })
 }
 
 test "the timeline has one rival's keeps lines before the next rival's" with scenarios {
   with_tool(() => {
-    input = """
-      sections A P1 P2
-      route to-1 from west over A P1
-      route to-2 from west over A P2
+    input = platform_routes + """
       route shunt from yard over P2
       route bay from east over P1
       train T1 on to-1 at 0 for 5 35
@@ -551,10 +542,7 @@ test "the timeline has one rival's keeps lines before the next rival's" with sce
 
 test "a follower may have to yield" with scenarios {
   with_tool(() => {
-    input = """
-      sections A P1 P2
-      route to-1 from west over A P1
-      route to-2 from west over A P2
+    input = platform_routes + """
       route crossing from north over A
       train T1 on to-1 at 0 for 10 90
       train T2 on to-2 at 1 for 10 90
@@ -588,21 +576,12 @@ test "a follower may have to yield" with scenarios {
       Messages per trip: 1.7
 
       """
-    expect run_command("", input: input) == CommandResult { exit_code: 0, stdout }
+    expect_report(input, stdout)
   })
 }
 
 test "with whole routes, each train waits for the one ahead to clear" with scenarios {
   with_tool(() => {
-    input = """
-      sections A B P1 P2
-      route to-1 from west over A B P1
-      route to-2 from west over A B P2
-      train T1 on to-1 at 0 for 10 10 100
-      train T2 on to-2 at 5 for 30
-      train T3 on to-1 at 6 for 10 10 20
-      train T4 on to-2 at 60 for 5 5 5
-      """
     stdout = """
       RIVALS
       No two entrances share a section.
@@ -623,7 +602,7 @@ test "with whole routes, each train waits for the one ahead to clear" with scena
       Messages per trip: 0.0
 
       """
-    expect run_command("--whole-routes", input: input) == CommandResult { exit_code: 0, stdout }
+    expect_report(busy_platforms, stdout, options: "--whole-routes")
   })
 }
 
@@ -646,10 +625,7 @@ test "the station shows what sectional release buys" with scenarios {
 
 test "a tokens line lets the later rival start with the tokens" with scenarios {
   with_tool(() => {
-    input = """
-      sections A B C
-      route eastbound from west over A B
-      route southbound from north over B C
+    input = crossing_routes + """
       tokens with north not west
       train T1 on eastbound at 0 for 10
       train T2 on southbound at 0 for 5
@@ -687,16 +663,13 @@ test "a tokens line lets the later rival start with the tokens" with scenarios {
       Messages per trip: 1.5
 
       """
-    expect run_command("--timeline", input: input) == CommandResult { exit_code: 0, stdout }
+    expect_report(input, stdout, options: "--timeline")
   })
 }
 
 test "a tokens line may repeat the usual choice, even after the trains" with scenarios {
   with_tool(() => {
-    input = """
-      sections A B C
-      route eastbound from west over A B
-      route southbound from north over B C
+    input = crossing_routes + """
       train T1 on eastbound at 0 for 10
       train T2 on southbound at 0 for 5
       tokens with west not north # as it is anyway
@@ -721,7 +694,7 @@ test "a tokens line may repeat the usual choice, even after the trains" with sce
       Messages per trip: 1.5
 
       """
-    expect run_command("", input: input) == CommandResult { exit_code: 0, stdout }
+    expect_report(input, stdout)
   })
 }
 
@@ -770,7 +743,7 @@ test "a reversed pair keeps its place among the rivals" with scenarios {
       Messages per trip: 3.3
 
       """
-    expect run_command("", input: input) == CommandResult { exit_code: 0, stdout }
+    expect_report(input, stdout)
   })
 }
 
@@ -838,32 +811,26 @@ test "a tokens line covers sections that only later routes share" with scenarios
       Messages per trip: 2.3
 
       """
-    expect run_command("--timeline", input: input) == CommandResult { exit_code: 0, stdout }
+    expect_report(input, stdout, options: "--timeline")
   })
-}
-
-fn expect_mistake(input: [u8], words: Str) {
-  expect run_command("", input: input)
-    == CommandResult { exit_code: 1, stderr: "junction: {words}\n" }
 }
 
 test "a mistake in a tokens line gives its line, and no report" with scenarios {
   with_tool(() => {
-    routes = crossing.lines()[..3].join("\n")
     expect_mistake(
-      "entrances west north yard\n{routes}\ntokens with north not yard\nroute shunt from yard over C",
+      "entrances west north yard\n{crossing_routes}tokens with north not yard\nroute shunt from yard over C",
       "line 5: no earlier line has a route from yard",
     )
     expect_mistake(
-      "{routes}\nroute shunt from yard over C\ntokens with yard not west",
+      "{crossing_routes}route shunt from yard over C\ntokens with yard not west",
       "line 5: no earlier routes make yard and west rivals",
     )
     expect_mistake(
-      "{routes}\ntokens with north not west\ntokens with north not west",
+      "{crossing_routes}tokens with north not west\ntokens with north not west",
       "line 5: the tokens of north and west are already placed",
     )
     expect_mistake(
-      "{routes}\ntokens with north",
+      "{crossing_routes}tokens with north",
       "line 4: expected `tokens with ENTRANCE not RIVAL`",
     )
   })
@@ -903,7 +870,7 @@ test "a vertical tab or a form feed ends a comment, so the next train runs" with
       Messages per trip: 1.5
 
       """
-    expect run_command("", input: input) == CommandResult { exit_code: 0, stdout }
+    expect_report(input, stdout)
   })
 }
 
@@ -933,7 +900,7 @@ test "a vertical tab or a form feed ends a line outside a comment too" with scen
       Messages per trip: 1.5
 
       """
-    expect run_command("", input: input) == CommandResult { exit_code: 0, stdout }
+    expect_report(input, stdout)
     expect_mistake(
       "sections A\nroute up from west over A\ntrain U on up\u{c}at 0 for 5\n",
       "line 3: expected `train NAME on ROUTE at SECOND for SECONDS...`",
@@ -966,7 +933,7 @@ test "a blank that isn't a space neither joins two times nor makes a new entranc
 
 test "3 messages for 20 trips is 0.2 per trip" with scenarios {
   with_tool(() => {
-    var input = crossing + "\n", unhindered = ""
+    var input = copy crossing, unhindered = ""
     for number in 3..=20 {
       at = 10 * number
       input.add("train T{number} on southbound at {at} for 5\n")
@@ -995,7 +962,7 @@ test "3 messages for 20 trips is 0.2 per trip" with scenarios {
       Messages per trip: 0.2
 
       """
-    expect run_command("", input: input) == CommandResult { exit_code: 0, stdout }
+    expect_report(input, stdout)
   })
 }
 
@@ -1030,6 +997,6 @@ test "direction marks are dropped, also in judging whether a # begins a word" wi
       Messages per trip: 1.5
 
       """
-    expect run_command("", input: input) == CommandResult { exit_code: 0, stdout }
+    expect_report(input, stdout)
   })
 }
