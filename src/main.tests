@@ -42,7 +42,9 @@ test "the layout can come on standard input" with scenarios {
 test "a mistake and a missing file each have their exit code" with scenarios {
   with_tool(() => {
     expect_mistake("\nsections A A", "line 2: there's already a section A")
-    expect run_command("x")
-      == CommandResult { exit_code: 2, stderr: "junction: \"x\": no such file or folder\n" }
+    for name in ["x", "missing.txt"] {
+      expect run_command(name)
+        == CommandResult { exit_code: 2, stderr: "junction: \"{name}\": no such file or folder\n" }
+    }
   })
 }

@@ -100,6 +100,39 @@ test "every kind of name may have a #, with comments around it" with scenarios {
   })
 }
 
+test "a file may mix its line endings, and its ways of typing an accent" with scenarios {
+  with_tool(() => {
+    input =
+      "sections A B\r\nroute up from Ko\u{308}ln over A # main\rroute bay from Köln over B\u{2028}"
+        + "route down from east over B\u{85}train Late on up at 9 for 2\u{2029}"
+        + "train Z on bay at 0 for 4\ntrain A on up at 0 for 3\ntrain D on down at 1 for 2"
+    stdout = """
+      RIVALS
+      Köln and east share B
+      The first of each pair starts with their tokens. A message takes 1 s.
+
+      TRIPS
+      Z from Köln over B: arrives 0, enters 0, clears 4 (no wait)
+      A from Köln over A: arrives 0, enters 4, clears 7 (waits 4 s)
+          0 to 4  it queues behind Z
+      D from east over B: arrives 1, enters 5, clears 7 (waits 4 s)
+          1 to 2  east asks Köln for B
+          2 to 4  Köln keeps B: in use by Z
+          4 to 5  Köln sends B
+      Late from Köln over A: arrives 9, enters 9, clears 11 (no wait)
+
+      TOTALS
+      entrance  trips  delayed  longest wait  yields  messages sent
+      Köln          3        1           4 s       0              2
+      east          1        1           4 s       0              1
+      (all)         4        2           4 s       0              3
+      Messages per trip: 0.8
+
+      """
+    expect_report(input, stdout)
+  })
+}
+
 test "a vertical tab or a form feed ends a comment, so the next train runs" with scenarios {
   with_tool(() => {
     input = "sections A\nroute up from west over A\nroute down from east over A\n"
@@ -168,6 +201,40 @@ test "a mistake's line number doesn't count vertical tabs or form feeds" with sc
       "sections A\n\u{c}\nroute up from west over A # main\u{b}train U on down at 0 for 5\n",
       "line 3: no earlier line has a route down",
     )
+  })
+}
+
+test "a space in a number makes two times, even the narrow one that groups thousands"
+    with scenarios {
+  with_tool(() => {
+    input = """
+      sections A B
+      route up from west over A B
+      route down from east over A
+      train U on up at 0 for 1\u{202f}200
+      train D on down at 0 for 5
+      """
+    stdout = """
+      RIVALS
+      west and east share A
+      The first of each pair starts with their tokens. A message takes 1 s.
+
+      TRIPS
+      U from west over A B: arrives 0, enters 0, clears 201 (no wait)
+          releases A at 1, B at 201
+      D from east over A: arrives 0, enters 2, clears 7 (waits 2 s)
+          0 to 1  east asks west for A
+          1 to 2  west sends A
+
+      TOTALS
+      entrance  trips  delayed  longest wait  yields  messages sent
+      west          1        0           0 s       0              1
+      east          1        1           2 s       0              1
+      (all)         2        1           2 s       0              2
+      Messages per trip: 1.0
+
+      """
+    expect_report(input, stdout)
   })
 }
 

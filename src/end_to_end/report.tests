@@ -1,5 +1,5 @@
 // Each part of the report: the rivals, the timeline, the trips and the totals.
-import server/scenarios { run_command }
+import server/scenarios { CommandResult, run_command, write_file }
 import ../main { crossing, expect_report, triangle, with_tool }
 
 test "the report begins with the rivals" with scenarios {
@@ -38,6 +38,58 @@ test "the timeline has every movement and message, and is shown only on request"
     )
     expect run_command("--timeline", input: triangle).stdout
       .contains(" 2  east: keeps C from north: needed for E1, which has precedence\n")
+  })
+}
+
+test "the timeline shows an entrance making its precedence tokens fresh" with scenarios {
+  with_tool(() => {
+    input = """
+      sections A B
+      route up from west over A
+      route down from east over A B
+      route bay from yard over B
+      train T1 on up at 0 for 3
+      train T2 on down at 0 for 5
+      """
+    stdout = """
+      RIVALS
+      west and east share A
+      east and yard share B
+      The first of each pair starts with their tokens. A message takes 1 s.
+
+      TIMELINE
+      0  west: T1 is at the signal
+      0  west: T1 enters A
+      0  east: T2 is at the signal
+      0  east: to west: asks for A, asks for precedence
+      1  west: to east: passes precedence
+      1  west: keeps A from east: in use by T1
+      2  east: has all its precedence tokens, and makes them fresh
+      3  west: T1 clears
+      3  west: to east: gives A
+      4  east: T2 enters A B
+      4  east: spends its precedence tokens
+      9  east: T2 clears
+
+      TRIPS
+      T1 from west over A: arrives 0, enters 0, clears 3 (no wait)
+      T2 from east over A B: arrives 0, enters 4, clears 9 (waits 4 s)
+          0 to 1  east asks west for A
+          1 to 3  west keeps A: in use by T1
+          3 to 4  west sends A
+
+      TOTALS
+      entrance  trips  delayed  longest wait  yields  messages sent
+      west          1        0           0 s       0              2
+      east          1        1           4 s       0              1
+      yard          0        0           0 s       0              0
+      (all)         2        1           4 s       0              3
+      Messages per trip: 1.5
+
+      """
+    write_file("layouts/bay.txt", input)
+    expect run_command("layouts/bay.txt --timeline --threads 2")
+      == CommandResult { exit_code: 0, stdout }
   })
 }
 
@@ -116,6 +168,66 @@ test "3 messages for 20 trips is 0.2 per trip" with scenarios {
       north        19        1          10 s       0              1
       (all)        20        1          10 s       0              3
       Messages per trip: 0.2
+
+      """
+    expect_report(input, stdout)
+  })
+}
+
+test "with no trains, there's no timeline and no messages per trip" with scenarios {
+  with_tool(() => {
+    input = """
+      sections A B
+      route up from west over A B
+      route down from east over B A
+      delay 3
+      """
+    stdout = """
+      RIVALS
+      west and east share A B
+      The first of each pair starts with their tokens. A message takes 3 s.
+
+      TRIPS
+      There are no trains.
+
+      TOTALS
+      entrance  trips  delayed  longest wait  yields  messages sent
+      west          0        0           0 s       0              0
+      east          0        0           0 s       0              0
+      (all)         0        0           0 s       0              0
+
+      """
+    expect_report(input, stdout, options: "--timeline")
+  })
+}
+
+test "a run can go on past the largest time that a layout may give" with scenarios {
+  with_tool(() => {
+    input = """
+      sections A
+      route up from west over A
+      route down from east over A
+      delay 1000000000
+      train U on up at 1000000000 for 1000000000
+      train D on down at 1000000000 for 1000000000
+      """
+    stdout = """
+      RIVALS
+      west and east share A
+      The first of each pair starts with their tokens. A message takes 1000000000 s.
+
+      TRIPS
+      U from west over A: arrives 1000000000, enters 1000000000, clears 2000000000 (no wait)
+      D from east over A: arrives 1000000000, enters 3000000000, clears 4000000000 (waits 2000000000 s)
+          1000000000 to 2000000000  east asks west for A
+          2000000000 to 3000000000  west sends A
+
+      TOTALS
+      entrance  trips  delayed  longest wait  yields  messages sent
+      west          1        0           0 s       0              1
+      east          1        1  2000000000 s       0              1
+      (all)         2        1  2000000000 s       0              2
+      Messages per trip: 1.0
 
       """
     expect_report(input, stdout)

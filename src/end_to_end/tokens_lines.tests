@@ -224,3 +224,87 @@ test "a layout whose precedence would start in a cycle is refused" with scenario
     )
   })
 }
+
+test "a later route can close a ring, and a later tokens line can open it" with scenarios {
+  with_tool(() => {
+    ring = """
+      sections A B C
+      route w from west over A B
+      route n from north over B C
+      route e from east over C
+      tokens with north not west
+      tokens with east not north
+      route x from east over A
+      train W on w at 0 for 4 6
+      train N on n at 0 for 5
+      train X on x at 0 for 3
+
+      """
+    expect_mistake(
+      ring,
+      "line 6: precedence would form a cycle: "
+        + "tokens with east not north, north not west, west not east",
+    )
+
+    stdout = """
+      RIVALS
+      north and west share B
+      east and west share A
+      east and north share C
+      The first of each pair starts with their tokens. A message takes 1 s.
+
+      TIMELINE
+       0  west: W is at the signal
+       0  west: to north: asks for B, asks for precedence
+       0  west: to east: asks for A, asks for precedence
+       0  north: N is at the signal
+       0  north: to east: asks for C, asks for precedence
+       0  east: X is at the signal
+       0  east: X enters A
+       1  north: to west: yields B, asks for B, passes precedence, asks for precedence
+       1  east: to west: passes precedence
+       1  east: keeps A from west: in use by X
+       1  east: to north: gives C, passes precedence
+       2  west: keeps B from north: needed for W, which has precedence
+       3  east: X clears
+       3  east: to west: gives A
+       4  west: W enters A B
+       4  west: spends its precedence tokens
+       4  west: to north: passes precedence
+       4  west: keeps B from north: in use by W
+       8  west: W releases A
+      14  west: W clears
+      14  west: to north: gives B
+      15  north: N enters B C
+      15  north: spends its precedence tokens
+      20  north: N clears
+
+      TRIPS
+      W from west over A B: arrives 0, enters 4, clears 14 (waits 4 s)
+          0 to 1  west asks north for B
+          0 to 1  west asks east for A
+          1 to 2  north sends B
+          1 to 3  east keeps A: in use by X
+          3 to 4  east sends A
+          releases A at 8, B at 14
+      N from north over B C: arrives 0, enters 15, clears 20 (waits 15 s)
+           0 to  1  north asks east for C
+           1 to  2  north lacks precedence, so it yields B to west and asks again
+           1 to  2  east sends C
+           2 to  4  west keeps B: needed for W, which has precedence
+           4 to 14  west keeps B: in use by W
+          14 to 15  west sends B
+      X from east over A: arrives 0, enters 0, clears 3 (no wait)
+
+      TOTALS
+      entrance  trips  delayed  longest wait  yields  messages sent
+      west          1        1           4 s       0              4
+      north         1        1          15 s       1              2
+      east          1        0           0 s       0              3
+      (all)         3        2          15 s       1              9
+      Messages per trip: 3.0
+
+      """
+    expect_report(ring + "tokens with east not west\n", stdout, options: "--timeline")
+  })
+}
