@@ -3,10 +3,15 @@ import ./parser { parse }
 import ./samples { busy_layout, station_layout }
 import ./threads
 
-fn printed_trips(junction: Layout, events: [Event]) -> Text {
+// Returns all that a part of the report writes.
+fn output_of(write_part: fn(fn([u8]) fails io.Error) fails io.Error) -> Text {
   var printed = List<u8>()
-  write_trips(junction, trips.of(junction, events), bytes => printed.extend(bytes))
+  write_part(bytes => printed.extend(bytes))
   printed.utf8_lossy()
+}
+
+fn printed_trips(junction: Layout, events: [Event]) -> Text {
+  output_of(write => write_trips(junction, trips.of(junction, events), write))
 }
 
 // Splits each line about a wait into a reason for each of its seconds and sections.
@@ -103,15 +108,13 @@ test "each pair of rivals is listed once, with all that it shares" (seed: u32) {
     "The first of each pair starts with their tokens. A message takes {junction.delay} s."
   }
 
-  var printed = List<u8>()
-  write_rivals(junction, bytes => printed.extend(bytes))
-  expect printed.utf8_lossy() == "RIVALS\n{pairs}{last_line}\n"
+  expect output_of(write => write_rivals(junction, write)) == "RIVALS\n{pairs}{last_line}\n"
 }
 
 test "each section token is first sent by the entrance that RIVALS names first" (seed: u32) {
   junction = each(busy_layout(seed), station_layout(seed))
-  var printed = List<u8>(), moved = Set<(Id, Id, Size)>()
-  write_rivals(junction, bytes => printed.extend(bytes))
+  printed = output_of(write => write_rivals(junction, write))
+  var moved = Set<(Id, Id, Size)>()
   for Event { entrance, deed, .. } in threads.run(junction, 1) {
     :sent(rival, message) = deed else continue
     for section in message.tokens {
@@ -132,10 +135,8 @@ test "each row of totals counts its trips, those that waited and the longest wai
     waits["(all)"].push(wait)
   }
 
-  var printed = List<u8>()
   tallies = tally.by_entrance(junction, events, trips.of(junction, events))
-  write_totals(junction, tallies, bytes => printed.extend(bytes))
-  text = printed.utf8_lossy()
+  text = output_of(write => write_totals(junction, tallies, write))
   rows = text.lines()[3..3 + waits.size].map(line => line.words().list()[..4].join(" "))
   expect rows == waits.map((name, own) => {
     "{name} {own.size} {own.count(wait => wait != 0)} {own.max() else 0}"
@@ -144,9 +145,7 @@ test "each row of totals counts its trips, those that waited and the longest wai
 
 // Reads the totals and their quotient back from the report, and checks them in whole numbers.
 fn expect_nearest_tenth(junction: Layout, tallies: [Tally]) {
-  var printed = List<u8>()
-  write_totals(junction, tallies, bytes => printed.extend(bytes))
-  text = printed.utf8_lossy()
+  text = output_of(write => write_totals(junction, tallies, write))
   words = text.lines().last_items(2).flat_map(line => line.words().list())
   ["(all)", trip_count, _, _, _, _, messages, "Messages", "per", "trip:", quotient] =
     words else panic("the report ends with the totals and their quotient")
