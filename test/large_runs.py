@@ -1,11 +1,14 @@
 #!/usr/bin/env python3
 """Runs the built program on real threads, and checks its printed report against the input."""
+import collections
 import itertools
 import os
+import pathlib
 import random
 import re
 import resource
 import subprocess
+import tempfile
 import time
 
 RIVALS = re.compile(r"^(\S+) and (\S+) share ", re.MULTILINE)
@@ -13,58 +16,64 @@ TRIP = re.compile(r"(\S+) from (\S+) over (.*): arrives (\d+), enters (\d+), cle
 WAIT = re.compile(r" +(\d+) to +(\d+)  (.*)")
 RELEASE = re.compile(r"(\S+) at (\d+)")
 
+# `most_threads` is the most that were seen, or None if this system doesn't show them.
+Run = collections.namedtuple("Run", "report most_threads")
 
-def write_layout(entrances, sections, trains, last_arrival, is_sectional=False):
-    """Writes the file `layout`, and returns each train's entrance, path and times."""
+
+def draw_layout(entrances, sections, trains, last_arrival, is_sectional=False):
+    """Returns a layout's text, and each train's entrance, path, arrival and times."""
     rng = random.Random(1)
     routes = [
         (f"e{entrance}", [f"S{(2 * entrance + step) % sections}" for step in rng.sample(range(8), 3)])
         for entrance in range(entrances)
         for _ in range(3)
     ]
+    lines = ["sections " + " ".join(f"S{section}" for section in range(sections))]
+    for number, (entrance, crossed) in enumerate(routes):
+        lines.append(f"route r{number} from {entrance} over {' '.join(crossed)}")
     expected = {}
-    with open("layout", "w") as file:
-        print("sections", *(f"S{section}" for section in range(sections)), file=file)
-        for number, (entrance, crossed) in enumerate(routes):
-            print(f"route r{number} from {entrance} over", *crossed, file=file)
-        for train in range(trains):
-            route = rng.randrange(len(routes))
-            arrives, times = rng.randrange(last_arrival), [rng.randint(5, 40)]
-            if is_sectional and train % 4:
-                times = [rng.randint(1, 5), rng.randint(1, 5), *times]
-            print(f"train T{train} on r{route} at {arrives} for", *times, file=file)
-            expected[f"T{train}"] = (*routes[route], arrives, times)
-    return expected
+    for train in range(trains):
+        route = rng.randrange(len(routes))
+        arrives, times = rng.randrange(last_arrival), [rng.randint(5, 40)]
+        if is_sectional and train % 4:
+            times = [rng.randint(1, 5), rng.randint(1, 5), *times]
+        lines.append(f"train T{train} on r{route} at {arrives} for {' '.join(map(str, times))}")
+        expected[f"T{train}"] = (*routes[route], arrives, times)
+    return "\n".join(lines) + "\n", expected
 
 
-def place_tokens(pairs):
-    with open("layout", "a") as file:
-        for holder, rival in pairs:
-            print(f"tokens with {holder} not {rival}", file=file)
+def tokens_lines(pairs):
+    return "".join(f"tokens with {owner} not {rival}\n" for owner, rival in pairs)
 
 
-def run(*options, open_files=None):
-    """Returns the report, and the most threads that were seen, if this system shows them."""
+def run(layout, *options, open_files=None):
+    """Runs the program on this text, in a folder of its own."""
 
     def limit_files():
         if open_files:
             resource.setrlimit(resource.RLIMIT_NOFILE, (open_files, open_files))
 
-    command = [os.environ["PROGRAM"], "layout", *options]
-    most_threads = None
-    with open("report", "w") as file:
-        process = subprocess.Popen(command, stdout=file, preexec_fn=limit_files)
-        tasks = f"/proc/{process.pid}/task"
-        while process.poll() is None:
-            if os.path.isdir(tasks):
-                most_threads = max(most_threads or 0, len(os.listdir(tasks)))
-            time.sleep(0.002)
-    assert process.returncode == 0, process.returncode
-    with open("report") as file:
-        return file.read(), most_threads
+    with tempfile.TemporaryDirectory(dir=".") as folder:
+        layout_path, report_path = pathlib.Path(folder, "layout"), pathlib.Path(folder, "report")
+        layout_path.write_text(layout)
+        command = [os.environ["PROGRAM"], layout_path, *options]
+        most_threads = None
+        with report_path.open("w") as file:
+            process = subprocess.Popen(command, stdout=file, preexec_fn=limit_files)
+            tasks = f"/proc/{process.pid}/task"
+            while process.poll() is None:
+                if os.path.isdir(tasks):
+                    most_threads = max(most_threads or 0, len(os.listdir(tasks)))
+                time.sleep(0.002)
+        assert process.returncode == 0, process.returncode
+        return Run(report_path.read_text(), most_threads)
 
 
-def check(report, expected):
+def report_with_timeline(layout, *options):
+    return run(layout, *options, "--timeline", "--threads", "1").report
+
+
+def check_report(report, expected):
     trips_part, totals_part = report.split("\nTRIPS\n")[1].split("\nTOTALS\n")
     trips = []
     for line in trips_part.splitlines():
@@ -99,46 +108,59 @@ def check(report, expected):
         assert int(counted) == yields.get(entrance, 0), f"the yields of {entrance}"
 
 
-# The second layout has more entrances than there can be threads.
-for entrances, sections, trains, last_arrival in [(8, 16, 100_000, 2_000_000), (300, 600, 20_000, 10_000)]:
-    expected = write_layout(entrances, sections, trains, last_arrival)
-    report, most_threads = run()
-    check(report, expected)
+def check_on_threads(entrances, **shape):
+    """The entrances get their threads, and the report is true and is the same as on one thread."""
+    layout, expected = draw_layout(entrances, **shape)
+    report, most_threads = run(layout)
+    check_report(report, expected)
     assert most_threads is None or most_threads >= min(entrances, 256), most_threads
-    assert run("--threads", "1")[0] == report, "the report depends on the threads"
+    assert run(layout, "--threads", "1").report == report, "the report depends on the threads"
 
-# Most of these trains release section by section.
-expected = write_layout(8, 16, 20_000, 300_000, is_sectional=True)
-report = run()[0]
-check(report, expected)
-assert run("--threads", "1")[0] == report, "the report depends on the threads"
 
-whole = run("--whole-routes", "--timeline", "--threads", "1")[0]
-with open("layout") as file:
-    summed = re.sub(r" for (.*)", lambda times: f" for {sum(map(int, times[1].split()))}", file.read())
-with open("layout", "w") as file:
-    file.write(summed)
-assert run("--timeline", "--threads", "1")[0] == whole, "--whole-routes isn't the summed layout"
+def test_many_trains():
+    check_on_threads(entrances=8, sections=16, trains=100_000, last_arrival=2_000_000)
 
-# Every pair of rivals has a `tokens` line, first as it would start anyway, and then reversed.
-expected = write_layout(300, 600, 5_000, 2_500)
-usual = run("--timeline", "--threads", "1")[0]
-pairs = RIVALS.findall(usual)
-place_tokens(pairs)
-assert run("--timeline", "--threads", "1")[0] == usual, "repeating the usual start changes the run"
 
-write_layout(300, 600, 5_000, 2_500)
-reversed_pairs = [(second, first) for first, second in pairs]
-place_tokens(reversed_pairs)
-report = run()[0]
-check(report, expected)
-assert pairs and RIVALS.findall(report) == reversed_pairs, "RIVALS doesn't follow the tokens lines"
+def test_more_entrances_than_threads():
+    check_on_threads(entrances=300, sections=600, trains=20_000, last_arrival=10_000)
 
-# A thread takes two open files, so this system can't give each entrance its own.
-expected = write_layout(150, 300, 1_000, 1_000)
-report = run(open_files=256)[0]
-check(report, expected)
 
-# Wherever the threads run out, and whether or not a file is left over, the report is the same.
-for open_files in [*range(8, 24), *range(296, 316)]:
-    assert run(open_files=open_files)[0] == report, open_files
+def test_sectional_release():
+    check_on_threads(entrances=8, sections=16, trains=20_000, last_arrival=300_000, is_sectional=True)
+
+
+def test_whole_routes_is_the_summed_layout():
+    layout, _ = draw_layout(entrances=8, sections=16, trains=20_000, last_arrival=300_000, is_sectional=True)
+    summed = re.sub(r" for (.*)", lambda times: f" for {sum(map(int, times[1].split()))}", layout)
+    assert report_with_timeline(layout, "--whole-routes") == report_with_timeline(summed)
+
+
+def test_a_tokens_line_for_every_pair():
+    layout, expected = draw_layout(entrances=300, sections=600, trains=5_000, last_arrival=2_500)
+    usual = report_with_timeline(layout)
+    pairs = RIVALS.findall(usual)
+    assert report_with_timeline(layout + tokens_lines(pairs)) == usual, "the usual start changes the run"
+
+    reversed_pairs = [(second, first) for first, second in pairs]
+    report = run(layout + tokens_lines(reversed_pairs)).report
+    check_report(report, expected)
+    assert pairs and RIVALS.findall(report) == reversed_pairs, "RIVALS doesn't follow the tokens lines"
+
+
+def test_a_system_that_refuses_threads():
+    # A thread takes two open files, so this system can't give each entrance its own.
+    layout, expected = draw_layout(entrances=150, sections=300, trains=1_000, last_arrival=1_000)
+    report = run(layout, open_files=256).report
+    check_report(report, expected)
+
+    # Wherever the threads run out, and whether or not a file is left over, the report is the same.
+    for open_files in [*range(8, 24), *range(296, 316)]:
+        assert run(layout, open_files=open_files).report == report, open_files
+
+
+test_many_trains()
+test_more_entrances_than_threads()
+test_sectional_release()
+test_whole_routes_is_the_summed_layout()
+test_a_tokens_line_for_every_pair()
+test_a_system_that_refuses_threads()
