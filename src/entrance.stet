@@ -31,8 +31,8 @@ pub type Entrance {
     if @needed.has(section) { @is_waiting and not @in_use.has(section) }
   }
 
-pub spec fn Entrance.holds(self, rival: Id, item: Item) -> Bool {
-  @links.get(rival) is some(link) and link.holds(item)
+pub spec fn Entrance.has(self, rival: Id, item: Item) -> Bool {
+  @links.get(rival) is some(link) and link.has(item)
 }
 
 pub spec fn Entrance.shares(self, rival: Id, section: Int) -> Bool {
@@ -54,17 +54,17 @@ pub spec fn Entrance.owes_nothing(self) -> Bool {
 }
 
 // Whether it has this item, and doesn't have to send it.
-pub spec fn Entrance.keeps(self, rival: Id, item: Item) -> Bool {
-  @holds(rival, item) and not @owes(rival, item)
+pub spec fn Entrance.retains(self, rival: Id, item: Item) -> Bool {
+  @has(rival, item) and not @owes(rival, item)
 }
 
 pub spec fn Entrance.has_gathered(self) -> Bool {
-  every rival, _ in @links { @keeps(rival, :precedence_token) }
+  every rival, _ in @links { @retains(rival, :precedence_token) }
 }
 
-// Whether a train is waiting, and its entrance can keep every token for its route.
+// Whether a train is waiting, and its entrance can retain every token for its route.
 pub spec fn Entrance.may_enter(self) -> Bool {
-  @is_waiting and every _, link in @links { link.keeps_all(@in_use, @needed) }
+  @is_waiting and every _, link in @links { link.retains_all(@in_use, @needed) }
 }
 
 // Whether a waiting train has set off a gathering, and there's no precedence left to spend.
@@ -139,8 +139,8 @@ pub fn Entrance.receive(edit self, rival: Id, message: Message) {
   claim @has_same_rivals(old self) and @has_same_trains(old self)
   claim every other: Id {
     every item: Item {
-      @holds(other, item)
-        == ((old self).holds(other, item) or (other == rival and message.carries(item)))
+      @has(other, item)
+        == ((old self).has(other, item) or (other == rival and message.carries(item)))
     }
   }
 
@@ -195,12 +195,12 @@ pub fn Entrance.gather(edit self) -> Marking? {
 
   claim @has_same_rivals(old self) and @has_same_trains(old self)
   claim every rival: Id {
-    every item: Item { @holds(rival, item) == (old self).holds(rival, item) }
+    every item: Item { @has(rival, item) == (old self).has(rival, item) }
   }
 
   claim every rival: Id {
     if result is some(marking) and @links.has(rival) {
-      (old self).holds(rival, :precedence_token)
+      (old self).has(rival, :precedence_token)
         and @precedence_with(rival) == if marking == :spent { :spent } else { :fresh }
     } else {
       @precedence_with(rival) == (old self).precedence_with(rival)
@@ -223,9 +223,9 @@ pub fn Entrance.next_message(edit self, rival: Id) -> Message? {
   claim @has_same_rivals(old self) and @has_same_trains(old self)
   claim every other: Id {
     every item: Item {
-      Int(@holds(other, item))
+      Int(@has(other, item))
           + Int(other == rival and result is some(message) and message.carries(item))
-        == Int((old self).holds(other, item))
+        == Int((old self).has(other, item))
     }
   }
 

@@ -36,7 +36,7 @@ test "entrances are rivals only if they share a section" {
   expect entrances.map(entrance => entrance.links.keys()) == [[1], [0, 2], [1], []]
 }
 
-test "a train whose entrance holds the tokens costs no message" {
+test "a train whose entrance has the tokens costs no message" {
   var entrances = entrances_reaching([[0], [0]])
   entrances[0].start(sections.of([0]))
   expect settle(edit entrances) == 0 and phases(entrances) == [:running, :idle]

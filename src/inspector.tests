@@ -160,7 +160,7 @@ fn expect_one_rival_after_another(events: [Event]) {
   var order = List<(Int, Int, Int)>()
   for Event { entrance, deed, .. } in events {
     if deed is :sent(rival, _) { order.push((entrance, rival, -1)) }
-    if deed is :keeps(rival, hold) { order.push((entrance, rival, hold.train)) }
+    if deed is :keeps(rival, kept) { order.push((entrance, rival, kept.train)) }
   }
 
   expect order.is_sorted()

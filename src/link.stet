@@ -3,7 +3,7 @@
 //
 // Two rivals have one token for each section that they share (the paper's bottles), and one
 // precedence token (its fork). Each token has one request slip. To ask for a token is to send its
-// slip, so nobody can ask twice, and an end that holds both knows that the rival is waiting.
+// slip, so nobody can ask twice, and an end that has both knows that the rival is waiting.
 import ./sections { SectionList, Sections, in_both, without }
 
 // The precedence token, as one end sees it. It gives precedence only while it's fresh (the paper's
@@ -59,7 +59,7 @@ pub spec fn Message.is_empty(self) -> Bool {
   }
 }
 
-pub spec fn Link.holds(self, item: Item) -> Bool {
+pub spec fn Link.has(self, item: Item) -> Bool {
   match item {
     :token(section) => @tokens.has(section)
     :slip(section) => @slips.has(section)
@@ -95,7 +95,7 @@ pub fn Link.new(ours: Sections, theirs: Sections, has_tokens: Bool) -> Link {
 
 pub fn Link.receive(edit self, message: Message) {
   claim every item: Item {
-    @holds(item) == ((old self).holds(item) or message.carries(item))
+    @has(item) == ((old self).has(item) or message.carries(item))
   }
 
   @tokens.add_all(sections.of(message.tokens))
@@ -114,8 +114,8 @@ fn Link.wins_disputes(self) -> Bool { @precedence == :fresh }
 
 fn Link.owes_precedence(self) -> Bool { @precedence == :spent and @has_precedence_slip }
 
-// Whether a waiting train has every token that it needs from this link, and can keep them.
-pub spec fn Link.keeps_all(self, in_use: Sections, needed: Sections) -> Bool {
+// Whether a waiting train has every token that it needs from this link, and can retain them.
+pub spec fn Link.retains_all(self, in_use: Sections, needed: Sections) -> Bool {
   every section: Int {
     if @shared.has(section) and needed.has(section) {
       @tokens.has(section) and not @must_give(in_use, needed, section)
@@ -124,10 +124,10 @@ pub spec fn Link.keeps_all(self, in_use: Sections, needed: Sections) -> Bool {
 }
 
 // Whether this link lets a waiting train enter. A token that we have to give up doesn't count, or
-// a stream of trains could hold on to it for ever.
+// a stream of trains could keep it for ever.
 pub fn Link.admits(self, needed: Sections) -> Bool {
   claim every in_use: Sections {
-    in_use.has_any(needed) or result == @keeps_all(in_use, needed)
+    in_use.has_any(needed) or result == @retains_all(in_use, needed)
   }
 
   ours = in_both(@shared, needed)
@@ -202,8 +202,8 @@ pub fn Link.next_message(
 
   // What's sent is what has left this end.
   claim every item: Item {
-    Int(@holds(item)) + Int(result is some(message) and message.carries(item))
-      == Int((old self).holds(item))
+    Int(@has(item)) + Int(result is some(message) and message.carries(item))
+      == Int((old self).has(item))
   }
 
   var tokens = without(@requested(), in_use)

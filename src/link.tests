@@ -18,30 +18,30 @@ fn pass(
 }
 
 test "an end asks once, and only for the shared sections that it needs" {
-  var (holder, asker) = pair()
-  expect pass(edit asker, edit holder, needed: [1, 7]) == ([], [1])
+  var (owner, asker) = pair()
+  expect pass(edit asker, edit owner, needed: [1, 7]) == ([], [1])
   expect asker.next_message(sections.empty(), sections.of([1, 7]), true) is none
-  expect holder.requested().list() == [1]
+  expect owner.requested().list() == [1]
 }
 
 test "an idle end hands over what's asked for, and no more" {
-  var (holder, asker) = pair()
-  _ = pass(edit asker, edit holder, needed: [1])
-  expect pass(edit holder, edit asker) == ([1], [])
-  expect holder.tokens.list() == [0] and asker.tokens.list() == [1]
-  expect holder.precedence == :absent and asker.precedence == :fresh
+  var (owner, asker) = pair()
+  _ = pass(edit asker, edit owner, needed: [1])
+  expect pass(edit owner, edit asker) == ([1], [])
+  expect owner.tokens.list() == [0] and asker.tokens.list() == [1]
+  expect owner.precedence == :absent and asker.precedence == :fresh
 }
 
 test "a token that's in use stays until it's released" {
-  var (holder, asker) = pair()
-  _ = pass(edit asker, edit holder, needed: [0, 1])
-  expect pass(edit holder, edit asker, in_use: [0]) == ([1], [])
-  expect pass(edit holder, edit asker) == ([0], [])
+  var (owner, asker) = pair()
+  _ = pass(edit asker, edit owner, needed: [0, 1])
+  expect pass(edit owner, edit asker, in_use: [0]) == ([1], [])
+  expect pass(edit owner, edit asker) == ([0], [])
 }
 
 test "in a dispute, the end without precedence yields and asks again, and the other keeps" {
-  var (holder, asker) = pair()
-  _ = pass(edit asker, edit holder, needed: [0])
-  expect pass(edit holder, edit asker, needed: [0]) == ([0], [0])
+  var (owner, asker) = pair()
+  _ = pass(edit asker, edit owner, needed: [0])
+  expect pass(edit owner, edit asker, needed: [0]) == ([0], [0])
   expect asker.next_message(sections.empty(), sections.of([0]), true) is none
 }

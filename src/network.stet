@@ -52,7 +52,7 @@ pub type Network {
         match @entrances[a].precedence_with(b) {
           :fresh => false
           :spent => true
-          :absent => @entrances[a].holds(b, :precedence_slip)
+          :absent => @entrances[a].has(b, :precedence_slip)
         }
       }
     }
@@ -116,8 +116,8 @@ spec fn Letter.passes_precedence(self, from: Id, to: Id) -> Bool {
 
 // How many there are of one of a pair's items, at either end or on the way.
 spec fn copies(entrances: [Entrance], letters: [Letter], a: Id, b: Id, item: Item) -> Int {
-  Int(entrances.get(a) is some(first) and first.holds(b, item))
-    + Int(entrances.get(b) is some(second) and second.holds(a, item))
+  Int(entrances.get(a) is some(first) and first.has(b, item))
+    + Int(entrances.get(b) is some(second) and second.has(a, item))
     + letters.count(letter => letter.carries(a, b, item))
 }
 
@@ -149,7 +149,7 @@ pub fn Network.try_to_enter(edit self, id: Id) -> Bool {
       if (old self).is_ahead(rival, id)
           and not (old @entrances)[id].in_use.has(section)
           and @entrances[id].in_use.has(section) {
-        not (old @entrances)[id].holds(rival, :slip(section))
+        not (old @entrances)[id].has(rival, :slip(section))
       }
     }
   }
@@ -160,13 +160,13 @@ pub fn Network.try_to_enter(edit self, id: Id) -> Bool {
 pub fn Network.gather(edit self, id: Id) -> ignorable Marking? {
   // To spend precedence is to fall behind every rival that has been heard to ask for it.
   claim every rival in 0..@entrances.size {
-    if result == :spent and @entrances[id].holds(rival, :precedence_slip) { @is_ahead(rival, id) }
+    if result == :spent and @entrances[id].has(rival, :precedence_slip) { @is_ahead(rival, id) }
   }
 
   spec before = self
   marking = try @entrances[id].gather()
 
-  // It holds all of its precedence tokens, so none is on a wire, and it's free to take any rank.
+  // It has all of its precedence tokens, so none is on a wire, and it's free to take any rank.
   prove every letter in @letters {
     if letter.message.passes_precedence { letter.from != id and letter.to != id }
   } by {
@@ -311,7 +311,7 @@ proof fn is_not_kept(network: Network, id: Id, rival: Id, section: Int) {
   require is_resting(network.entrances[id]), is_resting(network.entrances[rival])
   require network.entrances[id].shares(rival, section), network.entrances[id].needed.has(section)
   require if network.ranks[rival] > network.ranks[id] { not network.entrances[rival].is_waiting }
-  claim network.entrances[id].holds(rival, :token(section))
+  claim network.entrances[id].has(rival, :token(section))
 
   prove copies(network.entrances, network.letters, id, rival, :token(section)) == 1
   prove copies(network.entrances, network.letters, id, rival, :slip(section)) == 1
@@ -355,7 +355,7 @@ pub proof fn someone_finishes_gathering(network: Network, id: Id) {
   decreases network.rank_limit - network.ranks[id]
 
   entrance = network.entrances[id]
-  if entrance.links.keys().first_where(each => not entrance.keeps(each, :precedence_token))
+  if entrance.links.keys().first_where(each => not entrance.retains(each, :precedence_token))
       is some(rival) {
     prove are_rivals(network.reaches, id, rival)
     prove copies(network.entrances, network.letters, id, rival, :precedence_token) == 1
@@ -386,8 +386,8 @@ proof fn is_at_neither_end(network: Network, letter: Letter) {
   require network.letters.has(letter), letter.message.passes_precedence
   claim are_rivals(network.reaches, letter.from, letter.to)
     and are_rivals(network.reaches, letter.to, letter.from)
-  claim not network.entrances[letter.from].holds(letter.to, :precedence_token)
-  claim not network.entrances[letter.to].holds(letter.from, :precedence_token)
+  claim not network.entrances[letter.from].has(letter.to, :precedence_token)
+  claim not network.entrances[letter.to].has(letter.from, :precedence_token)
 
   prove copies(network.entrances, network.letters, letter.from, letter.to, :precedence_token) <= 1
 }

@@ -54,18 +54,18 @@ pub proof fn spending_gives_way(pair: Pair, section: Int) {
 
 spec fn Letter.carries(self, item: Item) -> Bool { @message.carries(item) }
 
-spec fn Side.holds(self, item: Item) -> Bool { @entrance.holds(@rival, item) }
+spec fn Side.has(self, item: Item) -> Bool { @entrance.has(@rival, item) }
 
 spec fn Side.incoming(self, item: Item) -> Int { @inbox.count(letter => letter.carries(item)) }
 
-spec fn Side.owned(self, item: Item) -> Int { Int(@holds(item)) + @incoming(item) }
+spec fn Side.owned(self, item: Item) -> Int { Int(@has(item)) + @incoming(item) }
 
 spec fn Side.precedence(self) -> Precedence { @entrance.precedence_with(@rival) }
 
 spec fn Side.waits_for(self, section: Int) -> Bool { @entrance.needed.has(section) }
 
 spec fn Side.is_asked_for(self, section: Int) -> Bool {
-  @holds(:token(section)) and @holds(:slip(section))
+  @has(:token(section)) and @has(:slip(section))
 }
 
 spec fn Side.faces(self, other: Side) -> Bool {
@@ -158,9 +158,9 @@ pub fn Pair.receive(edit self) {
   }
 
   // A request finds its token here, and a token never finds a request.
-  prove if letter.carries(:precedence_slip) { @near.holds(:precedence_token) }
+  prove if letter.carries(:precedence_slip) { @near.has(:precedence_token) }
   prove every section: Int {
-    if letter.carries(:slip(section)) { @near.holds(:token(section)) }
+    if letter.carries(:slip(section)) { @near.has(:token(section)) }
   }
 
   prove every section: Int {

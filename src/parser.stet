@@ -27,7 +27,7 @@ pub fn parse(file: [u8]) -> Layout {
   var parser = Parser {}
   lexer.for_each_line(file, (number, words) => parser.read_line(number, words))
 
-  reversals = Set.of(parser.token_lines.keys().filter(((holder, rival)) => holder > rival))
+  reversals = Set.of(parser.token_lines.keys().filter(((owner, rival)) => owner > rival))
   parser.refuse_cycle(reversals)
   parser.trains.sort_by_int(train => train.arrives)
   Layout {
@@ -51,7 +51,7 @@ fn Parser.read_line(edit self, number: Int, words: [Str]) {
     ["route", name, "from", entrance, "over", _, ..] => @add_route(name, entrance, words[5..])
     ["train", name, "on", route, "at", arrives, "for", _, ..] =>
       @add_train(name, route, @seconds(arrives, 0), words[7..].map(word => @seconds(word, 1)))
-    ["tokens", "with", holder, "not", rival] => @place_tokens(holder, rival)
+    ["tokens", "with", owner, "not", rival] => @place_tokens(owner, rival)
     ["delay", seconds] => {
       if @delay is not none { fail @mistake("the delay is already set") }
       @delay = @seconds(seconds, 1)
@@ -126,18 +126,18 @@ fn Parser.entrance_with_route(self, name: Str) -> Id {
   @entrance_ids.get(name) else fail @mistake("no earlier line has a route from {name}")
 }
 
-fn Parser.place_tokens(edit self, holder_name: Str, rival_name: Str) {
-  holder = @entrance_with_route(holder_name)
+fn Parser.place_tokens(edit self, owner_name: Str, rival_name: Str) {
+  owner = @entrance_with_route(owner_name)
   rival = @entrance_with_route(rival_name)
-  if holder == rival or not @reaches[holder].has_any(@reaches[rival]) {
-    fail @mistake("no earlier routes make {holder_name} and {rival_name} rivals")
+  if owner == rival or not @reaches[owner].has_any(@reaches[rival]) {
+    fail @mistake("no earlier routes make {owner_name} and {rival_name} rivals")
   }
 
-  if @token_lines.has((holder, rival)) or @token_lines.has((rival, holder)) {
-    fail @mistake("the tokens of {holder_name} and {rival_name} are already placed")
+  if @token_lines.has((owner, rival)) or @token_lines.has((rival, owner)) {
+    fail @mistake("the tokens of {owner_name} and {rival_name} are already placed")
   }
 
-  @token_lines[(holder, rival)] = @line
+  @token_lines[(owner, rival)] = @line
 }
 
 // This has to wait for the end of the file, since a later route can make a cycle, and a later
@@ -153,8 +153,8 @@ fn Parser.refuse_cycle(self, reversals: Reversals) {
 fn Parser.cycle_mistake(self, ring: [u32]) -> Mistake {
   var pairs = List<(Id, Id)>.filled_by(ring.size, at => (ring[at], ring[(at + 1) % ring.size]))
   var latest = -1, first = 0
-  for at, (holder, rival) in pairs {
-    if holder > rival and @token_lines.position((holder, rival)) is some(order) and order > latest {
+  for at, (owner, rival) in pairs {
+    if owner > rival and @token_lines.position((owner, rival)) is some(order) and order > latest {
       latest = order
       first = at
     }
@@ -163,6 +163,6 @@ fn Parser.cycle_mistake(self, ring: [u32]) -> Mistake {
   pairs.rotate_left(first)
   line = @token_lines[pairs[0]]
   names = @entrance_ids.keys()
-  listed = pairs.map(((holder, rival)) => "{names[holder]} not {names[rival]}").join(", ")
+  listed = pairs.map(((owner, rival)) => "{names[owner]} not {names[rival]}").join(", ")
   Mistake { line, message: "precedence would form a cycle: tokens with {listed}" }
 }

@@ -22,7 +22,7 @@ pub type Plan {
   claim @ranks.size == @reaches.size and every rank in @ranks { 0 <= rank < @ranks.size }
   claim every a in 0..@reaches.size {
     every b in 0..@reaches.size {
-      if is_holder(@reaches, @reversals, a, b) { @ranks[a] < @ranks[b] }
+      if is_owner(@reaches, @reversals, a, b) { @ranks[a] < @ranks[b] }
     }
   }
 
@@ -31,7 +31,7 @@ pub fn starts_with_tokens(reversals: Reversals, id: Id, rival: Id) -> Bool {
 }
 
 // Whether these two are rivals, and `a` starts with their tokens.
-spec fn is_holder(reaches: [Sections], reversals: Reversals, a: Id, b: Id) -> Bool {
+spec fn is_owner(reaches: [Sections], reversals: Reversals, a: Id, b: Id) -> Bool {
   a < reaches.size
     and b < reaches.size
     and a != b
@@ -58,17 +58,17 @@ pub fn Plan.place_tokens(edit self, reversals: Reversals) {
   claim identical(@reaches, old @reaches)
 
   if reversals != @reversals {
-    @ranks = ranks_along(@reaches.size, @holders_and_rivals(reversals))
+    @ranks = ranks_along(@reaches.size, @owners_and_rivals(reversals))
   }
 
   @reversals = reversals
 }
 
 // Each pair of rivals, with the one that would start with their tokens first.
-fn Plan.holders_and_rivals(self, reversals: Reversals) -> List<(Int, Int)> {
+fn Plan.owners_and_rivals(self, reversals: Reversals) -> List<(Int, Int)> {
   claim every a in 0..@reaches.size {
     every b in 0..@reaches.size {
-      if is_holder(@reaches, reversals, a, b) { result.has((a, b)) }
+      if is_owner(@reaches, reversals, a, b) { result.has((a, b)) }
     }
   }
 

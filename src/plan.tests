@@ -1,7 +1,7 @@
-// Whether the holders of tokens lead from one entrance to the other, in at most this many steps.
+// Whether the owners of tokens lead from one entrance to the other, in at most this many steps.
 fn leads_to(pairs: [(Int, Int)], from: Int, to: Int, steps: Int) -> Bool {
-  steps > 0 and pairs.any(((holder, rival)) => {
-    holder == from and (rival == to or leads_to(pairs, rival, to, steps - 1))
+  steps > 0 and pairs.any(((owner, rival)) => {
+    owner == from and (rival == to or leads_to(pairs, rival, to, steps - 1))
   })
 }
 
@@ -29,8 +29,8 @@ test "among four entrances, just the starts that have a cycle are refused, with 
   }
 
   for id in 0..4 { expect not leads_to(pairs, id, id, 4) }
-  for (holder, rival) in pairs {
-    expect starts_with_tokens(plan.reversals, holder, rival)
-    expect not starts_with_tokens(plan.reversals, rival, holder)
+  for (owner, rival) in pairs {
+    expect starts_with_tokens(plan.reversals, owner, rival)
+    expect not starts_with_tokens(plan.reversals, rival, owner)
   }
 }

@@ -6,7 +6,7 @@ import ./layout { Layout }
 import ./link { Message }
 import ./plan { Plan, starts_with_tokens }
 import ./sections { in_both }
-import ./signal_box { Deed, Event, Hold }
+import ./signal_box { Deed, Event, KeptTokens }
 import ./tally { Tally }
 import ./trips { Cause, Trip }
 
@@ -44,7 +44,7 @@ pub fn write_timeline(layout: Layout, events: [Event], write: fn([u8]) fails io.
   }
 }
 
-// Returns none for the end of a hold, which shows as the message that carries its tokens.
+// Returns none when tokens stop being kept, which shows as the message that carries them.
 fn describe(layout: Layout, deed: Deed) -> Text? {
   match deed {
     :reached_signal(train) => "{layout.trains[train].name} is at the signal"
@@ -57,9 +57,9 @@ fn describe(layout: Layout, deed: Deed) -> Text? {
     :marked(:refreshed) => "has all its precedence tokens, and makes them fresh"
     :marked(:spent) => "spends its precedence tokens"
     :sent(rival, message) => "to {layout.entrances[rival]}: {contents(layout, message)}"
-    :keeps(rival, hold) => {
-      kept = layout.section_names(hold.sections)
-      "keeps {kept} from {layout.entrances[rival]}: {reason_for(layout, hold)}"
+    :keeps(rival, kept) => {
+      named = layout.section_names(kept.sections)
+      "keeps {named} from {layout.entrances[rival]}: {reason_for(layout, kept)}"
     }
     :stops_keeping(_, _) => none
   }
@@ -122,15 +122,15 @@ fn explain(layout: Layout, entrance: Id, cause: Cause) -> Text {
       yielded = layout.section_names(sections)
       "{names[entrance]} lacks precedence, so it yields {yielded} to {names[rival]} and asks again"
     }
-    :kept(rival, hold) =>
-      "{names[rival]} keeps {layout.section_names(hold.sections)}: {reason_for(layout, hold)}"
+    :kept(rival, kept) =>
+      "{names[rival]} keeps {layout.section_names(kept.sections)}: {reason_for(layout, kept)}"
     :coming(rival, sections) => "{names[rival]} sends {layout.section_names(sections)}"
   }
 }
 
-fn reason_for(layout: Layout, hold: Hold) -> Text {
-  train = layout.trains[hold.train].name
-  if hold.is_in_use { "in use by {train}" } else { "needed for {train}, which has precedence" }
+fn reason_for(layout: Layout, kept: KeptTokens) -> Text {
+  train = layout.trains[kept.train].name
+  if kept.is_in_use { "in use by {train}" } else { "needed for {train}, which has precedence" }
 }
 
 pub fn write_totals(layout: Layout, tallies: [Tally], write: fn([u8]) fails io.Error) {

@@ -43,11 +43,9 @@ pub fn draw_reversals(edit rng: random.Rng, reaches: [Sections]) -> Reversals {
   var order = List<Size>.filled_by(reaches.size, id => id)
   rng.shuffle(edit order)
   var reversals: Reversals = Set()
-  for position, holder in order {
+  for position, owner in order {
     for rival in order[position + 1..] {
-      if holder > rival and reaches[holder].has_any(reaches[rival]) {
-        reversals.add((holder, rival))
-      }
+      if owner > rival and reaches[owner].has_any(reaches[rival]) { reversals.add((owner, rival)) }
     }
   }
 
@@ -58,8 +56,8 @@ pub fn draw_reversals(edit rng: random.Rng, reaches: [Sections]) -> Reversals {
 fn parse_with_any_start(edit rng: random.Rng, take file: Text) -> Layout {
   usual = parse(file)
   if rng.below(2) == 0 { return usual }
-  for (holder, rival) in draw_reversals(edit rng, usual.reaches()) {
-    file.add("tokens with {usual.entrances[holder]} not {usual.entrances[rival]}\n")
+  for (owner, rival) in draw_reversals(edit rng, usual.reaches()) {
+    file.add("tokens with {usual.entrances[owner]} not {usual.entrances[rival]}\n")
   }
 
   parse(file)

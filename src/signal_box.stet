@@ -15,12 +15,12 @@ pub type Deed =
   | cleared(TrainId)
   | marked(Marking)
   | sent(rival: Id, message: Message)
-  | keeps(rival: Id, Hold)
-  | stops_keeping(rival: Id, TrainId)  // This also comes before any change to that train's hold.
+  | keeps(rival: Id, KeptTokens)
+  | stops_keeping(rival: Id, TrainId)  // This also comes before any change to what's kept for it.
 
 // Tokens that a rival has asked for, and that are kept for one of our trains. If that isn't using
 // them yet, we have precedence.
-pub data Hold { sections: SectionList, train: TrainId, is_in_use: Bool }
+pub data KeptTokens { sections: SectionList, train: TrainId, is_in_use: Bool }
 
 // The end of one of a train's times. `step` is that one's position among them.
 data Release { time: Seconds, train: TrainId, step: Size }
@@ -34,9 +34,9 @@ pub type SignalBox {
   rivals: List<Id>,
   trains: List<TrainId>,  // in order of arrival
   entered_count: Size = 0,
-  inside: Map<TrainId, Sections> = Map(),  // what each train in the junction still holds
-  releases: Heap<Release> = Heap(),        // the next for each train that's inside
-  holds: Map<Id, List<Hold>> = Map(),      // by rival, as they were last logged
+  inside: Map<TrainId, Sections> = Map(),          // what each train in the junction still holds
+  releases: Heap<Release> = Heap(),                // the next for each train that's inside
+  kept_tokens: Map<Id, List<KeptTokens>> = Map(),  // by rival, as they were last logged
   log: List<Event> = [],
 }
   claim every rival: Id { @rivals.has(rival) == @entrance.links.has(rival) }
@@ -148,8 +148,8 @@ pub fn SignalBox.take_turn(
   // All that was here or came in the mail is now either here or in one letter, and nothing else is.
   claim every rival: Id {
     every item: Item {
-      Int(@entrance.holds(rival, item)) + copies_in(result, rival, item)
-        == Int((old @entrance).holds(rival, item) or copies_in(mail, rival, item) > 0)
+      Int(@entrance.has(rival, item)) + copies_in(result, rival, item)
+        == Int((old @entrance).has(rival, item) or copies_in(mail, rival, item) > 0)
     }
   }
 
@@ -169,8 +169,8 @@ fn receive_all(edit entrance: Entrance, mail: [Letter<Message>]) {
   claim entrance.has_same_rivals(old entrance)
   claim every rival: Id {
     every item: Item {
-      entrance.holds(rival, item)
-        == ((old entrance).holds(rival, item) or copies_in(mail, rival, item) > 0)
+      entrance.has(rival, item)
+        == ((old entrance).has(rival, item) or copies_in(mail, rival, item) > 0)
     }
   }
 
@@ -188,7 +188,7 @@ fn SignalBox.answer_rivals(edit self, now: Seconds) -> List<Letter<Message>> {
   claim every rival: Id {
     every item: Item {
       copies_in(result, rival, item) == Int((old @entrance).owes(rival, item))
-        and @entrance.holds(rival, item) == (old @entrance).keeps(rival, item)
+        and @entrance.has(rival, item) == (old @entrance).retains(rival, item)
     }
   }
 
@@ -201,11 +201,11 @@ fn SignalBox.answer_rivals(edit self, now: Seconds) -> List<Letter<Message>> {
         if @rivals[..index].has(rival) {
           not @entrance.owes(rival, item)
             and copies_in(letters, rival, item) == Int((old @entrance).owes(rival, item))
-            and @entrance.holds(rival, item) == (old @entrance).keeps(rival, item)
+            and @entrance.has(rival, item) == (old @entrance).retains(rival, item)
         } else {
           @entrance.owes(rival, item) == (old @entrance).owes(rival, item)
             and copies_in(letters, rival, item) == 0
-            and @entrance.holds(rival, item) == (old @entrance).holds(rival, item)
+            and @entrance.has(rival, item) == (old @entrance).has(rival, item)
         }
       }
     }
@@ -216,7 +216,7 @@ fn SignalBox.answer_rivals(edit self, now: Seconds) -> List<Letter<Message>> {
       letters.push(Letter { peer: rival, message })
     }
 
-    @note_holds(now, rival)
+    @note_kept_tokens(now, rival)
   }
 
   letters
@@ -304,45 +304,45 @@ fn SignalBox.release_next(edit self, layout: Layout) {
 }
 
 // Logs any change in what we're keeping from this rival, once all that's due to it has been sent.
-fn SignalBox.note_holds(edit self, now: Seconds, rival: Id) {
+fn SignalBox.note_kept_tokens(edit self, now: Seconds, rival: Id) {
   claim messages_in(@log) == messages_in(old @log)
   claim identical(movements_in(@log), movements_in(old @log))
 
-  if not @entrance.links[rival].has_requests() and not @holds.has(rival) { return }
-  logged = @holds.swap_remove(rival) else List<Hold>()
-  holds = @holds_against(rival)
-  for hold in logged {
-    if not has_hold(holds, hold) { @note(now, :stops_keeping(rival, hold.train)) }
+  if not @entrance.links[rival].has_requests() and not @kept_tokens.has(rival) { return }
+  logged = @kept_tokens.swap_remove(rival) else List<KeptTokens>()
+  current = @kept_from(rival)
+  for kept in logged {
+    if not is_among(current, kept) { @note(now, :stops_keeping(rival, kept.train)) }
   }
 
-  for hold in holds {
-    if not has_hold(logged, hold) { @note(now, :keeps(rival, hold)) }
+  for kept in current {
+    if not is_among(logged, kept) { @note(now, :keeps(rival, kept)) }
   }
 
-  if not holds.is_empty() { @holds[rival] = holds }
+  if not current.is_empty() { @kept_tokens[rival] = current }
 }
 
-// `holds` has to be in the order of their trains.
-fn has_hold(holds: [Hold], hold: Hold) -> Bool {
-  holds.get(holds.partition_point(each => each.train < hold.train)) == hold
+// `current` has to be in the order of their trains.
+fn is_among(current: [KeptTokens], kept: KeptTokens) -> Bool {
+  current.get(current.partition_point(each => each.train < kept.train)) == kept
 }
 
 // Returns them in the order of their trains.
-fn SignalBox.holds_against(self, rival: Id) -> List<Hold> {
-  var holds = List<Hold>()
+fn SignalBox.kept_from(self, rival: Id) -> List<KeptTokens> {
+  var current = List<KeptTokens>()
   requested = @entrance.links[rival].requested()
   for train, held in @inside {
     if not requested.has_any(held) { continue }
-    holds.push(Hold { sections: in_both(held, requested).list(), train, is_in_use: true })
+    current.push(KeptTokens { sections: in_both(held, requested).list(), train, is_in_use: true })
   }
 
-  holds.sort_by(hold => hold.train)
+  current.sort_by(kept => kept.train)
   if requested.has_any(@entrance.needed) {
     (train, disputed) = (@trains[@entered_count], in_both(requested, @entrance.needed))
-    holds.push(Hold { sections: disputed.list(), train, is_in_use: false })
+    current.push(KeptTokens { sections: disputed.list(), train, is_in_use: false })
   }
 
-  holds
+  current
 }
 
 fn SignalBox.note(edit self, time: Seconds, take deed: Deed) {

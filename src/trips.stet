@@ -3,7 +3,7 @@ import ./entrance { Id }
 import ./layout { Layout, Route, Seconds, TrainId }
 import ./link { Message }
 import ./sections { SectionList }
-import ./signal_box { Event, Hold }
+import ./signal_box { Event, KeptTokens }
 
 pub type Cause =
   | behind(TrainId)                  // The train just ahead hasn't released its first section.
@@ -11,7 +11,7 @@ pub type Cause =
   | asking(rival: Id, SectionList)   // Our request is on the wire.
   // So are tokens that we need, with a request to have them back.
   | yielding(rival: Id, SectionList)
-  | kept(rival: Id, Hold)
+  | kept(rival: Id, KeptTokens)
   | coming(rival: Id, SectionList)  // The tokens are on the wire.
 
 pub data Wait { from: Seconds, until: Seconds, cause: Cause }
@@ -31,8 +31,8 @@ type Reader {
   // By entrance and section, the last of its trains with several times to release that, and when.
   latest_release: Map<(Id, Size), (TrainId, Seconds)> = Map(),
 
-  // By asker and the train that it's kept for, where a hold that hasn't ended is in the waits.
-  open_holds: Map<(Id, TrainId), Size> = Map(),
+  // By asker and the train that it's kept for, where a `kept` wait that hasn't ended is.
+  open_waits: Map<(Id, TrainId), Size> = Map(),
 }
 
 // Returns a trip for each of the layout's trains.
@@ -46,7 +46,7 @@ pub fn of(layout: Layout, events: [Event]) -> List<Trip> {
       :cleared(train) => reader.clear(time, entrance, train, layout.route_of(train).path)
       :marked(_) => {}
       :sent(rival, message) => reader.send(time, time + layout.delay, entrance, rival, message)
-      :keeps(rival, hold) => reader.keep(time, entrance, rival, hold)
+      :keeps(rival, kept) => reader.keep(time, entrance, rival, kept)
       :stops_keeping(rival, train) => reader.stop_keeping(time, rival, train)
     }
   }
@@ -117,12 +117,12 @@ fn Reader.send(edit self, from: Seconds, until: Seconds, sender: Id, rival: Id, 
   }
 }
 
-fn Reader.keep(edit self, now: Seconds, keeper: Id, asker: Id, hold: Hold) {
-  @open_holds.put((asker, hold.train), @waits_at(asker).size)
-  @waits_at(asker).push(Wait { from: now, until: now, cause: :kept(keeper, hold) })
+fn Reader.keep(edit self, now: Seconds, keeper: Id, asker: Id, kept: KeptTokens) {
+  @open_waits.put((asker, kept.train), @waits_at(asker).size)
+  @waits_at(asker).push(Wait { from: now, until: now, cause: :kept(keeper, kept) })
 }
 
 fn Reader.stop_keeping(edit self, now: Seconds, asker: Id, train: TrainId) {
-  index = @open_holds.swap_remove((asker, train)) else panic("a hold begins before it ends")
+  index = @open_waits.swap_remove((asker, train)) else panic("a wait begins before it ends")
   @waits_at(asker)[index].until = now
 }

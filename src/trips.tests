@@ -29,15 +29,15 @@ test "a train that's blamed for a wait is where the cause says it is" (seed: u32
           expect route.sections.has_all(sections.of(named)) and named.is_sorted()
           expect trips[ahead].enters < wait.from and wait.until <= trips[ahead].clears
         }
-        :kept(rival, hold) => {
-          blamed = trips[hold.train]
-          expect junction.route_of(hold.train).entrance == rival
-          expect junction.route_of(hold.train).sections.has_all(sections.of(hold.sections))
-          expect route.sections.has_all(sections.of(hold.sections))
-          if hold.is_in_use {
+        :kept(rival, kept) => {
+          blamed = trips[kept.train]
+          expect junction.route_of(kept.train).entrance == rival
+          expect junction.route_of(kept.train).sections.has_all(sections.of(kept.sections))
+          expect route.sections.has_all(sections.of(kept.sections))
+          if kept.is_in_use {
             expect blamed.enters <= wait.from and wait.until <= blamed.clears
           } else {
-            expect junction.trains[hold.train].arrives <= wait.from and wait.until <= blamed.enters
+            expect junction.trains[kept.train].arrives <= wait.from and wait.until <= blamed.enters
           }
         }
         :asking(_, named) | :yielding(_, named) | :coming(_, named) =>
@@ -51,12 +51,12 @@ test "a train that's blamed for a wait is where the cause says it is" (seed: u32
 fn blamed_train(cause: Cause) -> TrainId? {
   match cause {
     :behind(train) | :following(train, _) => train
-    :kept(_, hold) => hold.train
+    :kept(_, kept) => kept.train
     :asking(_, _) | :yielding(_, _) | :coming(_, _) => none
   }
 }
 
-test "a hold is never split, and lines that begin together are in their trains' order" (seed: u32) {
+test "a wait is never split, and lines that begin together are in their trains' order" (seed: u32) {
   junction = each(busy_layout(seed), station_layout(seed))
   for trip in of(junction, threads.run(junction, 1)) {
     for index, wait in trip.waits {

@@ -29,7 +29,7 @@ spec fn Side.has_asked_for_all(self) -> Bool {
   (not @entrance.is_waiting or @entrance.is_gathering)
     and not (@entrance.is_gathering and @has_yet_to_ask_precedence())
     and every section: Int {
-      if @waits_for(section) and @holds(:slip(section)) { @holds(:token(section)) }
+      if @waits_for(section) and @has(:slip(section)) { @has(:token(section)) }
     }
 }
 
@@ -38,7 +38,7 @@ spec fn Side.must_yield(self, section: Int) -> Bool {
 }
 
 spec fn Side.has_nothing_to_give(self) -> Bool {
-  not (@precedence() == :spent and @holds(:precedence_slip)) and every section: Int {
+  not (@precedence() == :spent and @has(:precedence_slip)) and every section: Int {
     if @is_asked_for(section) {
       @entrance.in_use.has(section) or (@waits_for(section) and not @must_yield(section))
     }
@@ -89,11 +89,11 @@ spec fn Side.has_precedence_by(self, index: Int) -> Bool {
 // An entrance that has to yield has no precedence to keep, and asks for it if it hasn't yet.
 proof fn yielding_gives_up_precedence(pair: Pair, section: Int) {
   require pair.near.must_yield(section), pair.near.entrance.is_gathering
-  claim not pair.near.entrance.keeps(pair.near.rival, :precedence_token)
-  claim not pair.near.entrance.keeps(pair.near.rival, :precedence_slip)
+  claim not pair.near.entrance.retains(pair.near.rival, :precedence_token)
+  claim not pair.near.entrance.retains(pair.near.rival, :precedence_slip)
   claim if pair.near.credit <= 1 {
     pair.far.precedence() != :spent
-      and pair.far.owned(:precedence_token) + Int(pair.near.holds(:precedence_token)) == 1
+      and pair.far.owned(:precedence_token) + Int(pair.near.has(:precedence_token)) == 1
   }
 
   if pair.near.precedence() == :spent { spending_gives_way(pair, section) }

@@ -11,8 +11,8 @@ spec fn Side.is_orderly(self, other: Side) -> Bool {
 }
 
 spec fn Side.is_orderly_about(self, other: Side, token: Item, slip: Item, is_wanted: Bool) -> Bool {
-  (@incoming(token) == 0 or (is_wanted and not @holds(slip)))
-    and (other.owned(token) == 0 or is_wanted or @holds(slip))
+  (@incoming(token) == 0 or (is_wanted and not @has(slip)))
+    and (other.owned(token) == 0 or is_wanted or @has(slip))
     and @incoming(slip) <= @owned(token)
     and every i in 0..@inbox.size {
       every j in i + 1..@inbox.size { not (@inbox[i].carries(slip) and @inbox[j].carries(token)) }
@@ -20,7 +20,7 @@ spec fn Side.is_orderly_about(self, other: Side, token: Item, slip: Item, is_wan
 }
 
 spec fn Side.has_yet_to_ask_precedence(self) -> Bool {
-  @holds(:precedence_slip) and not @holds(:precedence_token)
+  @has(:precedence_slip) and not @has(:precedence_token)
 }
 
 // A request for precedence that doesn't just ask to have it back.
@@ -72,7 +72,7 @@ spec fn Pair.leads_to(self, sent: Letter, near: Side, far: Side) -> Bool {
     and (sent.carries(:precedence_token) or near.precedence() == @near.precedence())
     and every item: Item {
       sent.carries(item) == @near.entrance.owes(@near.rival, item)
-        and Int(near.holds(item)) + Int(sent.carries(item)) == Int(@near.holds(item))
+        and Int(near.has(item)) + Int(sent.carries(item)) == Int(@near.has(item))
     }
 }
 
@@ -82,7 +82,7 @@ proof fn sending_keeps_order(before: Pair, sent: Letter, near: Side, far: Side) 
   claim near.is_orderly(far) and far.is_orderly(near) and near.asks_for_both(far)
 
   prove every item: Item {
-    if before.near.holds(item) {
+    if before.near.has(item) {
       near.incoming(item) == 0
         and before.far.owned(item) == 0
         and every letter in before.far.inbox { not letter.carries(item) }
