@@ -8,24 +8,25 @@ import ./link { Item, Link, Message }
 import ./plan { Plan }
 import ./sections { Sections }
 
-pub data Letter { from: Id, to: Id, message: Message }
+// A message on its way from one entrance to another.
+pub data Envelope { from: Id, to: Id, message: Message }
 
 pub type Network {
   pub readonly reaches: List<Sections>,
   pub readonly entrances: List<Entrance>,
-  pub readonly letters: List<Letter>,  // sent, and not yet received
+  pub readonly envelopes: List<Envelope>,  // sent, and not yet received
 
   // The proof that precedence has no cycle: it always goes to the entrance with the higher rank.
   ranks: List<Int>,
   rank_limit: Int,
 }
   claim is_wired(@reaches, @entrances)
-  claim every letter in @letters { are_rivals(@reaches, letter.from, letter.to) }
+  claim every envelope in @envelopes { are_rivals(@reaches, envelope.from, envelope.to) }
   // Every token and slip exists exactly once, and there are no others.
   claim every a in 0..@entrances.size {
     every b in 0..@entrances.size {
       every item: Item {
-        copies(@entrances, @letters, a, b, item) == Int(is_issued(@reaches, a, b, item))
+        copies(@entrances, @envelopes, a, b, item) == Int(is_issued(@reaches, a, b, item))
       }
     }
   }
@@ -41,8 +42,8 @@ pub type Network {
       }
     }
   }
-  claim every letter in @letters {
-    if letter.message.passes_precedence { @ranks[letter.to] > @ranks[letter.from] }
+  claim every envelope in @envelopes {
+    if envelope.message.passes_precedence { @ranks[envelope.to] > @ranks[envelope.from] }
   }
 
   // Only an entrance that's gathering has precedence, or has it coming, or has asked for it.
@@ -57,8 +58,8 @@ pub type Network {
       }
     }
   }
-  claim every letter in @letters {
-    if letter.message.passes_precedence { @entrances[letter.to].is_gathering }
+  claim every envelope in @envelopes {
+    if envelope.message.passes_precedence { @entrances[envelope.to].is_gathering }
   }
 
   // Once an entrance is ahead of a rival, it stays ahead for as long as its train waits.
@@ -106,26 +107,26 @@ spec fn is_issued(reaches: [Sections], a: Id, b: Id, item: Item) -> Bool {
   }
 }
 
-spec fn Letter.carries(self, a: Id, b: Id, item: Item) -> Bool {
+spec fn Envelope.carries(self, a: Id, b: Id, item: Item) -> Bool {
   ((@from == a and @to == b) or (@from == b and @to == a)) and @message.carries(item)
 }
 
-spec fn Letter.passes_precedence(self, from: Id, to: Id) -> Bool {
+spec fn Envelope.passes_precedence(self, from: Id, to: Id) -> Bool {
   @from == from and @to == to and @message.passes_precedence
 }
 
 // How many there are of one of a pair's items, at either end or on the way.
-spec fn copies(entrances: [Entrance], letters: [Letter], a: Id, b: Id, item: Item) -> Int {
+spec fn copies(entrances: [Entrance], envelopes: [Envelope], a: Id, b: Id, item: Item) -> Int {
   Int(entrances.get(a) is some(first) and first.has(b, item))
     + Int(entrances.get(b) is some(second) and second.has(a, item))
-    + letters.count(letter => letter.carries(a, b, item))
+    + envelopes.count(envelope => envelope.carries(a, b, item))
 }
 
 pub fn Network.new(plan: Plan) -> Network {
   Network {
     reaches: plan.reaches,
     entrances: List.filled_by(plan.reaches.size, id => Entrance(id, plan)),
-    letters: [],
+    envelopes: [],
     ranks: plan.ranks,
     rank_limit: plan.reaches.size + 1,
   }
@@ -167,10 +168,10 @@ pub fn Network.gather(edit self, id: Id) -> ignorable Marking? {
   marking = try @entrances[id].gather()
 
   // It has all of its precedence tokens, so none is on a wire, and it's free to take any rank.
-  prove every letter in @letters {
-    if letter.message.passes_precedence { letter.from != id and letter.to != id }
+  prove every envelope in @envelopes {
+    if envelope.message.passes_precedence { envelope.from != id and envelope.to != id }
   } by {
-    is_at_neither_end(before, letter)
+    is_at_neither_end(before, envelope)
   }
 
   @ranks[id] = if marking == :refreshed { @rank_limit } else { -@rank_limit }
@@ -181,7 +182,7 @@ pub fn Network.gather(edit self, id: Id) -> ignorable Marking? {
 pub fn Network.send(edit self, from: Id, to: Id) {
   spec before = self
   message = @entrances[from].next_message(to) else return
-  @letters.push(Letter { from, to, message })
+  @envelopes.push(Envelope { from, to, message })
 
   // Whoever was owed precedence stays ahead, since it's now on its way.
   prove if before.entrances[from].owes(to, :precedence_token) { @is_ahead(to, from) }
@@ -189,26 +190,26 @@ pub fn Network.send(edit self, from: Id, to: Id) {
 
 pub fn Network.deliver(edit self, index: Size) {
   spec before = self
-  letter = @letters.remove(index)
+  envelope = @envelopes.remove(index)
 
   // The proof of who stays ahead is much quicker with this.
   prove every from: Id {
     every to: Id {
-      before.letters.count(each => each.passes_precedence(from, to))
-        == @letters.count(each => each.passes_precedence(from, to))
-          + Int(letter.passes_precedence(from, to))
+      before.envelopes.count(each => each.passes_precedence(from, to))
+        == @envelopes.count(each => each.passes_precedence(from, to))
+          + Int(envelope.passes_precedence(from, to))
     }
   }
 
-  @entrances[letter.to].receive(letter.from, letter.message)
+  @entrances[envelope.to].receive(envelope.from, envelope.message)
 
-  // A precedence token that's owed is here already, so this letter didn't bring it.
+  // A precedence token that's owed is here already, so this envelope didn't bring it.
   prove every a in 0..@entrances.size {
     every b in 0..@entrances.size {
       if before.entrances[b].owes(a, :precedence_token) { @entrances[b].owes(a, :precedence_token) }
     }
   } by {
-    if letter.message.passes_precedence { is_at_neither_end(before, letter) }
+    if envelope.message.passes_precedence { is_at_neither_end(before, envelope) }
   }
 }
 
@@ -219,7 +220,7 @@ pub fn Network.is_at_rest(self) -> Bool {
     every entrance in @entrances { not entrance.is_waiting and entrance.in_use.is_empty() }
   }
 
-  if not @letters.is_empty() or @entrances.any(entrance => can_act(entrance)) { return false }
+  if not @envelopes.is_empty() or @entrances.any(entrance => can_act(entrance)) { return false }
   prove every id in 0..@entrances.size { not @entrances[id].is_waiting } by {
     is_not_left_waiting(self, id)
   }
@@ -229,7 +230,7 @@ pub fn Network.is_at_rest(self) -> Bool {
 
 // The same, whatever `is_at_rest` says, since it would meet its claim by always returning false.
 pub proof fn never_locks_up(network: Network, id: Id) {
-  require id < network.entrances.size, network.letters.is_empty()
+  require id < network.entrances.size, network.envelopes.is_empty()
   require every entrance in network.entrances {
     entrance.in_use.is_empty() and not entrance.may_enter() and entrance.owes_nothing()
   }
@@ -290,7 +291,7 @@ spec fn has_tokens_for(link: Link, needed: Sections) -> Bool {
 
 // A rival that keeps a token from us must be waiting too, at a higher rank, and ranks run out.
 proof fn is_not_left_waiting(network: Network, id: Id) {
-  require id < network.entrances.size, network.letters.is_empty()
+  require id < network.entrances.size, network.envelopes.is_empty()
   require every entrance in network.entrances { is_resting(entrance) }
   claim not network.entrances[id].is_waiting
   decreases network.rank_limit - network.ranks[id]
@@ -307,14 +308,14 @@ proof fn is_not_left_waiting(network: Network, id: Id) {
 }
 
 proof fn is_not_kept(network: Network, id: Id, rival: Id, section: Int) {
-  require id < network.entrances.size, rival < network.entrances.size, network.letters.is_empty()
+  require id < network.entrances.size, rival < network.entrances.size, network.envelopes.is_empty()
   require is_resting(network.entrances[id]), is_resting(network.entrances[rival])
   require network.entrances[id].shares(rival, section), network.entrances[id].needed.has(section)
   require if network.ranks[rival] > network.ranks[id] { not network.entrances[rival].is_waiting }
   claim network.entrances[id].has(rival, :token(section))
 
-  prove copies(network.entrances, network.letters, id, rival, :token(section)) == 1
-  prove copies(network.entrances, network.letters, id, rival, :slip(section)) == 1
+  prove copies(network.entrances, network.envelopes, id, rival, :token(section)) == 1
+  prove copies(network.entrances, network.envelopes, id, rival, :slip(section)) == 1
 }
 
 // No section is ever held by trains from two entrances.
@@ -322,7 +323,7 @@ pub proof fn trains_never_meet(network: Network, a: Id, b: Id, section: Int) {
   require a < network.entrances.size, b < network.entrances.size, a != b
   claim not (network.entrances[a].in_use.has(section) and network.entrances[b].in_use.has(section))
 
-  prove copies(network.entrances, network.letters, a, b, :token(section)) <= 1
+  prove copies(network.entrances, network.envelopes, a, b, :token(section)) <= 1
 }
 
 // Whether `a` has precedence over `b`, or will have once a message or a request has arrived.
@@ -331,8 +332,8 @@ pub spec fn Network.precedes(self, a: Id, b: Id) -> Bool {
     and b < @entrances.size
     and (@entrances[a].precedence_with(b) == :fresh
       or @entrances[b].precedence_with(a) == :spent
-      or any letter in @letters {
-        letter.from == b and letter.to == a and letter.message.passes_precedence
+      or any envelope in @envelopes {
+        envelope.from == b and envelope.to == a and envelope.message.passes_precedence
       })
 }
 
@@ -342,14 +343,14 @@ pub spec fn Network.is_ahead(self, a: Id, b: Id) -> Bool {
     and b < @entrances.size
     and (@entrances[a].precedence_with(b) == :fresh
       or @entrances[b].owes(a, :precedence_token)
-      or @letters.count(letter => letter.passes_precedence(from: b, to: a)) > 0)
+      or @envelopes.count(envelope => envelope.passes_precedence(from: b, to: a)) > 0)
 }
 
 // Gathering never locks up. Once all that's due has been sent and received, if any entrance is
 // gathering, then one has all its precedence tokens. That one spends them when its train is in.
 pub proof fn someone_finishes_gathering(network: Network, id: Id) {
   require id < network.entrances.size, network.entrances[id].is_gathering
-  require network.letters.is_empty(),
+  require network.envelopes.is_empty(),
     every entrance in network.entrances { entrance.owes_nothing() }
   claim any entrance in network.entrances { entrance.is_gathering and entrance.has_gathered() }
   decreases network.rank_limit - network.ranks[id]
@@ -358,8 +359,8 @@ pub proof fn someone_finishes_gathering(network: Network, id: Id) {
   if entrance.links.keys().first_where(each => not entrance.retains(each, :precedence_token))
       is some(rival) {
     prove are_rivals(network.reaches, id, rival)
-    prove copies(network.entrances, network.letters, id, rival, :precedence_token) == 1
-    prove copies(network.entrances, network.letters, id, rival, :precedence_slip) == 1
+    prove copies(network.entrances, network.envelopes, id, rival, :precedence_token) == 1
+    prove copies(network.entrances, network.envelopes, id, rival, :precedence_slip) == 1
     prove network.entrances[rival].precedence_with(id) == :fresh
     someone_finishes_gathering(network, rival)
   }
@@ -382,12 +383,13 @@ proof fn ranks_fall(network: Network, chain: [Id], end: Int) {
   if end > 1 { ranks_fall(network, chain, end - 1) }
 }
 
-proof fn is_at_neither_end(network: Network, letter: Letter) {
-  require network.letters.has(letter), letter.message.passes_precedence
-  claim are_rivals(network.reaches, letter.from, letter.to)
-    and are_rivals(network.reaches, letter.to, letter.from)
-  claim not network.entrances[letter.from].has(letter.to, :precedence_token)
-  claim not network.entrances[letter.to].has(letter.from, :precedence_token)
+proof fn is_at_neither_end(network: Network, envelope: Envelope) {
+  require network.envelopes.has(envelope), envelope.message.passes_precedence
+  claim are_rivals(network.reaches, envelope.from, envelope.to)
+    and are_rivals(network.reaches, envelope.to, envelope.from)
+  claim not network.entrances[envelope.from].has(envelope.to, :precedence_token)
+  claim not network.entrances[envelope.to].has(envelope.from, :precedence_token)
 
-  prove copies(network.entrances, network.letters, letter.from, letter.to, :precedence_token) <= 1
+  prove copies(network.entrances, network.envelopes, envelope.from, envelope.to, :precedence_token)
+    <= 1
 }

@@ -39,7 +39,7 @@ fn Network.act_at_random(
     }
     3 => @gather(id)
     4 | 5 => if rng.choice(@entrances[id].links.keys()) is some(rival) { @send(id, rival) }
-    else => if not @letters.is_empty() { @deliver(rng.below(@letters.size)) }
+    else => if not @envelopes.is_empty() { @deliver(rng.below(@envelopes.size)) }
   }
 
   false

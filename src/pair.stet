@@ -12,12 +12,13 @@ import ./sections { Sections }
 // Credit is only there to prove the limit on messages (proofs/message_limit.stet).
 type Credit = Int where 0 <= it <= 3
 
-data Letter { message: Message, credit: Credit }
+// A message on its way, with the credit that pays for any replies to it.
+data PaidMessage { message: Message, credit: Credit }
 
 data Side {
   entrance: Entrance,
   rival: Id,
-  inbox: List<Letter> = [],  // on their way here, oldest first
+  inbox: List<PaidMessage> = [],  // on their way here, oldest first
   trips: Int = 0,
   trains_inside: Size = 0,
   early_releases: Int = 0,  // sections that were released before their trains cleared
@@ -34,7 +35,7 @@ pub type Pair { near: Side, far: Side }
   claim @near.is_orderly(@far) and @far.is_orderly(@near)
   claim @near.asks_for_both(@far) and @far.asks_for_both(@near)
   claim @near.can_pay(@far) and @far.can_pay(@near)
-  claim @near.has_paid_letters(@far) and @far.has_paid_letters(@near)
+  claim @near.has_paid_inbox(@far) and @far.has_paid_inbox(@near)
   claim @near.most_messages() + @far.most_messages()
     <= 5 * (@near.trips + @far.trips) + @near.early_releases + @far.early_releases
 
@@ -52,11 +53,11 @@ pub proof fn spending_gives_way(pair: Pair, section: Int) {
   prove pair.near.owned(:precedence_slip) + pair.far.owned(:precedence_slip) == 1
 }
 
-spec fn Letter.carries(self, item: Item) -> Bool { @message.carries(item) }
+spec fn PaidMessage.carries(self, item: Item) -> Bool { @message.carries(item) }
 
 spec fn Side.has(self, item: Item) -> Bool { @entrance.has(@rival, item) }
 
-spec fn Side.incoming(self, item: Item) -> Int { @inbox.count(letter => letter.carries(item)) }
+spec fn Side.incoming(self, item: Item) -> Int { @inbox.count(paid => paid.carries(item)) }
 
 spec fn Side.owned(self, item: Item) -> Int { Int(@has(item)) + @incoming(item) }
 
@@ -136,9 +137,9 @@ pub fn Pair.send(edit self) {
   spec before = self
   credit = replace(edit @near.credit, 0)
   message = @near.entrance.next_message(@near.rival) else return
-  letter = Letter { message, credit: credit - 1 }
-  spec sent = letter
-  @far.inbox.push(letter)
+  paid = PaidMessage { message, credit: credit - 1 }
+  spec sent = paid
+  @far.inbox.push(paid)
   @near.messages_sent += 1
   proof sending_keeps_order(before, sent, @near, @far)
   proof sending_is_paid_for(before, sent, @near, @far)
@@ -146,26 +147,26 @@ pub fn Pair.send(edit self) {
 
 pub fn Pair.receive(edit self) {
   spec before = self
-  letter = @near.inbox.remove(0)
-  @near.entrance.receive(@near.rival, letter.message)
-  @near.credit = max(@near.credit, letter.credit)
+  paid = @near.inbox.remove(0)
+  @near.entrance.receive(@near.rival, paid.message)
+  @near.credit = max(@near.credit, paid.credit)
 
   // The rest of the inbox has moved up by one.
   prove every i in 0..@near.inbox.size { identical(@near.inbox[i], before.near.inbox[i + 1]) }
-  prove identical(letter, before.near.inbox[0])
+  prove identical(paid, before.near.inbox[0])
   prove every item: Item {
-    @near.incoming(item) + Int(letter.carries(item)) == before.near.incoming(item)
+    @near.incoming(item) + Int(paid.carries(item)) == before.near.incoming(item)
   }
 
   // A request finds its token here, and a token never finds a request.
-  prove if letter.carries(:precedence_slip) { @near.has(:precedence_token) }
+  prove if paid.carries(:precedence_slip) { @near.has(:precedence_token) }
   prove every section: Int {
-    if letter.carries(:slip(section)) { @near.has(:token(section)) }
+    if paid.carries(:slip(section)) { @near.has(:token(section)) }
   }
 
   prove every section: Int {
     if @near.is_asked_for(section) {
-      before.near.is_asked_for(section) or letter.carries(:slip(section))
+      before.near.is_asked_for(section) or paid.carries(:slip(section))
     }
   }
 }

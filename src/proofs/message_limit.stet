@@ -5,7 +5,7 @@
 // can cost one more, and so can spending precedence, or releasing a section before clearing.
 //
 // So an arrival gives its side a *credit* of three, and each of the others gives one. It takes some
-// credit to send a message, and the rest goes with the letter, to pay for the replies. The rules
+// credit to send a message, and the rest goes with the message, to pay for the replies. The rules
 // here say that there's always enough.
 part of pair
 
@@ -13,7 +13,7 @@ part of pair
 spec fn Side.most_messages(self) -> Int {
   yet_to_clear = @trains_inside + Int(@entrance.is_waiting)
   may_spend = @entrance.is_waiting or @entrance.is_gathering
-  @messages_sent + @credit + @inbox.sum(letter => letter.credit) + yet_to_clear + Int(may_spend)
+  @messages_sent + @credit + @inbox.sum(paid => paid.credit) + yet_to_clear + Int(may_spend)
 }
 
 // The less credit it has, the less it has left to say.
@@ -45,15 +45,15 @@ spec fn Side.has_nothing_to_give(self) -> Bool {
   }
 }
 
-// It has precedence or has asked for it, and its letters from `first` on say no more about that.
-spec fn Side.has_had_its_say(self, letters: [Letter], first: Int) -> Bool {
-  @precedence() != :spent and not @has_yet_to_ask_precedence() and every i in 0..letters.size {
-    i < first or not (letters[i].carries(:precedence_token) or letters[i].carries(:precedence_slip))
+// It has precedence or has asked for it, and its messages from `first` on say no more about that.
+spec fn Side.has_had_its_say(self, sent: [PaidMessage], first: Int) -> Bool {
+  @precedence() != :spent and not @has_yet_to_ask_precedence() and every i in 0..sent.size {
+    i < first or not (sent[i].carries(:precedence_token) or sent[i].carries(:precedence_slip))
   }
 }
 
-// A letter with a credit of one can only set off a reply that needs none.
-spec fn Side.has_paid_letters(self, other: Side) -> Bool {
+// A message with a credit of one can only set off a reply that needs none.
+spec fn Side.has_paid_inbox(self, other: Side) -> Bool {
   every i in 0..@inbox.size {
     (@inbox[i].credit <= 2)
       and (@inbox[i].credit != 1 or @is_first_reply(other, i))
@@ -69,7 +69,7 @@ spec fn Side.is_first_reply(self, other: Side, index: Int) -> Bool {
   }
 }
 
-// This letter only asks to have back what it brings, and we'll have precedence when it does.
+// This message only asks to have back what it brings, and we'll have precedence when it does.
 spec fn Side.needs_no_reply(self, index: Int) -> Bool {
   require 0 <= index < @inbox.size
 
@@ -100,9 +100,9 @@ proof fn yielding_gives_up_precedence(pair: Pair, section: Int) {
   prove pair.near.owned(:precedence_token) + pair.far.owned(:precedence_token) == 1
 }
 
-proof fn sending_is_paid_for(before: Pair, sent: Letter, near: Side, far: Side) {
+proof fn sending_is_paid_for(before: Pair, sent: PaidMessage, near: Side, far: Side) {
   require before.leads_to(sent, near, far), sent.credit == before.near.credit - 1
-  claim far.has_paid_letters(near)
+  claim far.has_paid_inbox(near)
 
   sending_keeps_order(before, sent, near, far)
   mail_is_for_waiting_trains(far, near)

@@ -24,7 +24,7 @@ spec fn Side.has_yet_to_ask_precedence(self) -> Bool {
 }
 
 // A request for precedence that doesn't just ask to have it back.
-spec fn Letter.opens_gathering(self) -> Bool {
+spec fn PaidMessage.opens_gathering(self) -> Bool {
   @carries(:precedence_slip) and not @carries(:precedence_token)
 }
 
@@ -32,8 +32,7 @@ spec fn Letter.opens_gathering(self) -> Bool {
 spec fn Side.asks_for_both(self, other: Side) -> Bool {
   every section: Int {
     (if other.is_asked_for(section) {
-      not @has_yet_to_ask_precedence()
-        and every letter in other.inbox { not letter.opens_gathering() }
+      not @has_yet_to_ask_precedence() and every paid in other.inbox { not paid.opens_gathering() }
     })
       and every i in 0..other.inbox.size {
         if other.inbox[i].carries(:slip(section)) {
@@ -60,8 +59,8 @@ proof fn mail_is_for_waiting_trains(side: Side, other: Side) {
   }
 }
 
-// Whether these are the two sides once the near one has sent this letter.
-spec fn Pair.leads_to(self, sent: Letter, near: Side, far: Side) -> Bool {
+// Whether these are the two sides once the near one has sent this message.
+spec fn Pair.leads_to(self, sent: PaidMessage, near: Side, far: Side) -> Bool {
   identical(far.inbox, @far.inbox + [sent])
     and identical(far.entrance, @far.entrance)
     and far.rival == @far.rival
@@ -76,7 +75,7 @@ spec fn Pair.leads_to(self, sent: Letter, near: Side, far: Side) -> Bool {
     }
 }
 
-proof fn sending_keeps_order(before: Pair, sent: Letter, near: Side, far: Side) {
+proof fn sending_keeps_order(before: Pair, sent: PaidMessage, near: Side, far: Side) {
   require before.leads_to(sent, near, far)
   claim every item: Item { near.owned(item) + far.owned(item) <= 1 }
   claim near.is_orderly(far) and far.is_orderly(near) and near.asks_for_both(far)
@@ -85,7 +84,7 @@ proof fn sending_keeps_order(before: Pair, sent: Letter, near: Side, far: Side) 
     if before.near.has(item) {
       near.incoming(item) == 0
         and before.far.owned(item) == 0
-        and every letter in before.far.inbox { not letter.carries(item) }
+        and every paid in before.far.inbox { not paid.carries(item) }
     }
   }
 
