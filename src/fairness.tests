@@ -1,8 +1,8 @@
 // How often a train at its signal can be passed, and how long it can stand there.
 import ./layout { Layout, Seconds, TrainId }
+import ./log { Event }
 import ./parser { parse }
 import ./samples { busy_layout, flooded_layout, station_layout }
-import ./signal_box { Event }
 import ./threads
 
 // A train's time at its signal.

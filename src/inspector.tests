@@ -4,7 +4,7 @@
 import ./entrance { Marking }
 import ./layout { Layout }
 import ./link { Message }
-import ./signal_box { Event }
+import ./log { Event }
 
 // A token belongs to two entrances and a section, or to none if it's their precedence token.
 data Token { low: Int, high: Int, section: Int? }

@@ -4,9 +4,9 @@ import unicode
 import ./entrance { Id }
 import ./layout { Layout }
 import ./link { Message }
+import ./log { Deed, Event, KeptTokens }
 import ./plan { Plan, starts_with_tokens }
 import ./sections { in_both }
-import ./signal_box { Deed, Event, KeptTokens }
 import ./tally { Tally }
 import ./trips { Cause, Trip }
 

@@ -1,26 +1,11 @@
 // What one entrance's thread owns: its Entrance, its trains and its log.
-import ./entrance { Entrance, Id, Marking }
+import ./entrance { Entrance, Id }
 import ./layout { Layout, Seconds, TrainId }
 import ./link { Item, Message }
+import ./log { Deed, Event, KeptTokens, messages_in, movements_in, shows_held, times_inside }
 import ./plan { Plan }
-import ./sections { SectionList, Sections, in_both }
+import ./sections { Sections, in_both }
 import ./wires { Letter }
-
-pub data Event { time: Seconds, entrance: Id, deed: Deed }
-
-pub type Deed =
-  | reached_signal(TrainId)
-  | entered(TrainId)
-  | released(TrainId, section: Size)  // Its last section has only `cleared`.
-  | cleared(TrainId)
-  | marked(Marking)
-  | sent(rival: Id, message: Message)
-  | keeps(rival: Id, KeptTokens)
-  | stops_keeping(rival: Id, TrainId)  // This also comes before any change to what's kept for it.
-
-// Tokens that a rival has asked for, and that are kept for one of our trains. If that isn't using
-// them yet, we have precedence.
-pub data KeptTokens { sections: SectionList, train: TrainId, is_in_use: Bool }
 
 // The end of one of a train's times. `step` is that one's position among them.
 data Release { time: Seconds, train: TrainId, step: Size }
@@ -44,29 +29,6 @@ pub type SignalBox {
 // How many of these letters, to or from this rival, carry the item.
 spec fn copies_in(letters: [Letter<Message>], rival: Id, item: Item) -> Int {
   letters.count(letter => letter.peer == rival and letter.message.carries(item))
-}
-
-spec fn messages_in(log: [Event]) -> Int { log.count(event => event.deed is :sent(_, _)) }
-
-spec fn movements_in(log: [Event]) -> [Event] {
-  log.filter(event => event.deed is :entered(_) | :released(_, _) | :cleared(_))
-}
-
-// How many more times the train has entered than it has cleared.
-spec fn times_inside(movements: [Event], train: TrainId) -> Int {
-  movements.count(event => event.deed is :entered(each) and each == train)
-    - movements.count(event => event.deed is :cleared(each) and each == train)
-}
-
-// Whether the train has entered over this section, and has neither released it nor cleared since.
-spec fn shows_held(movements: [Event], layout: Layout, train: TrainId, section: Int) -> Bool {
-  latest = movements.last() else return false
-  match latest.deed {
-    :entered(each) if each == train => layout.crosses(train, section)
-    :released(each, freed) if each == train and freed == section => false
-    :cleared(each) if each == train => false
-    else => shows_held(movements[..movements.size - 1], layout, train, section)
-  }
 }
 
 spec fn SignalBox.needs_next_route(self, layout: Layout) -> Bool {

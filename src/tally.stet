@@ -1,6 +1,6 @@
 // The counts for each entrance at the end of a run.
 import ./layout { Layout, Seconds }
-import ./signal_box { Event }
+import ./log { Event }
 import ./trips { Trip }
 
 pub data Tally {

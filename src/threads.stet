@@ -4,8 +4,9 @@ import tasks
 import ./entrance { Id }
 import ./layout { Layout, TrainId }
 import ./link { Message }
+import ./log { Event }
 import ./plan { Plan }
-import ./signal_box { Event, SignalBox }
+import ./signal_box { SignalBox }
 import ./wires
 
 // This is as many as the runtime can start.

@@ -2,8 +2,8 @@
 import ./entrance { Id }
 import ./layout { Layout, Route, Seconds, TrainId }
 import ./link { Message }
+import ./log { Event, KeptTokens }
 import ./sections { SectionList }
-import ./signal_box { Event, KeptTokens }
 
 pub type Cause =
   | behind(TrainId)                  // The train just ahead hasn't released its first section.
