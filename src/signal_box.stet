@@ -1,10 +1,12 @@
-// What one entrance's thread owns: its Entrance, its trains and its log.
+// What one entrance's thread owns: its Entrance, its trains and its log. In each turn, a box takes
+// its mail, moves its trains and answers its rivals.
 import ./entrance { Entrance, Id }
+import ./keeping
 import ./layout { Layout, Seconds, TrainId }
 import ./link { Item, Message }
-import ./log { Deed, Event, KeptTokens, messages_in, movements_in, shows_held, times_inside }
+import ./log { Deed, Event, messages_in, movements_in, shows_held, times_inside }
 import ./plan { Plan }
-import ./sections { Sections, in_both }
+import ./sections { Sections }
 import ./wires { Letter }
 
 // The end of one of a train's times. `step` is that one's position among them.
@@ -19,9 +21,9 @@ pub type SignalBox {
   rivals: List<Id>,
   trains: List<TrainId>,  // in order of arrival
   entered_count: Size = 0,
-  inside: Map<TrainId, Sections> = Map(),          // what each train in the junction still holds
-  releases: Heap<Release> = Heap(),                // the next for each train that's inside
-  kept_tokens: Map<Id, List<KeptTokens>> = Map(),  // by rival, as they were last logged
+  inside: Map<TrainId, Sections> = Map(),  // what each train in the junction still holds
+  releases: Heap<Release> = Heap(),        // the next for each train that's inside
+  ledger: keeping.Ledger = keeping.Ledger(),
   log: List<Event> = [],
 }
   claim every rival: Id { @rivals.has(rival) == @entrance.links.has(rival) }
@@ -270,41 +272,20 @@ fn SignalBox.note_kept_tokens(edit self, now: Seconds, rival: Id) {
   claim messages_in(@log) == messages_in(old @log)
   claim identical(movements_in(@log), movements_in(old @log))
 
-  if not @entrance.links[rival].has_requests() and not @kept_tokens.has(rival) { return }
-  logged = @kept_tokens.swap_remove(rival) else List<KeptTokens>()
-  current = @kept_from(rival)
-  for kept in logged {
-    if not is_among(current, kept) { @note(now, :stops_keeping(rival, kept.train)) }
+  changes = @ledger.update(rival, @entrance, @inside, @next_train()) else return
+  for kept in changes.ended {
+    invariant messages_in(@log) == messages_in(old @log)
+    invariant identical(movements_in(@log), movements_in(old @log))
+
+    @note(now, :stops_keeping(rival, kept.train))
   }
 
-  for kept in current {
-    if not is_among(logged, kept) { @note(now, :keeps(rival, kept)) }
+  for kept in changes.begun {
+    invariant messages_in(@log) == messages_in(old @log)
+    invariant identical(movements_in(@log), movements_in(old @log))
+
+    @note(now, :keeps(rival, kept))
   }
-
-  if not current.is_empty() { @kept_tokens[rival] = current }
-}
-
-// `current` has to be in the order of their trains.
-fn is_among(current: [KeptTokens], kept: KeptTokens) -> Bool {
-  current.get(current.partition_point(each => each.train < kept.train)) == kept
-}
-
-// Returns them in the order of their trains.
-fn SignalBox.kept_from(self, rival: Id) -> List<KeptTokens> {
-  var current = List<KeptTokens>()
-  requested = @entrance.links[rival].requested()
-  for train, held in @inside {
-    if not requested.has_any(held) { continue }
-    current.push(KeptTokens { sections: in_both(held, requested).list(), train, is_in_use: true })
-  }
-
-  current.sort_by(kept => kept.train)
-  if requested.has_any(@entrance.needed) {
-    (train, disputed) = (@trains[@entered_count], in_both(requested, @entrance.needed))
-    current.push(KeptTokens { sections: disputed.list(), train, is_in_use: false })
-  }
-
-  current
 }
 
 fn SignalBox.note(edit self, time: Seconds, take deed: Deed) {
