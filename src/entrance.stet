@@ -234,7 +234,6 @@ pub fn Entrance.next_message(edit self, rival: Id) -> Message? {
   }
 
   claim if result is some(message) { not message.is_empty() }
-  claim if result is none { (old @links)[rival].is_quiet(@in_use, @needed) }
 
   // One message settles all that's due to this rival.
   claim every other: Id {

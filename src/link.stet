@@ -176,14 +176,6 @@ pub spec fn Link.owes(
   }
 }
 
-// No section token has to be given up, and none is left to ask for.
-pub spec fn Link.is_quiet(self, in_use: Sections, needed: Sections) -> Bool {
-  every section: Int {
-    not @must_give(in_use, needed, section)
-      and not (needed.has(section) and @slips.has(section) and not @tokens.has(section))
-  }
-}
-
 // Returns what's due to the rival, if anything is, and gives up all that the message carries.
 // The entrance's trains hold `in_use`, and `needed` is the route of any train at its signal.
 pub fn Link.next_message(
@@ -198,7 +190,6 @@ pub fn Link.next_message(
   }
 
   claim if result is some(message) { not message.is_empty() }
-  claim if result is none { (old self).is_quiet(in_use, needed) }
 
   // What's sent is what has left this end.
   claim every item: Item {

@@ -4,7 +4,7 @@
 // here is one call that a thread makes on its real Entrance, and they can come in any order. So the
 // claims hold however the threads are scheduled, and however late a message is.
 import ./entrance { Entrance, Id, Marking }
-import ./link { Item, Link, Message }
+import ./link { Item, Message }
 import ./plan { Plan }
 import ./sections { Sections }
 
@@ -213,94 +213,29 @@ pub fn Network.deliver(edit self, index: Size) {
   }
 }
 
-// Whether nothing more will happen until another train comes.
-pub fn Network.is_at_rest(self) -> Bool {
-  // The junction never locks up with a train waiting.
-  claim if result {
-    every entrance in @entrances { not entrance.is_waiting and entrance.in_use.is_empty() }
-  }
-
-  if not @envelopes.is_empty() or @entrances.any(entrance => can_act(entrance)) { return false }
-  prove every id in 0..@entrances.size { not @entrances[id].is_waiting } by {
-    is_not_left_waiting(self, id)
-  }
-
-  true
-}
-
-// The same, whatever `is_at_rest` says, since it would meet its claim by always returning false.
-pub proof fn never_locks_up(network: Network, id: Id) {
-  require id < network.entrances.size, network.envelopes.is_empty()
-  require every entrance in network.entrances {
+// No train is running or could enter, and no message is due or on its way.
+pub spec fn Network.is_at_rest(self) -> Bool {
+  @envelopes.is_empty() and every entrance in @entrances {
     entrance.in_use.is_empty() and not entrance.may_enter() and entrance.owes_nothing()
   }
-
-  claim not network.entrances[id].is_waiting
-
-  prove every entrance in network.entrances { is_resting(entrance) } by {
-    rests_if_nothing_is_due(entrance)
-  }
-
-  is_not_left_waiting(network, id)
 }
 
-proof fn rests_if_nothing_is_due(entrance: Entrance) {
-  require entrance.in_use.is_empty(), not entrance.may_enter(), entrance.owes_nothing()
-  claim is_resting(entrance)
-
-  prove every rival, link in entrance.links {
-    every section: Int {
-      not link.must_give(entrance.in_use, entrance.needed, section)
-        and not link.must_ask(entrance.in_use, entrance.needed, section)
-    }
-  } by {
-    prove not entrance.owes(rival, :token(section)) and not entrance.owes(rival, :slip(section))
-  }
-}
-
-fn can_act(entrance: Entrance) -> Bool {
-  claim if not result { is_resting(entrance) }
-
-  var entering = copy entrance
-  if not entrance.in_use.is_empty() or entering.try_to_enter() { return true }
-  for rival, _ in entrance.links {
-    invariant every other, link in entrance.links {
-      _rest.has(other) or link.is_quiet(entrance.in_use, entrance.needed)
-    }
-
-    var sending = copy entrance
-    if sending.next_message(rival) is not none { return true }
-  }
-
-  false
-}
-
-// It has nothing to send, and if it has a train, that's waiting for a token.
-spec fn is_resting(entrance: Entrance) -> Bool {
-  entrance.in_use.is_empty()
-    and (every _, link in entrance.links { link.is_quiet(entrance.in_use, entrance.needed) })
-    and (not entrance.is_waiting
-      or not every _, link in entrance.links { has_tokens_for(link, entrance.needed) })
-}
-
-spec fn has_tokens_for(link: Link, needed: Sections) -> Bool {
-  every section: Int {
-    if link.shared.has(section) and needed.has(section) { link.tokens.has(section) }
-  }
-}
-
-// A rival that keeps a token from us must be waiting too, at a higher rank, and ranks run out.
-proof fn is_not_left_waiting(network: Network, id: Id) {
-  require id < network.entrances.size, network.envelopes.is_empty()
-  require every entrance in network.entrances { is_resting(entrance) }
+// The junction never locks up: when it's at rest, no train is waiting. A rival that kept a token
+// from this entrance would have to be waiting too, at a higher rank, and ranks run out.
+pub proof fn never_locks_up(network: Network, id: Id) {
+  require id < network.entrances.size, network.is_at_rest()
   claim not network.entrances[id].is_waiting
   decreases network.rank_limit - network.ranks[id]
 
   entrance = network.entrances[id]
-  prove every rival, link in entrance.links { has_tokens_for(link, entrance.needed) } by {
-    if network.ranks[rival] > network.ranks[id] { is_not_left_waiting(network, rival) }
+  prove every rival, link in entrance.links {
+    link.retains_all(entrance.in_use, entrance.needed)
+  } by {
+    if network.ranks[rival] > network.ranks[id] { never_locks_up(network, rival) }
     prove every section: Int {
-      if link.shared.has(section) and entrance.needed.has(section) { link.tokens.has(section) }
+      if link.shared.has(section) and entrance.needed.has(section) {
+        entrance.retains(rival, :token(section))
+      }
     } by {
       is_not_kept(network, id, rival, section)
     }
@@ -308,14 +243,15 @@ proof fn is_not_left_waiting(network: Network, id: Id) {
 }
 
 proof fn is_not_kept(network: Network, id: Id, rival: Id, section: Int) {
-  require id < network.entrances.size, rival < network.entrances.size, network.envelopes.is_empty()
-  require is_resting(network.entrances[id]), is_resting(network.entrances[rival])
+  require id < network.entrances.size, rival < network.entrances.size, network.is_at_rest()
   require network.entrances[id].shares(rival, section), network.entrances[id].needed.has(section)
   require if network.ranks[rival] > network.ranks[id] { not network.entrances[rival].is_waiting }
-  claim network.entrances[id].has(rival, :token(section))
+  claim network.entrances[id].retains(rival, :token(section))
 
   prove copies(network.entrances, network.envelopes, id, rival, :token(section)) == 1
   prove copies(network.entrances, network.envelopes, id, rival, :slip(section)) == 1
+  prove not network.entrances[id].owes(rival, :slip(section))
+  prove not network.entrances[rival].owes(id, :token(section))
 }
 
 // No section is ever held by trains from two entrances.

@@ -65,22 +65,34 @@ test "in any order of calls, trains never meet and all get through" (
   expect cleared == 4 * entrance_count
 }
 
+// Tries on a copy whether the junction is at rest, since a test can't call a spec function.
+fn Network.does_nothing(self) -> Bool {
+  var trial = copy self
+  for id, entrance in @entrances {
+    if not entrance.in_use.is_empty() or trial.try_to_enter(id) { return false }
+    for rival, _ in entrance.links { trial.send(id, rival) }
+  }
+
+  trial.envelopes.is_empty()
+}
+
+// `never_locks_up` would say nothing if a junction never came to rest.
 test "a junction isn't at rest from a train's arrival until it has cleared" {
   route = sections.of([0])
   var network = Network(Plan([route, route]))
-  expect network.is_at_rest()
+  expect network.does_nothing()
   network.start(1, route)
   for (from, to) in [(1, 0), (0, 1)] {
-    expect not network.is_at_rest()
+    expect not network.does_nothing()
     network.send(from, to)
-    expect not network.is_at_rest()
+    expect not network.does_nothing()
     network.deliver(0)
   }
 
-  expect not network.is_at_rest()
-  expect network.try_to_enter(1) and not network.is_at_rest()
+  expect not network.does_nothing()
+  expect network.try_to_enter(1) and not network.does_nothing()
   network.release(1, route)
-  expect network.is_at_rest()
+  expect network.does_nothing()
 }
 
 test "a train with all its tokens enters, unless a rival who's ahead has asked for one of them" {
