@@ -6,7 +6,7 @@
 // of its rivals, and with all of them it wins every dispute. Once it has them all and no train
 // waiting, it spends them all at once. That puts it behind every rival, which can't make a cycle.
 import ./link { Item, Link, Message, Precedence }
-import ./plan { Plan, Reversals, starts_with_tokens }
+import ./plan { Placing, Plan, Reversals }
 import ./sections { Sections }
 
 // An entrance's position in the layout.
@@ -96,7 +96,7 @@ pub spec fn Entrance.is_new(self, id: Id, reaches: [Sections], reversals: Revers
         == (other < reaches.size and other != id and reaches[other].has_any(reaches[id]))
     })
     and every other, link in @links {
-      is_reversed = reversals.has((max(id, other), min(id, other)))
+      is_reversed = reversals.has(Placing { owner: max(id, other), rival: min(id, other) })
       other < reaches.size and link.is_new(reaches[id], reaches[other], (id < other) != is_reversed)
     }
 }
@@ -110,7 +110,7 @@ pub fn Entrance.new(id: Id, plan: Plan) -> Entrance {
   for index, rival in rivals {
     invariant every other: Id { links.has(other) == rivals[..index].has(other) }
 
-    has_tokens = starts_with_tokens(plan.reversals, id, rival)
+    has_tokens = plan.placing(id, rival).owner == id
     links[rival] = Link(plan.reaches[id], plan.reaches[rival], has_tokens)
   }
 

@@ -44,8 +44,7 @@ test "a train whose entrance has the tokens costs no message" {
 
 test "in a reversed pair, that's the later entrance" {
   route = sections.of([0])
-  var plan = Plan([route, route])
-  plan.place_tokens(Reversals.of([(1, 0)]))
+  plan = Plan([route, route], Reversals.of([Placing { owner: 1, rival: 0 }]))
   var entrances = List.filled_by(2, id => Entrance(id, plan))
   expect entrances[1].links[0].precedence == :spent and entrances[0].links[1].precedence == :absent
   entrances[1].start(route)

@@ -5,6 +5,7 @@ import ./entrance { Marking }
 import ./layout { Layout }
 import ./link { Message }
 import ./log { Event }
+import ./plan { Placing }
 
 // A token belongs to two entrances and a section, or to none if it's their precedence token.
 data Token { low: Int, high: Int, section: Int? }
@@ -45,7 +46,7 @@ pub fn inspect(layout: Layout, events: [Event]) -> ignorable List<Reason> {
   var inspector = Inspector {}
   for first in layout.routes {
     for second in layout.routes.filter(route => route.entrance > first.entrance) {
-      is_reversed = layout.reversals.has((second.entrance, first.entrance))
+      is_reversed = layout.reversals.has(Placing { owner: second.entrance, rival: first.entrance })
       owner = if is_reversed { second.entrance } else { first.entrance }
       for section in first.sections.list().filter(each => second.sections.has(each)) {
         inspector.places[token(first.entrance, second.entrance, section)] = Place { owner }

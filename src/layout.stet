@@ -62,9 +62,7 @@ pub fn Layout.reaches(self) -> List<Sections> {
 pub fn Layout.plan(self) -> Plan {
   claim @is_covered_by(result.reaches) and identical(result.reversals, @reversals)
 
-  var plan = Plan(@reaches())
-  plan.place_tokens(@reversals) catch _ { panic("a layout with a cycle is refused as it's read") }
-  plan
+  Plan(@reaches(), @reversals) catch _ { panic("a layout with a cycle is refused as it's read") }
 }
 
 pub spec fn Layout.is_covered_by(self, reaches: [Sections]) -> Bool {

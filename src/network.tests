@@ -1,4 +1,5 @@
 import random
+import ./plan { Reversals }
 import ./samples { draw_reversals }
 
 type Count = Int where 1 <= it <= 5
@@ -52,9 +53,9 @@ test "in any order of calls, trains never meet and all get through" (
 ) {
   var rng = random.new(seed)
   all = List<Size>.filled_by(section_count, section => section)
-  var plan = Plan(List.filled_by(entrance_count, _ => some_of(edit rng, all)))
-  if each(false, true) { plan.place_tokens(draw_reversals(edit rng, plan.reaches)) }
-  var network = Network(plan)
+  reaches = List.filled_by(entrance_count, _ => some_of(edit rng, all))
+  reversals: Reversals = if each(false, true) { draw_reversals(edit rng, reaches) } else { Set() }
+  var network = Network(Plan(reaches, reversals))
   var trains_left = List.filled(entrance_count, 4), runners = List<Runner>(), cleared = 0
   for _ in 0..100_000 {
     if network.act_at_random(edit rng, edit trains_left, edit runners) { cleared += 1 }

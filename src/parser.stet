@@ -2,7 +2,7 @@
 import ./entrance { Id }
 import ./layout { Layout, Route, Seconds, Train }
 import ./lexer { Mistake }
-import ./plan { Plan, Reversals }
+import ./plan { Placing, Plan, Reversals }
 import ./sections { Sections }
 
 // The largest number in a file, and the longest run: 31 years. It keeps the clock from overflow.
@@ -17,8 +17,9 @@ type Parser {
   declared_entrances: Set<Text> = Set(),  // only a check, since positions come from first routes
   train_names: Set<Text> = Set(),
   routes: List<Route> = [],
-  reaches: List<Sections> = [],             // by entrance, what its routes so far cross
-  token_lines: Map<(Id, Id), Int> = Map(),  // each `tokens` line's number, by its two entrances
+  reaches: List<Sections> = [],  // by entrance, what its routes so far cross
+  // each one's line number, in reading order
+  token_lines: Map<Placing, Int> = Map(),
   trains: List<Train> = [],
   delay: Seconds? = none,
 }
@@ -27,7 +28,7 @@ pub fn parse(file: [u8]) -> Layout {
   var parser = Parser {}
   lexer.for_each_line(file, (number, words) => parser.read_line(number, words))
 
-  reversals = Set.of(parser.token_lines.keys().filter(((owner, rival)) => owner > rival))
+  reversals = Set.of(parser.token_lines.keys().filter(placing => placing.is_reversal()))
   parser.refuse_cycle(reversals)
   parser.trains.sort_by_int(train => train.arrives)
   Layout {
@@ -51,7 +52,7 @@ fn Parser.read_line(edit self, number: Int, words: [Str]) {
     ["route", name, "from", entrance, "over", _, ..] => @add_route(name, entrance, words[5..])
     ["train", name, "on", route, "at", arrives, "for", _, ..] =>
       @add_train(name, route, @seconds(arrives, 0), words[7..].map(word => @seconds(word, 1)))
-    ["tokens", "with", owner, "not", rival] => @place_tokens(owner, rival)
+    ["tokens", "with", owner, "not", rival] => @add_placing(owner, rival)
     ["delay", seconds] => {
       if @delay is not none { fail @mistake("the delay is already set") }
       @delay = @seconds(seconds, 1)
@@ -126,43 +127,39 @@ fn Parser.entrance_with_route(self, name: Str) -> Id {
   @entrance_ids.get(name) else fail @mistake("no earlier line has a route from {name}")
 }
 
-fn Parser.place_tokens(edit self, owner_name: Str, rival_name: Str) {
+fn Parser.add_placing(edit self, owner_name: Str, rival_name: Str) {
   owner = @entrance_with_route(owner_name)
   rival = @entrance_with_route(rival_name)
   if owner == rival or not @reaches[owner].has_any(@reaches[rival]) {
     fail @mistake("no earlier routes make {owner_name} and {rival_name} rivals")
   }
 
-  if @token_lines.has((owner, rival)) or @token_lines.has((rival, owner)) {
+  placing = Placing { owner, rival }
+  if @token_lines.has(placing) or @token_lines.has(placing.reversed()) {
     fail @mistake("the tokens of {owner_name} and {rival_name} are already placed")
   }
 
-  @token_lines[(owner, rival)] = @line
+  @token_lines[placing] = @line
 }
 
 // This has to wait for the end of the file, since a later route can make a cycle, and a later
 // `tokens` line can break one.
 fn Parser.refuse_cycle(self, reversals: Reversals) {
   if reversals.is_empty() { return }
-  var plan = Plan(@reaches)
-  plan.place_tokens(reversals) catch cycle { fail @cycle_mistake(cycle.nodes) }
+  _ = Plan(@reaches, reversals) catch cycle { fail @cycle_mistake(cycle.ring) }
 }
 
 // Lists the ring's pairs, starting from the last line that reverses one. Several lines may have one
 // number, so this goes by the order that they were read in.
-fn Parser.cycle_mistake(self, ring: [u32]) -> Mistake {
-  var pairs = List<(Id, Id)>.filled_by(ring.size, at => (ring[at], ring[(at + 1) % ring.size]))
-  var latest = -1, first = 0
-  for at, (owner, rival) in pairs {
-    if owner > rival and @token_lines.position((owner, rival)) is some(order) and order > latest {
-      latest = order
-      first = at
-    }
-  }
-
-  pairs.rotate_left(first)
-  line = @token_lines[pairs[0]]
+fn Parser.cycle_mistake(self, take ring: List<Placing>) -> Mistake {
+  first = ring.find_max_by(
+    placing => (placing.is_reversal(), @token_lines.position(placing) else -1)
+  ) else panic("a ring isn't empty")
+  ring.rotate_left(first)
   names = @entrance_ids.keys()
-  listed = pairs.map(((owner, rival)) => "{names[owner]} not {names[rival]}").join(", ")
-  Mistake { line, message: "precedence would form a cycle: tokens with {listed}" }
+  listed = ring.map(placing => "{names[placing.owner]} not {names[placing.rival]}").join(", ")
+  Mistake {
+    line: @token_lines[ring[0]],
+    message: "precedence would form a cycle: tokens with {listed}",
+  }
 }

@@ -184,7 +184,7 @@ fn place_all_tokens(edit rng: random.Rng, layout: Layout, edit lines: List<Text>
       if later == earlier or not route.sections.has_any(other.sections) { continue }
       if not placed.add((later, earlier)) { continue }
       var names = [layout.entrances[earlier], layout.entrances[later]]
-      if layout.reversals.has((later, earlier)) { names.reverse() }
+      if layout.reversals.has(Placing { owner: later, rival: earlier }) { names.reverse() }
       route_at = lines.find_where(line => line.starts_with("route {route.name} "))
         else panic("each route has a line")
       lines.insert(rng.between(route_at + 1, lines.size), "tokens with {names.join(" not ")}")

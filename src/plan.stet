@@ -3,14 +3,25 @@ import graph { Graph }
 import ./entrance { Id }
 import ./sections { Sections }
 
-// The pairs of rivals whose later entrance starts with their tokens, each as (later, earlier).
-pub type Reversals = Set<(Id, Id)>
+// Two rivals, and which of them starts with their tokens, as in `tokens with OWNER not RIVAL`.
+pub data Placing { owner: Id, rival: Id }
+
+pub fn Placing.reversed(self) -> Placing { Placing { owner: @rival, rival: @owner } }
+
+// The usual choice of owner is the earlier entrance.
+pub fn Placing.is_reversal(self) -> Bool { @owner > @rival }
+
+// The placings that differ from the usual choice.
+pub type Reversals = Set<Placing>
+
+// A ring of rivals, in which each placing's rival is the next one's owner.
+pub data Cycle { ring: List<Placing> }
 
 pub type Plan {
   pub readonly reaches: List<Sections>,  // by entrance, all the sections that its routes cross
   users: Map<Int, List<Id>>,             // by section, the entrances that reach it
   pub readonly ranks: List<Int>,         // by entrance
-  pub readonly reversals: Reversals = Set(),
+  pub readonly reversals: Reversals,
 }
   claim every section: Int {
     every id: Id {
@@ -26,8 +37,12 @@ pub type Plan {
     }
   }
 
-pub fn starts_with_tokens(reversals: Reversals, id: Id, rival: Id) -> Bool {
-  if id < rival { not reversals.has((rival, id)) } else { reversals.has((id, rival)) }
+// How the tokens of these two rivals start, whichever of them is given first.
+pub fn Plan.placing(self, a: Id, b: Id) -> Placing { placing_under(@reversals, a, b) }
+
+fn placing_under(reversals: Reversals, a: Id, b: Id) -> Placing {
+  usual = Placing { owner: min(a, b), rival: max(a, b) }
+  if reversals.has(usual.reversed()) { usual.reversed() } else { usual }
 }
 
 // Whether these two are rivals, and `a` starts with their tokens.
@@ -36,57 +51,63 @@ spec fn is_owner(reaches: [Sections], reversals: Reversals, a: Id, b: Id) -> Boo
     and b < reaches.size
     and a != b
     and reaches[b].has_any(reaches[a])
-    and starts_with_tokens(reversals, a, b)
+    and placing_under(reversals, a, b).owner == a
 }
 
 spec fn lists(users: Map<Int, List<Id>>, section: Int, id: Id) -> Bool {
   users.get(section) is some(ids) and ids.has(id)
 }
 
-pub fn Plan.new(reaches: [Sections]) -> Plan {
-  claim identical(result.reaches, reaches) and result.reversals.is_empty()
+// Fails with a Cycle if precedence would start in one, which could lock up the junction.
+pub fn Plan.new(take reaches: List<Sections>, take reversals: Reversals = Set()) -> Plan {
+  claim if succeeds {
+    identical(result.reaches, old reaches) and identical(result.reversals, old reversals)
+  }
+
+  claim if fails { not (old reversals).is_empty() }
 
   var users = Map<Int, List<Id>>()
   for id, reach in reaches { add_user(edit users, id, reach.list()) }
-  Plan { reaches, users, ranks: List.filled_by(reaches.size, id => id) }
-}
-
-// Fails if precedence would start in a cycle, which could lock up the junction. Each entrance of
-// that `graph.Cycle` would start with the tokens that it shares with the next.
-pub fn Plan.place_tokens(edit self, reversals: Reversals) {
-  claim if succeeds { identical(@reversals, reversals) }
-  claim identical(@reaches, old @reaches)
-
-  if reversals != @reversals {
-    @ranks = ranks_along(@reaches.size, @owners_and_rivals(reversals))
+  usual = Plan { reaches, users, ranks: List.filled_by(reaches.size, id => id), reversals: Set() }
+  ranks = if reversals.is_empty() {
+    usual.ranks
+  } else {
+    ranks_along(usual.reaches.size, usual.edges_under(reversals)) catch found {
+      fail cycle_through(found.nodes)
+    }
   }
 
-  @reversals = reversals
+  Plan { ..usual, ranks, reversals }
 }
 
-// Each pair of rivals, with the one that would start with their tokens first.
-fn Plan.owners_and_rivals(self, reversals: Reversals) -> List<(Int, Int)> {
+fn cycle_through(ids: [u32]) -> Cycle {
+  next = ids[1..] + ids[..1]
+  Cycle { ring: List.filled_by(ids.size, at => Placing { owner: ids[at], rival: next[at] }) }
+}
+
+// The edges of a graph, from each entrance to the rivals whose tokens it would start with.
+fn Plan.edges_under(self, reversals: Reversals) -> List<(Int, Int)> {
   claim every a in 0..@reaches.size {
     every b in 0..@reaches.size {
       if is_owner(@reaches, reversals, a, b) { result.has((a, b)) }
     }
   }
 
-  var pairs = List<(Int, Int)>()
+  var edges = List<(Int, Int)>()
   for id in 0..@reaches.size {
-    spec before = pairs
+    spec before = edges
     rivals = @rivals_of(id)
     for index, rival in rivals {
-      invariant every pair in before { pairs.has(pair) }
+      invariant every edge in before { edges.has(edge) }
       invariant every b in rivals[..index] {
-        if starts_with_tokens(reversals, id, b) { pairs.has((id, b)) }
+        if placing_under(reversals, id, b).owner == id { edges.has((id, b)) }
       }
 
-      if starts_with_tokens(reversals, id, rival) { pairs.push((id, rival)) }
+      if placing_under(reversals, id, rival).owner == id { edges.push((id, rival)) }
     }
   }
 
-  pairs
+  edges
 }
 
 // Ranks the nodes so that every edge leads upward, or fails with a `graph.Cycle`.

@@ -1,36 +1,40 @@
 // Whether the owners of tokens lead from one entrance to the other, in at most this many steps.
-fn leads_to(pairs: [(Int, Int)], from: Int, to: Int, steps: Int) -> Bool {
-  steps > 0 and pairs.any(((owner, rival)) => {
-    owner == from and (rival == to or leads_to(pairs, rival, to, steps - 1))
+fn leads_to(placings: [Placing], from: Id, to: Id, steps: Int) -> Bool {
+  steps > 0 and placings.any(placing => {
+    placing.owner == from
+      and (placing.rival == to or leads_to(placings, placing.rival, to, steps - 1))
   })
 }
 
 type Relation = strangers | usual | reversed
 
 test "among four entrances, just the starts that have a cycle are refused, with a real one" {
-  var reaches = List.filled(4, sections.empty()), pairs = List<(Int, Int)>()
+  var reaches = List.filled(4, sections.empty()), placings = List<Placing>()
   var reversals: Reversals = Set()
   for later in 0..4 {
     for earlier in 0..later {
       relation = each(Relation.all)
       if relation == :strangers { continue }
-      for id in [earlier, later] { reaches[id].add(pairs.size) }
-      if relation == :reversed { reversals.add((later, earlier)) }
-      pairs.push(if relation == :reversed { (later, earlier) } else { (earlier, later) })
+      for id in [earlier, later] { reaches[id].add(placings.size) }
+      (owner, rival) = if relation == :reversed { (later, earlier) } else { (earlier, later) }
+      placings.push(Placing { owner, rival })
+      if relation == :reversed { reversals.add(Placing { owner, rival }) }
     }
   }
 
-  var plan = Plan(reaches)
-  plan.place_tokens(reversals) catch cycle {
-    ring = cycle.nodes.map(node => Int(node))
-    expect ring.size >= 3 and plan.reversals.is_empty()
-    for at, id in ring { expect pairs.has((id, ring[(at + 1) % ring.size])) }
+  plan = Plan(reaches, reversals) catch cycle {
+    ring = cycle.ring
+    expect ring.size >= 3
+    for at, placing in ring {
+      expect placings.has(placing) and placing.rival == ring[(at + 1) % ring.size].owner
+    }
+
     return
   }
 
-  for id in 0..4 { expect not leads_to(pairs, id, id, 4) }
-  for (owner, rival) in pairs {
-    expect starts_with_tokens(plan.reversals, owner, rival)
-    expect not starts_with_tokens(plan.reversals, rival, owner)
+  for id in 0..4 { expect not leads_to(placings, id, id, 4) }
+  for placing in placings {
+    expect plan.placing(placing.owner, placing.rival) == placing
+    expect plan.placing(placing.rival, placing.owner) == placing
   }
 }

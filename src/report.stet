@@ -5,22 +5,20 @@ import ./entrance { Id }
 import ./layout { Layout }
 import ./link { Message }
 import ./log { Deed, Event, KeptTokens }
-import ./plan { Plan, starts_with_tokens }
+import ./plan { Placing }
 import ./sections { in_both }
 import ./tally { Tally }
 import ./trips { Cause, Trip }
 
 pub fn write_rivals(layout: Layout, write: fn([u8]) fails io.Error) {
   write("RIVALS\n")
-  reaches = layout.reaches()
-  plan = Plan(reaches)
+  plan = layout.plan()
   var has_rivals = false
   for earlier in 0..layout.entrances.size {
-    for later in plan.rivals_of(earlier).filter(rival => rival > earlier) {
-      is_reversed = starts_with_tokens(layout.reversals, later, earlier)
-      (first, second) = if is_reversed { (later, earlier) } else { (earlier, later) }
-      shared = layout.section_names(in_both(reaches[first], reaches[second]).list())
-      write("{layout.entrances[first]} and {layout.entrances[second]} share {shared}\n")
+    for later in plan.rivals_of(earlier).filter(id => id > earlier) {
+      Placing { owner, rival } = plan.placing(earlier, later)
+      shared = layout.section_names(in_both(plan.reaches[owner], plan.reaches[rival]).list())
+      write("{layout.entrances[owner]} and {layout.entrances[rival]} share {shared}\n")
       has_rivals = true
     }
   }

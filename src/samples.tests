@@ -2,7 +2,7 @@
 import random
 import ./layout { Layout, Route, Train }
 import ./parser { parse }
-import ./plan { Reversals }
+import ./plan { Placing, Reversals }
 import ./sections { Sections }
 
 pub const some_names: List<Text> = ["A", "a", "over", "7", "Köln", "Orléans", "서울"]
@@ -45,7 +45,9 @@ pub fn draw_reversals(edit rng: random.Rng, reaches: [Sections]) -> Reversals {
   var reversals: Reversals = Set()
   for position, owner in order {
     for rival in order[position + 1..] {
-      if owner > rival and reaches[owner].has_any(reaches[rival]) { reversals.add((owner, rival)) }
+      if owner > rival and reaches[owner].has_any(reaches[rival]) {
+        reversals.add(Placing { owner, rival })
+      }
     }
   }
 
@@ -56,7 +58,7 @@ pub fn draw_reversals(edit rng: random.Rng, reaches: [Sections]) -> Reversals {
 fn parse_with_any_start(edit rng: random.Rng, take file: Text) -> Layout {
   usual = parse(file)
   if rng.below(2) == 0 { return usual }
-  for (owner, rival) in draw_reversals(edit rng, usual.reaches()) {
+  for Placing { owner, rival } in draw_reversals(edit rng, usual.reaches()) {
     file.add("tokens with {usual.entrances[owner]} not {usual.entrances[rival]}\n")
   }
 
