@@ -72,7 +72,7 @@ test "so they do in floods that outlast the longest wait that's allowed" (seed: 
 test "an entrance with only one rival passes each of its trains once at most" (seed: u32) {
   junction = flooded_layout(seed, 100)
   stops = stops_in(junction, threads.run(junction, 1))
-  reaches = junction.reaches()
+  reaches = junction.plan.reaches
   for entrance, reach in reaches {
     rival_count = reaches.count(other => other.has_any(reach)) - 1
     if rival_count != 1 { continue }

@@ -8,8 +8,8 @@ import ./threads
 import ./trips
 
 fn run_within(limits: tasks.Limits, file: Str) {
-  junction = parse(file)
   tasks.isolated(limits, f: () => {
+    junction = parse(file)
     report.write_rivals(junction, _ => {})
     report.write_trips(junction, trips.of(junction, threads.run(junction, 1)), _ => {})
   })
@@ -61,7 +61,6 @@ test "a long line of entrances takes little time" {
 test "so does one with a tokens line for each pair" {
   var file = many_entrances(4000, id => id - 1)
   for id in 2..=4000 { file.add("tokens with e{id} not e{id - 1}\n") }
-  expect tasks.isolated(tasks.Limits { cpu: :total(1s) }, f: () => { _ = parse(file) }) succeeds
   expect run_within(tasks.Limits { cpu: :total(1s) }, file) succeeds
 }
 

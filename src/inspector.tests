@@ -46,7 +46,8 @@ pub fn inspect(layout: Layout, events: [Event]) -> ignorable List<Reason> {
   var inspector = Inspector {}
   for first in layout.routes {
     for second in layout.routes.filter(route => route.entrance > first.entrance) {
-      is_reversed = layout.reversals.has(Placing { owner: second.entrance, rival: first.entrance })
+      is_reversed =
+        layout.plan.reversals.has(Placing { owner: second.entrance, rival: first.entrance })
       owner = if is_reversed { second.entrance } else { first.entrance }
       for section in first.sections.list().filter(each => second.sections.has(each)) {
         inspector.places[token(first.entrance, second.entrance, section)] = Place { owner }

@@ -25,13 +25,60 @@ pub data Train {
 
 pub fn Train.run_time(self) -> Seconds { @times.sum() }
 
-pub data Layout {
-  sections: List<Text>,
-  entrances: List<Text>,
-  routes: List<Route>,
-  trains: List<Train>,  // in order of arrival, and in the file's order where they tie
-  delay: Seconds,       // how long a message takes
-  reversals: Reversals,
+// The routes of a layout that's still being read, and what each entrance reaches by them.
+pub type RouteTable {
+  pub readonly routes: List<Route>,
+  pub readonly reaches: List<Sections>,  // by entrance, all the sections that its routes cross
+}
+  claim covers(@reaches, @routes)
+
+// A section that was left out of a reach would have no token to keep two trains off it.
+pub spec fn covers(reaches: [Sections], routes: [Route]) -> Bool {
+  every route in routes {
+    route.entrance < reaches.size and every section: Int {
+      if route.sections.has(section) { reaches[route.entrance].has(section) }
+    }
+  }
+}
+
+pub fn RouteTable.new() -> RouteTable { RouteTable { routes: [], reaches: [] } }
+
+pub fn RouteTable.add(edit self, take route: Route) {
+  @reaches.grow_to(route.entrance + 1, sections.empty())
+  @reaches[route.entrance].add_all(route.sections)
+  @routes.push(route)
+}
+
+pub fn RouteTable.are_rivals(self, a: Id, b: Id) -> Bool {
+  a != b and @reaches[a].has_any(@reaches[b])
+}
+
+pub type Layout {
+  pub readonly sections: List<Text>,
+  pub readonly entrances: List<Text>,
+  pub readonly routes: List<Route>,
+  pub readonly trains: List<Train>,  // in order of arrival, and in the file's order where they tie
+  pub readonly delay: Seconds,       // how long a message takes
+  pub readonly plan: Plan,
+}
+  claim @plan.reaches.size == @entrances.size and covers(@plan.reaches, @routes)
+
+// Takes the trains in the file's order. Fails with a Cycle, as making a Plan does.
+pub fn Layout.new(
+  take sections: List<Text>,
+  take entrances: List<Text>,
+  take route_table: RouteTable,
+  take trains: List<Train>,
+  delay: Seconds,
+  take reversals: Reversals,
+) -> Layout {
+  require route_table.reaches.size == entrances.size
+  claim if succeeds { identical(result.plan.reversals, old reversals) }
+
+  RouteTable { routes, reaches } = take route_table
+  plan = Plan(reaches, reversals)
+  trains.sort_by_int(train => train.arrives)
+  Layout { sections, entrances, routes, trains, delay, plan }
 }
 
 pub fn Layout.route_of(self, train: TrainId) -> read Route { @routes[@trains[train].route] }
@@ -46,31 +93,6 @@ pub fn Layout.hold_whole_routes(edit self) {
   }
 
   for edit train in @trains { train.times = [train.run_time()] }
-}
-
-// For each entrance, all the sections that its routes cross.
-pub fn Layout.reaches(self) -> List<Sections> {
-  // A section that was left out would have no token, and nothing to keep two trains off it.
-  claim result.size == @entrances.size
-  claim @is_covered_by(result)
-
-  var reaches = List.filled(@entrances.size, sections.empty())
-  for route in @routes { reaches[route.entrance].add_all(route.sections) }
-  reaches
-}
-
-pub fn Layout.plan(self) -> Plan {
-  claim @is_covered_by(result.reaches) and identical(result.reversals, @reversals)
-
-  Plan(@reaches(), @reversals) catch _ { panic("a layout with a cycle is refused as it's read") }
-}
-
-pub spec fn Layout.is_covered_by(self, reaches: [Sections]) -> Bool {
-  every route in @routes {
-    route.entrance < reaches.size and every section: Int {
-      if route.sections.has(section) { reaches[route.entrance].has(section) }
-    }
-  }
 }
 
 pub fn Layout.trains_by_entrance(self) -> List<List<TrainId>> {

@@ -3,9 +3,8 @@ import random
 import ./characters {
   blanks, characters_where, direction_marks, endings, ends_a_line, punctuation, retyped,
 }
-import ./layout { Layout }
+import ./layout { Layout, draw_layout }
 import ./parser { complaint, one_route, parse }
-import ./samples { draw_layout }
 
 fn one_of(edit rng: random.Rng, choices: [Str]) -> Text { choices[rng.below(choices.size)] }
 

@@ -1,14 +1,14 @@
 // Reads a layout from the file that describes it.
 import ./entrance { Id }
-import ./layout { Layout, Route, Seconds, Train }
+import ./layout { Layout, Route, RouteTable, Seconds, Train }
 import ./lexer { Mistake }
-import ./plan { Placing, Plan, Reversals }
-import ./sections { Sections }
+import ./plan { Placing }
+import ./sections
 
 // The largest number in a file, and the longest run: 31 years. It keeps the clock from overflow.
 const max_seconds = 1_000_000_000
 
-// Each Map gives a name's position.
+// Each Map of ids gives a name's position.
 type Parser {
   line: Int = 0,
   section_ids: Map<Text, Size> = Map(),
@@ -16,10 +16,8 @@ type Parser {
   route_ids: Map<Text, Size> = Map(),
   declared_entrances: Set<Text> = Set(),  // only a check, since positions come from first routes
   train_names: Set<Text> = Set(),
-  routes: List<Route> = [],
-  reaches: List<Sections> = [],  // by entrance, what its routes so far cross
-  // each one's line number, in reading order
-  token_lines: Map<Placing, Int> = Map(),
+  route_table: RouteTable = RouteTable(),
+  token_lines: Map<Placing, Int> = Map(),  // each one's line number, in reading order
   trains: List<Train> = [],
   delay: Seconds? = none,
 }
@@ -28,16 +26,17 @@ pub fn parse(file: [u8]) -> Layout {
   var parser = Parser {}
   lexer.for_each_line(file, (number, words) => parser.read_line(number, words))
 
-  reversals = Set.of(parser.token_lines.keys().filter(placing => placing.is_reversal()))
-  parser.refuse_cycle(reversals)
-  parser.trains.sort_by_int(train => train.arrives)
-  Layout {
+  // A cycle can only be judged now, since a later route can make one, and a later `tokens` line can
+  // break one.
+  Layout(
     sections: parser.section_ids.keys(),
     entrances: parser.entrance_ids.keys(),
-    routes: take parser.routes,
+    route_table: take parser.route_table,
     trains: take parser.trains,
     delay: parser.delay else 1,
-    reversals,
+    reversals: Set.of(parser.token_lines.keys().filter(placing => placing.is_reversal())),
+  ) catch cycle {
+    fail cycle_mistake(cycle.ring, parser.token_lines, parser.entrance_ids.keys())
   }
 }
 
@@ -85,7 +84,7 @@ fn Parser.add_section(edit self, name: Str) {
 }
 
 fn Parser.declare_entrance(edit self, name: Str) {
-  if not @routes.is_empty() { fail @mistake("entrances must come before the first route") }
+  if not @route_ids.is_empty() { fail @mistake("entrances must come before the first route") }
   if not @declared_entrances.add(name) { fail @mistake("there's already an entrance {name}") }
 }
 
@@ -103,16 +102,14 @@ fn Parser.add_route(edit self, name: Str, entrance_name: Str, section_names: [St
   }
 
   entrance = @entrance_ids.get_or_insert(entrance_name, @entrance_ids.size)
-  @reaches.grow_to(@entrance_ids.size, sections.empty())
-  @reaches[entrance].add_all(crossed)
-  @route_ids.put(name, @routes.size)
-  @routes.push(Route { name, entrance, sections: crossed, path })
+  @route_ids.put(name, @route_ids.size)
+  @route_table.add(Route { name, entrance, sections: crossed, path })
 }
 
 fn Parser.add_train(edit self, name: Str, route_name: Str, arrives: Seconds, times: [Seconds]) {
   route = @route_ids.get(route_name) else fail @mistake("no earlier line has a route {route_name}")
   if not @train_names.add(name) { fail @mistake("there's already a train {name}") }
-  if times.size != 1 and times.size != @routes[route].path.size {
+  if times.size != 1 and times.size != @route_table.routes[route].path.size {
     fail @mistake("give one time, or one for each section of {route_name}")
   }
 
@@ -130,7 +127,7 @@ fn Parser.entrance_with_route(self, name: Str) -> Id {
 fn Parser.add_placing(edit self, owner_name: Str, rival_name: Str) {
   owner = @entrance_with_route(owner_name)
   rival = @entrance_with_route(rival_name)
-  if owner == rival or not @reaches[owner].has_any(@reaches[rival]) {
+  if not @route_table.are_rivals(owner, rival) {
     fail @mistake("no earlier routes make {owner_name} and {rival_name} rivals")
   }
 
@@ -142,24 +139,20 @@ fn Parser.add_placing(edit self, owner_name: Str, rival_name: Str) {
   @token_lines[placing] = @line
 }
 
-// This has to wait for the end of the file, since a later route can make a cycle, and a later
-// `tokens` line can break one.
-fn Parser.refuse_cycle(self, reversals: Reversals) {
-  if reversals.is_empty() { return }
-  _ = Plan(@reaches, reversals) catch cycle { fail @cycle_mistake(cycle.ring) }
-}
-
 // Lists the ring's pairs, starting from the last line that reverses one. Several lines may have one
 // number, so this goes by the order that they were read in.
-fn Parser.cycle_mistake(self, take ring: List<Placing>) -> Mistake {
+fn cycle_mistake(
+  take ring: List<Placing>,
+  token_lines: Map<Placing, Int>,
+  names: [Text],
+) -> Mistake {
   first = ring.find_max_by(
-    placing => (placing.is_reversal(), @token_lines.position(placing) else -1)
+    placing => (placing.is_reversal(), token_lines.position(placing) else -1)
   ) else panic("a ring isn't empty")
   ring.rotate_left(first)
-  names = @entrance_ids.keys()
   listed = ring.map(placing => "{names[placing.owner]} not {names[placing.rival]}").join(", ")
   Mistake {
-    line: @token_lines[ring[0]],
+    line: token_lines[ring[0]],
     message: "precedence would form a cycle: tokens with {listed}",
   }
 }

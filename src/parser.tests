@@ -1,6 +1,7 @@
 import random
 import ./characters { retyped }
-import ./samples { draw_layout, draw_reversals, some_names }
+import ./layout { draw_layout, set_reversals, some_names }
+import ./samples { draw_reversals }
 
 pub const one_route = "sections A B\nroute r from west over A\n"
 
@@ -12,7 +13,7 @@ test "a file with every kind of line" {
   )
   expect layout.sections == ["A", "B", "C"] and layout.entrances == ["west", "Köln"]
   expect layout.delay == 3
-  expect layout.reaches().map(reach => layout.section_names(reach.list())) == ["A B C", "C"]
+  expect layout.plan.reaches.map(reach => layout.section_names(reach.list())) == ["A B C", "C"]
   expect layout.trains.map(train => train.name) == ["z", "a", "late"]
   expect layout.trains[0] == Train { name: "z", route: 1, arrives: 0, times: [5] }
 }
@@ -184,7 +185,7 @@ fn place_all_tokens(edit rng: random.Rng, layout: Layout, edit lines: List<Text>
       if later == earlier or not route.sections.has_any(other.sections) { continue }
       if not placed.add((later, earlier)) { continue }
       var names = [layout.entrances[earlier], layout.entrances[later]]
-      if layout.reversals.has(Placing { owner: later, rival: earlier }) { names.reverse() }
+      if layout.plan.reversals.has(Placing { owner: later, rival: earlier }) { names.reverse() }
       route_at = lines.find_where(line => line.starts_with("route {route.name} "))
         else panic("each route has a line")
       lines.insert(rng.between(route_at + 1, lines.size), "tokens with {names.join(" not ")}")
@@ -198,7 +199,7 @@ test "tokens lines change only the pairs that they reverse, and so nothing if th
   var rng = random.new(seed)
   var (layout, lines) = draw_layout(edit rng)
   if each(false, true) {
-    layout.reversals = draw_reversals(edit rng, layout.reaches())
+    set_reversals(edit layout, draw_reversals(edit rng, layout.plan.reaches))
   }
 
   place_all_tokens(edit rng, layout, edit lines)

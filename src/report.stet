@@ -12,7 +12,7 @@ import ./trips { Cause, Trip }
 
 pub fn write_rivals(layout: Layout, write: fn([u8]) fails io.Error) {
   write("RIVALS\n")
-  plan = layout.plan()
+  plan = layout.plan
   var has_rivals = false
   for earlier in 0..layout.entrances.size {
     for later in plan.rivals_of(earlier).filter(id => id > earlier) {

@@ -96,7 +96,7 @@ test "each pair of rivals is listed once, with all that it shares" (seed: u32) {
 
       if shared != "" {
         var names = [first_name, junction.entrances[second]]
-        if junction.reversals.has(Placing { owner: second, rival: first }) { names.reverse() }
+        if junction.plan.reversals.has(Placing { owner: second, rival: first }) { names.reverse() }
         pairs.add("{names.join(" and ")} share{shared}\n")
       }
     }

@@ -2,7 +2,7 @@
 // its mail, moves its trains and answers its rivals.
 import ./entrance { Entrance, Id }
 import ./keeping
-import ./layout { Layout, Seconds, TrainId }
+import ./layout { Layout, Seconds, TrainId, covers }
 import ./link { Item, Message }
 import ./log { Deed, Event, messages_in, movements_in, shows_held, times_inside }
 import ./plan { Plan }
@@ -83,10 +83,10 @@ pub proof fn followers_never_meet(
     >= Int(is_held_by(box.inside, a, section)) + Int(is_held_by(box.inside, b, section))
 }
 
-pub spec fn SignalBox.is_set_up_for(self, id: Id, layout: Layout, plan: Plan) -> Bool {
+pub spec fn SignalBox.is_set_up_for(self, id: Id, layout: Layout) -> Bool {
   @id == id
-    and layout.is_covered_by(plan.reaches)
-    and @entrance.is_new(id, plan.reaches, layout.reversals)
+    and covers(layout.plan.reaches, layout.routes)
+    and @entrance.is_new(id, layout.plan.reaches, layout.plan.reversals)
     and layout.are_trains_of(@trains, id)
     and @entered_count == 0
 }

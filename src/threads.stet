@@ -5,7 +5,6 @@ import ./entrance { Id }
 import ./layout { Layout, TrainId }
 import ./link { Message }
 import ./log { Event }
-import ./plan { Plan }
 import ./signal_box { SignalBox }
 import ./wires
 
@@ -33,7 +32,6 @@ fn LogShelf.collect(edit self) -> List<Event> {
 pub fn run(layout: Layout, max_threads: ThreadCount) -> List<Event> {
   entrance_count = layout.entrances.size
   thread_count = min(entrance_count, max_threads)
-  plan = layout.plan()
   trains = layout.trains_by_entrance()
   bells = List.filled_by(entrance_count, _ => tasks.Notify.new())
 
@@ -42,8 +40,8 @@ pub fn run(layout: Layout, max_threads: ThreadCount) -> List<Event> {
       Threads = cores.Crew<List<Id>>.new() {
     cores.with_threads(
       Threads,
-      () => work_all(start_others(entrance_count, thread_count), layout, plan, trains, bells),
-      ids => work_all(ids, layout, plan, trains, bells),
+      () => work_all(start_others(entrance_count, thread_count), layout, trains, bells),
+      ids => work_all(ids, layout, trains, bells),
     )
 
     Logs.collect()
@@ -63,14 +61,13 @@ fn start_others(entrance_count: Size, thread_count: Size) -> List<Id> {
   ours
 }
 
-fn work_all(ids: [Id], layout: Layout, plan: Plan, trains: [List<TrainId>], bells: [tasks.Notify]) {
-  proved require layout.is_covered_by(plan.reaches), identical(plan.reversals, layout.reversals)
+fn work_all(ids: [Id], layout: Layout, trains: [List<TrainId>], bells: [tasks.Notify]) {
   proved require every id in 0..trains.size { layout.are_trains_of(trains[id], id) }
-  claim before work(box, id, _, _) { box.is_set_up_for(id, layout, plan) }
+  claim before work(box, id, _, _) { box.is_set_up_for(id, layout) }
 
   tasks.each_index(ids.size, index => {
     id = ids[index]
-    work(SignalBox(id, plan, trains[id]), id, layout, bells[id])
+    work(SignalBox(id, layout.plan, trains[id]), id, layout, bells[id])
   })
 }
 
