@@ -25,6 +25,9 @@ pub data Train {
 
 pub fn Train.run_time(self) -> Seconds { @times.sum() }
 
+// Whether it releases its route a section at a time, and not all at once as it clears.
+pub fn Train.is_sectional(self) -> Bool { @times.size > 1 }
+
 // The routes of a layout that's still being read, and what each entrance reaches by them.
 pub type RouteTable {
   pub readonly routes: List<Route>,

@@ -102,7 +102,7 @@ pub fn write_trips(layout: Layout, trips: [Trip], write: fn([u8]) fails io.Error
     }
 
     if not trip.releases.is_empty() {
-      parts = trip.releases.map(((section, time)) => "{layout.sections[section]} at {time}")
+      parts = trip.releases.map(release => "{layout.sections[release.section]} at {release.time}")
       write("    releases {parts.join(", ")}\n")
     }
   }

@@ -10,10 +10,10 @@ import ./sections { Sections }
 import ./wires { Letter }
 
 // The end of one of a train's times. `step` is that one's position among them.
-data Release { time: Seconds, train: TrainId, step: Size }
+data DueRelease { time: Seconds, train: TrainId, step: Size }
 
 // An entrance's trains enter in the order of their ids.
-fn is_sooner(a: Release, b: Release) -> Bool { (a.time, a.train) < (b.time, b.train) }
+fn is_sooner(a: DueRelease, b: DueRelease) -> Bool { (a.time, a.train) < (b.time, b.train) }
 
 pub type SignalBox {
   id: Id,
@@ -22,7 +22,7 @@ pub type SignalBox {
   trains: List<TrainId>,  // in order of arrival
   entered_count: Size = 0,
   inside: Map<TrainId, Sections> = Map(),  // what each train in the junction still holds
-  releases: Heap<Release> = Heap(),        // the next for each train that's inside
+  releases: Heap<DueRelease> = Heap(),     // the next for each train that's inside
   ledger: keeping.Ledger = keeping.Ledger(),
   log: List<Event> = [],
 }
@@ -244,7 +244,10 @@ fn SignalBox.try_to_enter(edit self, layout: Layout, now: Seconds) {
   train = @trains[@entered_count]
   @entered_count += 1
   @inside[train] = layout.route_of(train).sections
-  @releases.push(Release { time: now + layout.trains[train].times[0], train, step: 0 }, is_sooner)
+  @releases.push(
+    DueRelease { time: now + layout.trains[train].times[0], train, step: 0 },
+    is_sooner,
+  )
   @note(now, :entered(train))
 }
 
@@ -254,13 +257,13 @@ fn SignalBox.release_next(edit self, layout: Layout) {
   claim messages_in(@log) == messages_in(old @log)
   claim identical(@entrance.links, old @entrance.links)
 
-  Release { time, train, step } = @releases.pop(is_sooner) else panic("a release is due")
+  DueRelease { time, train, step } = @releases.pop(is_sooner) else panic("a release is due")
   if layout.trains[train].times.get(step + 1) is some(next_time) {
     section = layout.route_of(train).path[step]
     if not @inside[train].remove(section) { panic("a path has each section of its route once") }
     @entrance.release(sections.of([section]))
     @note(time, :released(train, section))
-    @releases.push(Release { time: time + next_time, train, step: step + 1 }, is_sooner)
+    @releases.push(DueRelease { time: time + next_time, train, step: step + 1 }, is_sooner)
   } else {
     @entrance.release(@inside.swap_remove(train) else panic("a train clears only once"))
     @note(time, :cleared(train))

@@ -16,20 +16,19 @@ pub type Cause =
 
 pub data Wait { from: Seconds, until: Seconds, cause: Cause }
 
+pub data Release { train: TrainId, section: Size, time: Seconds }
+
 pub data Trip {
   enters: Seconds = 0,
   clears: Seconds = 0,
-  // If it has several times, each section and when it was released, in the order of travel.
-  releases: List<(Size, Seconds)> = [],
+  releases: List<Release> = [],  // only a sectional train's, in the order of travel
   waits: List<Wait> = [],  // in the order that they began. Waits for different tokens can overlap.
 }
 
 type Reader {
   trips: List<Trip>,
-  latest_train: Map<Id, TrainId> = Map(),  // the last to reach each entrance's signal
-
-  // By entrance and section, the last of its trains with several times to release that, and when.
-  latest_release: Map<(Id, Size), (TrainId, Seconds)> = Map(),
+  latest_train: Map<Id, TrainId> = Map(),            // the last to reach each entrance's signal
+  latest_release: Map<(Id, Size), Release> = Map(),  // by entrance and section
 
   // By asker and the train that it's kept for, where a `kept` wait that hasn't ended is.
   open_waits: Map<(Id, TrainId), Size> = Map(),
@@ -42,8 +41,8 @@ pub fn of(layout: Layout, events: [Event]) -> List<Trip> {
     match deed {
       :reached_signal(train) => reader.reach_signal(layout, time, entrance, train)
       :entered(train) => reader.trips[train].enters = time
-      :released(train, section) => reader.release(time, entrance, train, section)
-      :cleared(train) => reader.clear(time, entrance, train, layout.route_of(train).path)
+      :released(train, section) => reader.release(entrance, Release { train, section, time })
+      :cleared(train) => reader.clear(layout, time, entrance, train)
       :marked(_) => {}
       :sent(rival, message) => reader.send(time, time + layout.delay, entrance, rival, message)
       :keeps(rival, kept) => reader.keep(time, entrance, rival, kept)
@@ -58,41 +57,56 @@ pub fn of(layout: Layout, events: [Event]) -> List<Trip> {
 // about it, belong to the last train that reached that entrance's signal.
 fn Reader.waits_at(self, entrance: Id) -> edit List<Wait> { @trips[@latest_train[entrance]].waits }
 
-fn Reader.release(edit self, now: Seconds, entrance: Id, train: TrainId, section: Size) {
-  @trips[train].releases.push((section, now))
-  @latest_release[(entrance, section)] = (train, now)
+fn Reader.release(edit self, entrance: Id, release: Release) {
+  @trips[release.train].releases.push(release)
+  @latest_release[(entrance, release.section)] = release
 }
 
-fn Reader.clear(edit self, now: Seconds, entrance: Id, train: TrainId, path: [Size]) {
+fn Reader.clear(edit self, layout: Layout, now: Seconds, entrance: Id, train: TrainId) {
   @trips[train].clears = now
-  if not @trips[train].releases.is_empty() { @release(now, entrance, train, path[path.size - 1]) }
+
+  // The log has only `cleared` for a sectional train's last section, but its trip lists them all.
+  if layout.trains[train].is_sectional() {
+    path = layout.route_of(train).path
+    @release(entrance, Release { train, section: path[path.size - 1], time: now })
+  }
 }
 
+// When a train released its first section, which it has to have done. One that isn't sectional
+// releases that with all the rest, as it clears.
+fn Reader.first_release_time(self, layout: Layout, train: TrainId) -> Seconds {
+  trip = @trips[train]
+  if layout.trains[train].is_sectional() { trip.releases[0].time } else { trip.clears }
+}
+
+// A train that's late to the signal has queued until the one just ahead released its first section,
+// and has then waited for its entrance's trains to leave its route. Either wait may be empty.
 fn Reader.reach_signal(edit self, layout: Layout, now: Seconds, entrance: Id, train: TrainId) {
   arrived = layout.trains[train].arrives
   if arrived < now {
     ahead = @latest_train[entrance]
-    moved_up = max(arrived, @trips[ahead].releases.first()?.1 else @trips[ahead].clears)
-    if arrived < moved_up {
-      @trips[train].waits.push(Wait { from: arrived, until: moved_up, cause: :behind(ahead) })
+    queued_until = max(arrived, @first_release_time(layout, ahead))
+    if arrived < queued_until {
+      @trips[train].waits.push(Wait { from: arrived, until: queued_until, cause: :behind(ahead) })
     }
 
-    if moved_up < now { @follow(moved_up, train, layout.route_of(train)) }
+    if queued_until < now { @follow(queued_until, train, layout.route_of(train)) }
   }
 
   @latest_train[entrance] = train
 }
 
 // Adds a wait for each train from the same entrance that held some of this one's route at `from`.
-// No other has entered there since, so each was the last to release those sections. A train with
-// one time is never among them, because the next queues behind it until it clears.
+// No other has entered there since, so each was the last to release those sections. A train that
+// isn't sectional is never among them, because the next queues behind it until it clears.
 fn Reader.follow(edit self, from: Seconds, train: TrainId, route: Route) {
   var held = Map<TrainId, SectionList>(), ends = Map<TrainId, Seconds>()
   for section in route.sections.list() {
-    (holder, released) = @latest_release.get((route.entrance, section)) else continue
-    if released <= from { continue }
+    Release { train: holder, time, .. } =
+      @latest_release.get((route.entrance, section)) else continue
+    if time <= from { continue }
     held.get_or_insert(holder, []).push(section)
-    ends[holder] = max(released, ends.get(holder) else released)
+    ends[holder] = max(time, ends.get(holder) else time)
   }
 
   for holder in held.keys().sorted() {
