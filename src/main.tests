@@ -2,19 +2,8 @@
 // and the layouts and helpers that it shares with the rest, which are in end_to_end/ by subject.
 import server/scenarios { CommandResult, run_command }
 
-pub const crossing_routes = """
-  sections A B C
-  route eastbound from west over A B
-  route southbound from north over B C
-
-  """
-
-pub const crossing = crossing_routes + """
-  train T1 on eastbound at 0 for 10
-  train T2 on southbound at 1 for 5
-
-  """
-
+pub const crossing: Str = embed "../examples/crossing.txt"
+pub const crossing_routes = crossing.lines()[..3].join("\n") + "\n"
 pub const triangle: [u8] = embed "../examples/triangle.txt"
 
 pub fn with_tool(scene: fn()) {
@@ -46,5 +35,19 @@ test "a mistake and a missing file each have their exit code" with scenarios {
       expect run_command(name)
         == CommandResult { exit_code: 2, stderr: "junction: \"{name}\": no such file or folder\n" }
     }
+  })
+}
+
+const readme: Str = embed "../README.md"
+
+fn readme_has_block(text: Str) -> Bool {
+  indented = text.lines().map(line => if line == "" { "" } else { "    {line}" })
+  readme.contains(":\n\n{indented.join("\n")}\n\n")
+}
+
+test "the README shows its example's layout and report exactly" with scenarios {
+  with_tool(() => {
+    expect readme_has_block(crossing)
+    expect readme_has_block(run_command("crossing").stdout)
   })
 }
