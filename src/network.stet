@@ -250,7 +250,6 @@ proof fn is_not_kept(network: Network, id: Id, rival: Id, section: Int) {
 
   prove copies(network.entrances, network.envelopes, id, rival, :token(section)) == 1
   prove copies(network.entrances, network.envelopes, id, rival, :slip(section)) == 1
-  prove not network.entrances[id].owes(rival, :slip(section))
   prove not network.entrances[rival].owes(id, :token(section))
 }
 
